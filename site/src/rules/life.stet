@@ -1,0 +1,140 @@
+// One mayfly's life, in whole numbers. Other modules can only change a Life through these methods,
+// so its rules hold however the insect is moved or drawn.
+import ./risk { Level }
+
+// Energy is measured in the film that it came from, and time in beats, of which there are four in a
+// second.
+pub const full_meal = 20
+pub const upkeep = 4
+pub const egg_cost = 1500
+pub const energy_for_wings = 6000
+pub const beats_to_hatch = 120
+pub const lifespan = 2000
+
+pub type Meal = Int where 0 <= it <= full_meal
+pub type Stage = egg | clinging | drifting | winged
+
+// What a nymph weighed when it last chose between holding on and letting go.
+pub data Scales { hunger: Level = 0, alarm: Level = 0, risk: Level = 100 }
+
+pub type Life {
+  pub readonly stage: Stage,
+  pub readonly age: Size = 0,
+  pub readonly hunger: Level = 0,
+  pub readonly scales: Scales = Scales {},
+  pub readonly energy: Size = 0,
+  pub readonly gathered: Size = 0,
+  pub readonly burned: Size = 0,
+  pub readonly eggs_laid: Size = 0,
+}
+  // No nymph is ever adrift without a reason that outweighed the risk.
+  claim if @stage == :drifting {
+    @scales.hunger > @scales.risk or @scales.alarm > @scales.risk
+  }
+  // All that it has gathered is still in its body, was burned, or went into eggs.
+  claim @gathered == @energy + @burned + @eggs_laid * egg_cost
+  claim if @stage == :egg { @gathered == 0 }
+  claim if @stage != :winged { @eggs_laid == 0 }
+
+// `weigh` offers the nymph the choice of letting go.
+pub type Event = beat | graze(Meal) | weigh(alarm: Level, risk: Level) | settle | emerge
+
+pub fn Life.egg() -> Life { Life { stage: :egg } }
+
+// A nymph that hatched before anyone was watching, and has already gathered some energy.
+pub fn Life.nymph(gathered: Size) -> Life {
+  Life { stage: :clinging, age: beats_to_hatch, energy: gathered, gathered }
+}
+
+pub fn Life.is_nymph(self) -> Bool { @stage is :clinging | :drifting }
+
+pub fn Life.is_ready_for_wings(self) -> Bool { @stage == :clinging and @energy >= energy_for_wings }
+
+pub fn Life.can_lay(self) -> Bool { @stage == :winged and @energy >= egg_cost }
+
+// A nymph's life is over once it has starved or grown old, and an adult's once its eggs are laid.
+pub fn Life.is_over(self) -> Bool {
+  match @stage {
+    :egg => false
+    :clinging | :drifting => (@energy == 0 and @hunger == 100) or @age > lifespan
+    :winged => not @can_lay()
+  }
+}
+
+// An event that doesn't suit the insect's stage changes nothing.
+pub fn Life.undergo(edit self, event: Event) {
+  spec was_clinging = old @stage == :clinging
+
+  // A nymph lets go exactly when its hunger or its alarm outweighs the risk.
+  claim (old @stage != :drifting and @stage == :drifting) == match event {
+    :weigh(alarm, risk) => was_clinging and (old @hunger > risk or alarm > risk)
+    else => false
+  }
+
+  // Only a nymph that is holding on can gather energy, and it gains just what it grazed.
+  claim @gathered
+    == old @gathered + match event {
+      :graze(meal) if was_clinging => meal
+      else => 0
+    }
+
+  claim @eggs_laid == old @eggs_laid
+  claim if old @stage == :winged { @stage == :winged and @energy == old @energy }
+  claim if old @stage != :winged and @stage == :winged { old @energy >= energy_for_wings }
+
+  match event {
+    :beat => @grow_older()
+    :graze(meal) if @stage == :clinging => @eat(meal)
+    :weigh(alarm, risk) if @stage == :clinging => @weigh(alarm, risk)
+    :settle if @stage == :drifting => @stage = :clinging
+    :emerge if @is_ready_for_wings() => @stage = :winged
+    else => {}
+  }
+}
+
+fn Life.grow_older(edit self) {
+  @age += 1
+  if @stage == :egg and @age >= beats_to_hatch { @stage = :clinging }
+  if not @is_nymph() { return }
+
+  cost = min(upkeep, @energy)
+  @energy -= cost
+  @burned += cost
+  @hunger = min(@hunger + 1, 100)
+}
+
+// Hunger rises by one on each beat, and a meal takes off a share of it. So it settles near 25 on
+// thick film, and climbs as the meals get thinner.
+fn Life.eat(edit self, meal: Meal) {
+  proved require @stage == :clinging
+
+  @energy += meal
+  @gathered += meal
+
+  // The share is often less than one, so the rounding varies with age and evens out over time.
+  rounding = @age % 500 * 191 % 500
+  @hunger -= (@hunger * meal + rounding) / 500
+}
+
+fn Life.weigh(edit self, alarm: Level, risk: Level) {
+  proved require @stage == :clinging
+
+  @scales = Scales { hunger: @hunger, alarm, risk }
+  if max(@hunger, alarm) > risk { @stage = :drifting }
+}
+
+// Returns false if the insect has no wings yet, or can't afford another egg.
+pub fn Life.pay_for_egg(edit self) -> Bool {
+  claim result == (old @stage == :winged and old @energy >= egg_cost)
+  claim if result {
+    @energy == old @energy - egg_cost and @eggs_laid == old @eggs_laid + 1
+  }
+
+  claim if not result { identical(self, old self) }
+  claim @gathered == old @gathered and @stage == old @stage
+
+  if not @can_lay() { return false }
+  @energy -= egg_cost
+  @eggs_laid += 1
+  true
+}
