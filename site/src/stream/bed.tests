@@ -1,0 +1,36 @@
+import random
+
+fn new_bed(seed: Int) -> Bed {
+  var rng = random.new(seed)
+  Bed.new(edit rng)
+}
+
+test "the stones lie in the water, and each can be found by its center" {
+  bed = new_bed(each(1..6))
+  expect bed.stones.size >= 50
+  for index, one in bed.stones {
+    expect channel.from_bank(one.center) > one.radius - 0.01
+    expect bed.stone_at(one.center) == index
+  }
+}
+
+test "a meal is just the film that was scraped away, and comes from that one spot" {
+  var bed = new_bed(1)
+  (at, before) = (bed.stones[3].center + vec2(1, -2), bed.film)
+  var eaten = 0
+  for _ in 0..50 { eaten += bed.graze(3, at) }
+
+  expect eaten > 100 and 0 <= bed.film_at(3, at) < 0.02
+  expect ((before.sum() - bed.film.sum()) * cell_energy).is_near(F32(eaten), 2)
+  expect bed.film_at(3, at + vec2(0.5, 0)) > 0.6 and bed.film_at(3, at + vec2(0, 0.5)) > 0.6
+}
+
+test "bare rock grows back in about two days of light, and never past full" {
+  var bed = new_bed(1)
+  at = bed.stones[0].center
+  for _ in 0..50 { _ = bed.graze(0, at) }
+  for _ in 0..10 { bed.grow(1) }
+  expect bed.film_at(0, at) < 0.15
+  for _ in 0..100 { bed.grow(1) }
+  expect bed.film_at(0, at) > 0.9 and bed.film.all(thickness => thickness <= 1)
+}
