@@ -18,14 +18,14 @@ const sweeps_per_step = 4
 
 // `drag` is how hard it is for water to pass a node, which is 1 in the open.
 pub type Current {
-  passed: List<F32>,
+  pub readonly passed: List<F32>,
   drag: List<F32>,
   wet_nodes: List<Size>,
   pub readonly velocities: List<Vec2>,
   sweeps_left: Int = 0,
 }
 
-fn place_of(node: Int) -> Vec2 {
+pub fn place_of(node: Int) -> Vec2 {
   corner + vec2(F32(node % columns), F32(node / columns)) * spacing
 }
 

@@ -7,7 +7,7 @@ import ./chance
 pub const cell_size: F32 = 0.5
 
 // No part of a stone is farther than this many radii from its center.
-pub const widest: F32 = 1.22
+pub const widest: F32 = 1.25
 
 // The outline is a circle with two, three and five lobes added. `mineral` chooses the color. Its
 // film is `side` rows of `side` cells, which begin at `first_cell` in the bed's list.
@@ -26,9 +26,9 @@ pub fn Stone.new(edit rng: Rng, center: Vec2, radius: F32, first_cell: i32) -> S
   Stone {
     center,
     radius,
-    two_lobes: chance.heading(edit rng) * chance.between(edit rng, 0.05, 0.14),
-    three_lobes: chance.heading(edit rng) * chance.between(edit rng, 0.025, 0.06),
-    five_lobes: chance.offset(edit rng, 0.02),
+    two_lobes: chance.heading(edit rng) * chance.between(edit rng, 0.06, 0.16),
+    three_lobes: chance.heading(edit rng) * chance.between(edit rng, 0.035, 0.07),
+    five_lobes: chance.heading(edit rng) * 0.02,
     mineral: chance.between(edit rng, 0, 1),
     first_cell,
     side: i32((radius * widest * 2 / cell_size).to_int_clamped(0, 99) + 2),

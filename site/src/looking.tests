@@ -1,0 +1,41 @@
+// Helpers for tests that look at the picture.
+import shading { Vec2 }
+import test_tabs { BrowserTab, TestColor, css, open_blank_tab, wait }
+import ./picture/lens { Lens }
+
+pub const width = 800
+pub const height = 500
+
+// Drawing in software is slow, so the tab draws only when `look` asks it to.
+pub fn open_stream() -> BrowserTab {
+  tab = open_blank_tab()
+  tab.add_gpu()
+  tab.resize(width, height)
+  tab.visit("/")
+  tab.set_gpu_drawing(false)
+  tab
+}
+
+pub fn look(tab: BrowserTab) {
+  tab.set_gpu_drawing(true)
+  wait(34ms)
+  tab.set_gpu_drawing(false)
+}
+
+// Where a place in the stream is in the window, while the whole stream is in view.
+pub fn in_window(place: Vec2) -> (F64, F64) {
+  camera = Lens { aspect: F32(width) / F32(height) }.camera()
+  uv = (place - camera.top_left) / camera.size
+  (F64(uv.x) * F64(width), F64(uv.y) * F64(height))
+}
+
+pub fn color_of(tab: BrowserTab, place: Vec2) -> TestColor {
+  (x, y) = in_window(place)
+  tab.color_at(css("canvas"), x, y)
+}
+
+pub fn brightness(color: TestColor) -> Int { (color.r + color.g + color.b) / 3 }
+
+pub fn is_green(color: TestColor) -> Bool { color.g > color.r + 8 and color.g > color.b + 20 }
+
+pub fn is_blue(color: TestColor) -> Bool { color.b > color.r + 15 and color.b > color.g - 15 }

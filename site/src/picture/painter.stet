@@ -1,0 +1,78 @@
+// Draws the world: first the bed, then the water over it, and then whatever is in the air.
+import browser
+import gpu
+import graphics { Frame, RenderPass, Sampler, Texture }
+import shading { Camera2d, Rgb, black, transparent, vec2 }
+import /site/src/stream/world { World }
+import ./ground
+import ./lens { Lens }
+import ./light { Light }
+import ./stones
+import ./water
+
+// All that lives on the GPU, and has to be made again if that's lost.
+pub type Painter { backdrop: Backdrop? = none }
+
+// The ground, as it was last drawn.
+data Backdrop { texture: Texture, camera: Camera2d }
+
+pub fn Painter.new() -> Painter { Painter {} }
+
+pub fn Painter.draw(edit self, canvas: HTMLCanvasElement, stream: World, view: Lens) {
+  var frame = Frame.new(canvas)
+  (width, height) = if view.is_upright() {
+    (frame.height, frame.width)
+  } else {
+    (frame.width, frame.height)
+  }
+
+  camera = view.camera()
+  lighting = Light.new(stream.time, stream.seconds, camera.size.x / F32(width))
+  backdrop = @ground(width, height, camera)
+  flow = water.flow_map(edit frame, stream.current)
+  ripples = water.surface(edit frame, (width, height), camera, flow, lighting)
+
+  bed = frame.render_to_texture(width, height, transparent, (edit pass) => {
+    pass.camera = camera
+    pass.fill(pixel => backdrop.sample(pixel.uv).rgb())
+    draw_bed(edit pass, stream, lighting)
+  })
+
+  scene = frame.render_to_texture(width, height, transparent, (edit pass) => {
+    pass.camera = camera
+    water.draw(edit pass, bed, ripples, lighting)
+  })
+
+  frame.render_to_screen(black, (edit pass) => pass.fill(pixel => {
+    vignette = 1.1 - (pixel.uv - vec2(0.5, 0.5)).length_squared() * 0.7
+    develop(scene.sample(view.turn(pixel.uv)).rgb() * vignette)
+  }))
+}
+
+fn Painter.ground(edit self, width: Int, height: Int, camera: Camera2d) -> Texture {
+  if @backdrop is some(last) and last.camera == camera and last.texture.width == width {
+    return last.texture
+  }
+
+  texture = graphics.create_texture_by_drawing(
+    width,
+    height,
+    transparent,
+    sampler: Sampler { repeats: false, mipmaps: false },
+    (edit pass) => {
+      pass.camera = camera
+      pass.fill(pixel => ground.color_at(pixel.position_2d()))
+    },
+  )
+
+  @backdrop = Backdrop { texture, camera }
+  texture
+}
+
+// These are drawn in their own colors, and lit when the water is drawn over them.
+fn draw_bed(edit pass: RenderPass, stream: World, lighting: Light) {
+  stones.draw(edit pass, stream.bed.stones, gpu.Buffer.of(stream.bed.film), lighting)
+}
+
+// Lets bright colors fade gently toward white, as film does.
+fn develop(color: Rgb) -> Rgb { color.map(amount => (max(amount, 0) * 1.1).tanh()) }

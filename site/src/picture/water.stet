@@ -1,0 +1,105 @@
+// The surface of the water: its ripples and foam, and the net of light that it casts on the bed.
+import gpu
+import graphics { Fragment, Frame, RenderPass, Texture }
+import shading { Camera2d, Rgb, Rgba, Vec2, noise, rgb, rgba, saturate, smoothstep, vec2 }
+import /site/src/stream/channel
+import /site/src/stream/current { Current, columns, rows }
+import ./ground
+import ./light { Light }
+
+// A texture of the current. Red and green are its velocity. Blue is how far the water at each place
+// has been pushed across the valley, so that a pattern can follow the lines that it flows along.
+pub fn flow_map(edit frame: Frame, flow: Current) -> Texture {
+  nodes = gpu.Buffer.of(List.filled_by(columns * rows, node => {
+    (velocity, lane) = (flow.velocities[node], flow.passed[node] * 0.1 - 24)
+    rgba(velocity.x, velocity.y, lane - current.place_of(node).y, 1)
+  }))
+
+  frame.render_to_texture(columns, rows, shading.transparent, (edit pass) => {
+    pass.fill_with_alpha(
+      :replace,
+      pixel => nodes.items().get(pixel.row() *% columns +% pixel.column()) else shading.transparent,
+    )
+  })
+}
+
+pub fn flow_at(map: Texture, at: Vec2) -> Rgba {
+  map.sample(((at - current.corner) / current.spacing + vec2(0.5, 0.5)) / vec2(columns, rows))
+}
+
+// A texture of the surface, which is soft enough to draw at half size. Red and green are its slope,
+// blue is the light that it focuses, and alpha is foam.
+pub fn surface(
+  edit frame: Frame,
+  size: (Int, Int),
+  camera: Camera2d,
+  map: Texture,
+  light: Light,
+) -> Texture {
+  frame.render_to_texture(
+    size.0.ceil_div(2),
+    size.1.ceil_div(2),
+    shading.transparent,
+    (edit pass) => {
+      pass.camera = camera
+      pass.fill_with_alpha(:replace, pixel => surface_at(pixel.position_2d(), map, light.seconds))
+    },
+  )
+}
+
+fn surface_at(at: Vec2, map: Texture, seconds: F32) -> Rgba {
+  if channel.from_bank(at) < -2.5 { return shading.transparent }
+
+  flow = flow_at(map, at)
+  (speed, lane) = (flow.rg().length(), at.y + flow.b)
+  carried = vec2(at.x - seconds * 5.5, (lane + at.y) / 2)
+  slope = vec2(
+    noise(carried * vec2(0.36, 0.42) + vec2(0, seconds * 0.5)) - 0.5,
+    noise(carried * vec2(0.27, 0.5) + vec2(40, -seconds * 0.6)) - 0.5,
+  )
+
+  warped = (carried + slope * 2.2) * 0.36
+  crossing =
+    noise(warped + vec2(seconds * 0.5, 0)) - noise(warped.rotate(vec2(0.7, 1)) + vec2(7, 3))
+  rough = slope * (0.4 + speed * 0.06)
+  rgba(
+    rough.x,
+    rough.y,
+    (1 - crossing.abs()).powi(14),
+    foam(at, lane + slope.y * 0.7, speed, seconds),
+  )
+}
+
+// The water is white where it tumbles in and out, and streaked wherever it runs fast.
+fn foam(at: Vec2, lane: F32, speed: F32, seconds: F32) -> F32 {
+  rushing = vec2(at.x - seconds * 15, lane)
+  streaks = noise(rushing * vec2(0.09, 1.1)) * 0.55
+    + noise(rushing * vec2(0.33, 2.3) + vec2(0, seconds)) * 0.3
+    + noise(vec2(at.x - seconds * 9, at.y) * 1.9) * 0.15
+  ragged_x = at.x + (noise(vec2(lane * 0.22, seconds * 0.4)) - 0.5) * 7
+  falls = smoothstep(channel.head + 7, -3, ragged_x)
+    + smoothstep(channel.tail - 4, channel.length + 4, ragged_x)
+  churn = max(falls * 0.56, smoothstep(9, 26, speed) * 0.4)
+  bubbles = noise(vec2(at.x - seconds * 12, at.y).rotate(vec2(2.4, 1.1)))
+  smoothstep(0.72, 1.4, streaks + churn + (bubbles - 0.5) * 0.22).powi(2) * saturate(churn * 5)
+}
+
+// Lights the bed, and shows it through the surface.
+pub fn draw(edit pass: RenderPass, bed: Texture, ripples: Texture, light: Light) {
+  span = pass.camera.size
+  pass.fill(pixel => {
+    (at, ripple) = (pixel.position_2d(), ripples.sample(pixel.uv))
+    wet = ground.from_shore(at)
+    depth = smoothstep(0, 3, wet)
+    below = bed.sample(pixel.uv + ripple.rg() * (0.3 * depth) / span).rgb()
+    sun = light.sun * light.sunshine(at)
+    lit = below * (light.sky + sun * (1 + (ripple.b * 0.75 - 0.18) * depth))
+
+    // Ripples that tilt toward the sun mirror the sky, and the steepest of them sparkle.
+    tilt = -ripple.r * 0.8 - ripple.g * 0.6
+    mirrored = (light.sky + sun * light.glow) * (smoothstep(0, 0.6, tilt) * 0.08)
+    lapping = smoothstep(0.4, 0, (wet - 0.3 - tilt).abs()) * saturate(tilt + 0.1) * 0.5
+    white = (light.sky + sun * 0.75) * rgb(0.85, 0.95, 1)
+    (lit + mirrored * depth).mix(white, max(ripple.a * depth * 0.9, lapping))
+  })
+}
