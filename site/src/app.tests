@@ -1,10 +1,31 @@
-import shading { vec2 }
+import shading { Vec2, vec2 }
 import test_tabs { css, open_tab, wait }
-import ./looking { brightness, color_of, is_blue, is_green, look, open_stream }
+import ./looking { brightness, color_of, is_blue, is_brown, is_green, look, open_stream }
 import ./stream/channel
 import ./stream/world { World }
 
 with test_tabs
+
+// A place on each stone that has one, where the film is within this range and no nymph is in the
+// way.
+fn film_patches(stream: World, low: F32, high: F32) -> List<Vec2> {
+  bed = stream.habitat.bed
+  var patches = List<Vec2>()
+  for index, stone in bed.stones {
+    spots = List.filled_by(49, k => stone.center + vec2(F32(k % 7 - 3), F32(k / 7 - 3)) * 0.6)
+    found = spots.first_where(at => {
+      around = [vec2(0, 0), vec2(0.4, 0), vec2(-0.4, 0), vec2(0, 0.4), vec2(0, -0.4)]
+      stone.outwardness(at) < 0.6
+        and 20 < at.x < 140
+        and around.all(step => low <= bed.film_at(index, at + step) <= high)
+        and stream.mayflies.insects.all(mayfly => (mayfly.body.at - at).length() > 1)
+    })
+
+    if found is some(at) { patches.push(at) }
+  }
+
+  patches
+}
 
 test "a browser with no GPU is told so" {
   tab = open_tab("/")
@@ -12,17 +33,36 @@ test "a browser with no GPU is told so" {
   expect tab.is_visible("This page needs WebGPU.")
 }
 
-test "the first picture has green stones in blue water, between mossy banks" {
+test "the first picture has green stones with bright grazed patches, in blue water" {
   set_time_limit(2m)
   (tab, stream) = (open_stream(), World.new(session.seed))
   look(tab)
   expect not tab.is_visible("This page needs WebGPU.")
-  expect stream.bed.stones[..10].all(stone => is_green(color_of(tab, stone.center)))
+  (thick, bare) = (film_patches(stream, 0.8, 1), film_patches(stream, 0, 0.2))
+  expect thick.size > 10 and thick.all(at => is_green(color_of(tab, at)))
+  expect bare.size > 3 and bare.all(at => brightness(color_of(tab, at)) > 150)
 
   gaps = List
     .filled_by(24, k => channel.place(F32(k) * 5 + 20, 0))
-    .filter(at => stream.bed.stones.all(stone => stone.outwardness(at) > 1.2))
+    .filter(at => stream.habitat.bed.stones.all(stone => stone.outwardness(at) > 1.2))
   expect gaps.size > 3 and gaps.all(at => is_blue(color_of(tab, at)))
   expect is_green(color_of(tab, vec2(80, 40)))
   expect tab.browser_messages() == []
+}
+
+test "grown nymphs are drawn where they are, and a drifting one has a bright streak" {
+  set_time_limit(2m)
+  (tab, stream) = (open_stream(), World.new(session.seed))
+  look(tab)
+
+  // A nymph is only two pixels wide here, and ripples shift it, so a few are missed.
+  grown = stream.mayflies.insects.filter(
+    one => one.life.stage == :clinging and one.life.energy > 4000
+  )[..40]
+  expect grown.count(one => is_brown(color_of(tab, one.body.at))) >= 30
+
+  adrift = stream.mayflies.insects.filter(
+    one => one.life.stage == :drifting and one.body.seconds_in_stage > 0.5
+  )
+  expect adrift.size > 2 and adrift.all(one => color_of(tab, one.body.at).b > 130)
 }

@@ -3,8 +3,8 @@ import shading { Vec2 }
 import test_tabs { BrowserTab, TestColor, css, open_blank_tab, wait }
 import ./picture/lens { Lens }
 
-pub const width = 800
-pub const height = 500
+pub const width = 960
+pub const height = 600
 
 // Drawing in software is slow, so the tab draws only when `look` asks it to.
 pub fn open_stream() -> BrowserTab {
@@ -37,5 +37,9 @@ pub fn color_of(tab: BrowserTab, place: Vec2) -> TestColor {
 pub fn brightness(color: TestColor) -> Int { (color.r + color.g + color.b) / 3 }
 
 pub fn is_green(color: TestColor) -> Bool { color.g > color.r + 8 and color.g > color.b + 20 }
+
+pub fn is_brown(color: TestColor) -> Bool {
+  color.r > color.g and color.r > color.b + 15 and color.g < 150
+}
 
 pub fn is_blue(color: TestColor) -> Bool { color.b > color.r + 15 and color.b > color.g - 15 }

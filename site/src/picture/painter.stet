@@ -7,6 +7,7 @@ import /site/src/stream/world { World }
 import ./ground
 import ./lens { Lens }
 import ./light { Light }
+import ./nymphs
 import ./stones
 import ./water
 
@@ -27,9 +28,9 @@ pub fn Painter.draw(edit self, canvas: HTMLCanvasElement, stream: World, view: L
   }
 
   camera = view.camera()
-  lighting = Light.new(stream.time, stream.seconds, camera.size.x / F32(width))
+  lighting = Light.new(stream.habitat.time, stream.seconds, camera.size.x / F32(width))
   backdrop = @ground(width, height, camera)
-  flow = water.flow_map(edit frame, stream.current)
+  flow = water.flow_map(edit frame, stream.habitat.current)
   ripples = water.surface(edit frame, (width, height), camera, flow, lighting)
 
   bed = frame.render_to_texture(width, height, transparent, (edit pass) => {
@@ -41,6 +42,7 @@ pub fn Painter.draw(edit self, canvas: HTMLCanvasElement, stream: World, view: L
   scene = frame.render_to_texture(width, height, transparent, (edit pass) => {
     pass.camera = camera
     water.draw(edit pass, bed, ripples, lighting)
+    nymphs.draw_streaks(edit pass, stream.mayflies.insects, lighting)
   })
 
   frame.render_to_screen(black, (edit pass) => pass.fill(pixel => {
@@ -71,7 +73,9 @@ fn Painter.ground(edit self, width: Int, height: Int, camera: Camera2d) -> Textu
 
 // These are drawn in their own colors, and lit when the water is drawn over them.
 fn draw_bed(edit pass: RenderPass, stream: World, lighting: Light) {
-  stones.draw(edit pass, stream.bed.stones, gpu.Buffer.of(stream.bed.film), lighting)
+  bed = stream.habitat.bed
+  stones.draw(edit pass, bed.stones, gpu.Buffer.of(bed.film), lighting)
+  nymphs.draw(edit pass, stream.mayflies.insects, lighting)
 }
 
 // Lets bright colors fade gently toward white, as film does.

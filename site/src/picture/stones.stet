@@ -63,7 +63,10 @@ fn filmed(one: Stone, at: Vec2, thickness: F32) -> Rgb {
   thick = srgb(0x2c6238).mix(srgb(0x587f2c), noise(spot * 0.3)) * (0.6 + tufts * 0.8)
   green = srgb(0x96a450).mix(thick, smoothstep(0.3, 0.85, thickness))
   rock = bare(one, spot)
-  rock.mix(green * (0.45 + rock.g), smoothstep(0.08, 0.5, thickness + (tufts - 0.5) * 0.25) * 0.97)
+  rock.mix(
+    green * (0.5 + rock.g * 1.1),
+    smoothstep(0.08, 0.5, thickness + (tufts - 0.5) * 0.25) * 0.97,
+  )
 }
 
 // Granite, sandstone or slate, with speckles and a vein of quartz.
@@ -73,7 +76,7 @@ pub fn bare(one: Stone, spot: Vec2) -> Rgb {
     .mix(srgb(0xe6c0a4), smoothstep(0.65, 0.95, one.mineral))
   strata = (spot.dot(one.two_lobes.normalize_or_zero()) * 0.5 + noise(spot * 0.35) * 1.6).sin()
   vein = smoothstep(0.07, 0.02, strata.abs())
-  color * (0.8 + noise(spot * 6) * 0.16 + strata * 0.05 + vein * 0.16)
+  color * (0.5 + noise(spot * 6) * 0.16 + strata * 0.05 + vein * 0.16)
 }
 
 // The shading of a worn dome, which is flat on top and steep at the rim.

@@ -1,37 +1,79 @@
 // The whole stream, and one step of its time. Nothing in this folder needs a GPU.
-import random { Rng }
-import ./bed { Bed }
-import ./current { Current }
+import /site/src/rules/colony { Fate }
+import /site/src/rules/life { energy_for_wings }
+import ./body { Body, Mayflies }
+import ./chance
+import ./channel
 import ./daylight { Time }
+import ./habitat { Habitat }
+import ./nymph
 
-// The film grows in jumps of this many seconds, which are too small to see.
-const growth_interval: F32 = 0.25
+const founders = 560
 
 pub type World {
-  pub readonly time: Time = Time { day: 1, hour: 14 },
+  pub readonly habitat: Habitat,
+  pub readonly mayflies: Mayflies = Mayflies.new(),
   pub readonly seconds: F64 = 0.0,
-  pub readonly bed: Bed,
-  pub readonly current: Current,
-  rng: Rng,
-  until_growth: F32 = 0,
 }
 
+// The world begins a few hours before anyone sees it, so that the stones are already grazed.
 pub fn World.new(seed: Int) -> World {
-  var rng = random.new(seed)
-  stones = Bed.new(edit rng)
-  World { current: Current.new(stones.stones), bed: stones, rng }
+  var world = World { habitat: Habitat.new(seed, Time { day: 1, hour: 10 }) }
+  while world.mayflies.insects.size < founders { world.add_crowd(20) }
+  while world.habitat.time.hour < 14 { world.step(0.125) }
+  world
+}
+
+// Puts nymphs of all sizes close together on one stone, which is more likely to be upstream.
+fn World.add_crowd(edit self, count: Int) {
+  edit rng = @habitat.rng
+  stones = @habitat.bed.stones
+  (one, other) = (rng.below(stones.size), rng.below(stones.size))
+  index = if stones[one].center.x < stones[other].center.x { one } else { other }
+  spot = stones[index].center + chance.offset(edit rng, stones[index].radius * 0.5)
+  for _ in 0..count {
+    at = spot + chance.offset(edit rng, stones[index].radius * 0.3)
+    @mayflies.add_nymph(rng.below(energy_for_wings), Body.new(edit rng, at, index))
+  }
 }
 
 pub fn World.step(edit self, seconds: F32) {
   @seconds += seconds
-  @time.pass(seconds)
-  @current.settle()
-  @grow_film(seconds)
+  @habitat.step(seconds)
+
+  // Removing an insect moves the last one into its place, so this goes from last to first.
+  for index in reverse 0..@mayflies.insects.size {
+    @step_mayfly(index, seconds)
+    if @fate_of(index) is some(fate) { @mayflies.remove(index, fate) }
+  }
 }
 
-fn World.grow_film(edit self, seconds: F32) {
-  @until_growth -= seconds
-  if @until_growth > 0 { return }
-  @until_growth += growth_interval
-  @bed.grow(growth_interval * (0.15 + @time.light() * 0.85))
+fn World.step_mayfly(edit self, index: Size, seconds: F32) {
+  var moved = copy @mayflies.insects[index].body
+  is_beat = moved.keep_time(seconds)
+  if is_beat { @mayflies.undergo(index, :beat) }
+
+  match @mayflies.insects[index].life.stage {
+    :egg | :winged => {}
+    :clinging => {
+      nymph.crawl(edit moved, seconds)
+      if is_beat {
+        nymph.graze_and_choose(edit @mayflies, index, edit moved, edit @habitat)
+      }
+    }
+    :drifting => {
+      nymph.drift(edit moved, @habitat, seconds)
+      if is_beat {
+        nymph.try_to_land(edit @mayflies, index, edit moved, edit @habitat)
+      }
+    }
+  }
+
+  @mayflies.set_body(index, moved)
+}
+
+fn World.fate_of(self, index: Size) -> Fate? {
+  mayfly = @mayflies.insects[index]
+  if mayfly.life.stage == :drifting and mayfly.body.at.x > channel.length { return :washed_out }
+  if mayfly.life.is_over() { :finished } else { none }
 }

@@ -1,0 +1,101 @@
+// What a nymph does: it grazes, crawls toward thicker film, and sometimes lets go.
+import shading { Vec2, direction, mix, smoothstep, vec2 }
+import /site/src/rules/life { Meal, full_meal }
+import ./bed { Bed }
+import ./body { Body, Mayflies, beat_seconds }
+import ./chance
+import ./channel
+import ./habitat { Habitat, level }
+
+const grazing_speed: F32 = 0.22
+const searching_speed: F32 = 0.8
+
+// A nymph tumbles for at least this long before it can grip anything.
+const tumbling_seconds: F32 = 1.3
+
+pub fn crawl(edit nymph: Body, seconds: F32) {
+  nymph.at += nymph.velocity * seconds
+  nymph.turn_toward(nymph.velocity, seconds * 4)
+}
+
+// The current carries a drifting nymph, which twists about but can't make any way against it.
+pub fn drift(edit nymph: Body, around: Habitat, seconds: F32) {
+  wriggle = direction(nymph.timidity * 90 + nymph.seconds_in_stage * 2.2)
+  nymph.velocity = nymph.velocity.mix(around.current.at(nymph.at) + wriggle * 1.6, seconds * 5)
+  nymph.at = channel.off_banks(nymph.at + nymph.velocity * seconds, 1)
+  nymph.drifted += nymph.velocity.x * seconds
+  nymph.turn_toward(wriggle, seconds * 3)
+}
+
+// One beat of a nymph that's holding on: a mouthful, and then the choice to stay or go.
+pub fn graze_and_choose(
+  edit colony: Mayflies,
+  index: Size,
+  edit nymph: Body,
+  edit around: Habitat,
+) {
+  nymph.stone = around.bed.stone_at(nymph.at)
+  meal: Meal = if nymph.stone is some(on) { around.bed.graze(on, nymph.at) } else { 0 }
+  colony.undergo(index, :graze(meal))
+
+  nymph.tiredness = max(nymph.tiredness - beat_seconds / 9, 0)
+  risk = around.senses(nymph.at, nymph.timidity * 0.5 + nymph.tiredness).risk()
+  colony.undergo(index, :weigh(alarm: level(nymph.alarm), risk: risk))
+  if colony.insects[index].life.stage == :drifting {
+    nymph.stone = none
+    nymph.seconds_in_stage = 0
+  } else {
+    nymph.velocity = choose_way(nymph, meal, edit around)
+  }
+}
+
+fn choose_way(nymph: Body, meal: Meal, edit around: Habitat) -> Vec2 {
+  wandering = nymph.heading.rotate(direction(chance.between(edit around.rng, -0.35, 0.35)))
+  on = nymph.stone else return toward_a_stone(nymph, around.bed) * searching_speed
+  way = toward_thicker_film(nymph.at, wandering, on, around.bed)
+  way * mix(searching_speed, grazing_speed, F32(meal) / F32(full_meal))
+}
+
+// It feels ahead and to each side. If there's hardly any film in reach it goes straight on, even
+// over the edge of the stone.
+fn toward_thicker_film(at: Vec2, ahead: Vec2, on: Size, stones: Bed) -> Vec2 {
+  var best = ahead, thickest: F32 = 0.12
+  for turn in [vec2(1, 0), vec2(0.6, 0.8), vec2(0.6, -0.8), vec2(-0.6, 0.8)] {
+    way = ahead.rotate(turn)
+    thickness = stones.film_at(on, at + way * 0.8) * (0.8 + turn.x * 0.2)
+    if thickness > thickest { (best, thickest) = (way, thickness) }
+  }
+
+  best
+}
+
+// Preferring the stones in front keeps it from turning back to the one that it has just left.
+fn toward_a_stone(nymph: Body, stones: Bed) -> Vec2 {
+  nearest = stones.stones.min_by(one => {
+    offset = one.center - nymph.at
+    offset.length() - one.radius - offset.normalize_or_zero().dot(nymph.heading) * 4
+  }) else return nymph.heading
+
+  (nearest.center - nymph.at).normalize_or_zero()
+}
+
+// One beat of a drifting nymph. It has the best chance of a grip on a stone in slack water.
+pub fn try_to_land(edit colony: Mayflies, index: Size, edit nymph: Body, edit around: Habitat) {
+  if nymph.seconds_in_stage < tumbling_seconds or nymph.at.x > channel.tail { return }
+
+  below = around.bed.stone_at(nymph.at)
+  slackness = smoothstep(15, 3, around.current.at(nymph.at).length())
+  if not chance.happens(edit around.rng, slackness * (if below is none { 0.05 } else { 0.4 })) {
+    return
+  }
+
+  colony.undergo(index, :settle)
+  nymph = Body {
+    ..nymph,
+    stone: below,
+    velocity: Vec2.zero(),
+    alarm: 0,
+    tiredness: 1,
+    seconds_in_stage: 0,
+  }
+}

@@ -1,0 +1,60 @@
+import shading { Vec2, vec2 }
+import /site/src/rules/life { Stage }
+
+pub fn run_for(edit world: World, seconds: F32) {
+  for _ in 0..(seconds * 16).to_int_clamped() { world.step(0.0625) }
+}
+
+fn empty_world(hour: F32) -> World { World { habitat: Habitat.new(7, Time { day: 1, hour }) } }
+
+fn add_nymphs(edit world: World, count: Int, energy: Size, at: Vec2) {
+  for _ in 0..count {
+    place = at + chance.offset(edit world.habitat.rng, 1)
+    under = world.habitat.bed.stone_at(place)
+    world.mayflies.add_nymph(energy, Body.new(edit world.habitat.rng, place, under))
+  }
+}
+
+fn count(world: World, stage: Stage) -> Int {
+  world.mayflies.insects.count(mayfly => mayfly.life.stage == stage)
+}
+
+// The biggest stone in the upper half of the stream.
+fn upper_stone(world: World) -> Size {
+  world.habitat.bed.stones.find_where(stone => 25 < stone.center.x < 80) else panic("no stone")
+}
+
+fn center_of(world: World, stone: Size) -> Vec2 { world.habitat.bed.stones[stone].center }
+
+test "a lone nymph on a green stone stays there, and grows" {
+  var world = empty_world(9)
+  home = upper_stone(world)
+  add_nymphs(edit world, 1, 100, center_of(world, home))
+  run_for(edit world, 30)
+  lone = world.mayflies.insects[0]
+  expect lone.body.stone == home and lone.body.drifted == 0
+  expect lone.life.energy > 1500
+}
+
+test "a crowd grazes its stone bare, and hunger then sends it downstream" {
+  var world = empty_world(9)
+  home = upper_stone(world)
+  start = center_of(world, home)
+  add_nymphs(edit world, 150, 1000, start)
+  run_for(edit world, 6)
+  expect world.habitat.bed.film_at(home, start) < 0.2
+
+  run_for(edit world, 24)
+
+  drifters = world.mayflies.insects.filter(mayfly => mayfly.body.drifted > 5)
+  expect drifters.size > 75 and drifters.all(mayfly => mayfly.body.at.x > start.x - 8)
+  expect drifters.count(mayfly => mayfly.life.stage == :clinging) > 40
+}
+
+test "nymphs that let go at the foot of the stream are counted as washed out" {
+  var world = empty_world(9)
+  add_nymphs(edit world, 30, 1000, channel.place(152, 0))
+  for index in 0..30 { world.mayflies.undergo(index, :weigh(alarm: 100, risk: 50)) }
+  run_for(edit world, 4)
+  expect world.mayflies.washed_out == 30 and world.mayflies.insects.is_empty()
+}
