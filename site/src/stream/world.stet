@@ -1,6 +1,7 @@
 // The whole stream, and one step of its time. Nothing in this folder needs a GPU.
 import /site/src/rules/colony { Fate }
 import /site/src/rules/life { energy_for_wings }
+import ./adult
 import ./body { Body, Mayflies }
 import ./chance
 import ./channel
@@ -54,7 +55,13 @@ fn World.step_mayfly(edit self, index: Size, seconds: F32) {
   if is_beat { @mayflies.undergo(index, :beat) }
 
   match @mayflies.insects[index].life.stage {
-    :egg | :winged => {}
+    :egg => {}
+    :winged => {
+      adult.fly(edit moved, @habitat, seconds)
+      if is_beat {
+        adult.try_to_lay(edit @mayflies, index, moved, edit @habitat)
+      }
+    }
     :clinging => {
       nymph.crawl(edit moved, seconds)
       if is_beat {
@@ -69,11 +76,16 @@ fn World.step_mayfly(edit self, index: Size, seconds: F32) {
     }
   }
 
+  if is_beat and @mayflies.insects[index].life.is_ready_for_wings() {
+    adult.try_to_emerge(edit @mayflies, index, edit moved, edit @habitat)
+  }
+
   @mayflies.set_body(index, moved)
 }
 
 fn World.fate_of(self, index: Size) -> Fate? {
   mayfly = @mayflies.insects[index]
   if mayfly.life.stage == :drifting and mayfly.body.at.x > channel.length { return :washed_out }
-  if mayfly.life.is_over() { :finished } else { none }
+  is_worn_out = mayfly.life.stage == :winged and mayfly.body.seconds_in_stage > adult.longest_flight
+  if mayfly.life.is_over() or is_worn_out { :finished } else { none }
 }

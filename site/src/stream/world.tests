@@ -58,3 +58,32 @@ test "nymphs that let go at the foot of the stream are counted as washed out" {
   run_for(edit world, 4)
   expect world.mayflies.washed_out == 30 and world.mayflies.insects.is_empty()
 }
+
+test "grown nymphs wait for the evening to take wing" {
+  var world = empty_world(13)
+  add_nymphs(edit world, 10, 8000, center_of(world, upper_stone(world)))
+  run_for(edit world, 15.5)
+  expect count(world, :winged) == 0
+  run_for(edit world, 9)
+  expect count(world, :winged) >= 8
+}
+
+test "an adult flies back as far as it drifted, and spends its energy on eggs there" {
+  drifted = F32(each(0, 40, 90))
+  var world = empty_world(17)
+  world.mayflies.add_nymph(7600, Body {
+    ..Body.new(edit world.habitat.rng, vec2(140, 0), none),
+    drifted,
+  })
+
+  while count(world, :winged) == 0 { world.step(0.0625) }
+  mother = world.mayflies.insects[0]
+  run_for(edit world, 22)
+
+  eggs = world.mayflies.insects
+  expect eggs.size == mother.life.energy / 1500 and world.mayflies.finished == 1
+  for egg in eggs {
+    expect egg.life.stage == :egg and world.habitat.bed.stone_at(egg.body.at) == egg.body.stone
+    expect drifted < mother.body.at.x - egg.body.at.x < drifted + 55
+  }
+}
