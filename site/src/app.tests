@@ -1,6 +1,8 @@
 import shading { Vec2, vec2 }
 import test_tabs { css, open_tab, wait }
-import ./looking { brightness, color_of, is_blue, is_brown, is_green, look, open_stream }
+import ./looking {
+  brightness, color_of, is_blue, is_brown, is_gold, is_green, look, open_stream, shows, skip,
+}
 import ./stream/channel
 import ./stream/world { World }
 
@@ -55,14 +57,30 @@ test "grown nymphs are drawn where they are, and a drifting one has a bright str
   (tab, stream) = (open_stream(), World.new(session.seed))
   look(tab)
 
-  // A nymph is only two pixels wide here, and ripples shift it, so a few are missed.
   grown = stream.mayflies.insects.filter(
     one => one.life.stage == :clinging and one.life.energy > 4000
-  )[..40]
-  expect grown.count(one => is_brown(color_of(tab, one.body.at))) >= 30
+  )[..12]
+  expect grown.all(one => shows(tab, one.body.at, is_brown))
 
   adrift = stream.mayflies.insects.filter(
     one => one.life.stage == :drifting and one.body.seconds_in_stage > 0.5
   )
   expect adrift.size > 2 and adrift.all(one => color_of(tab, one.body.at).b > 130)
+}
+
+test "the evening brings a golden hatch, and the night is dark with its eggs shining" {
+  set_time_limit(3m)
+  tab = open_stream()
+  var stream = World.new(session.seed)
+  skip(tab, edit stream, 21)
+  look(tab)
+  flying = stream.mayflies.insects.filter(one => one.body.height > 0.5 and one.body.at.x > 3)[..10]
+  expect flying.all(one => shows(tab, one.body.at, is_gold))
+
+  mossy = brightness(color_of(tab, vec2(80, 36)))
+  skip(tab, edit stream, 16)
+  look(tab)
+  expect 5 < brightness(color_of(tab, vec2(80, 36))) < mossy
+  eggs = stream.mayflies.insects.filter(one => one.life.stage == :egg)[..10]
+  expect eggs.all(egg => shows(tab, egg.body.at, color => brightness(color) > 130))
 }

@@ -4,6 +4,7 @@ import gpu
 import graphics { Frame, RenderPass, Sampler, Texture }
 import shading { Camera2d, Rgb, black, transparent, vec2 }
 import /site/src/stream/world { World }
+import ./adults
 import ./ground
 import ./lens { Lens }
 import ./light { Light }
@@ -43,6 +44,7 @@ pub fn Painter.draw(edit self, canvas: HTMLCanvasElement, stream: World, view: L
     pass.camera = camera
     water.draw(edit pass, bed, ripples, lighting)
     nymphs.draw_streaks(edit pass, stream.mayflies.insects, lighting)
+    adults.draw(edit pass, stream.mayflies.insects, lighting)
   })
 
   frame.render_to_screen(black, (edit pass) => pass.fill(pixel => {
@@ -76,6 +78,7 @@ fn draw_bed(edit pass: RenderPass, stream: World, lighting: Light) {
   bed = stream.habitat.bed
   stones.draw(edit pass, bed.stones, gpu.Buffer.of(bed.film), lighting)
   nymphs.draw(edit pass, stream.mayflies.insects, lighting)
+  adults.draw_eggs(edit pass, stream.mayflies.insects, lighting)
 }
 
 // Lets bright colors fade gently toward white, as film does.
