@@ -52,7 +52,7 @@ test "the first picture has green stones with bright grazed patches, in blue wat
   expect tab.browser_messages() == []
 }
 
-test "grown nymphs are drawn where they are, and a drifting one has a bright streak" {
+test "grown nymphs are drawn where they are" {
   set_time_limit(2m)
   (tab, stream) = (open_stream(), World.new(session.seed))
   look(tab)
@@ -61,14 +61,9 @@ test "grown nymphs are drawn where they are, and a drifting one has a bright str
     one => one.life.stage == :clinging and one.life.energy > 4000
   )[..12]
   expect grown.all(one => shows(tab, one.body.at, is_brown))
-
-  adrift = stream.mayflies.insects.filter(
-    one => one.life.stage == :drifting and one.body.seconds_in_stage > 0.5
-  )
-  expect adrift.size > 2 and adrift.all(one => color_of(tab, one.body.at).b > 130)
 }
 
-test "the evening brings a golden hatch, and the night is dark with its eggs shining" {
+test "the evening brings a golden hatch, and the night is dark with its eggs and drifters shining" {
   set_time_limit(3m)
   tab = open_stream()
   var stream = World.new(session.seed)
@@ -83,4 +78,12 @@ test "the evening brings a golden hatch, and the night is dark with its eggs shi
   expect 5 < brightness(color_of(tab, vec2(80, 36))) < mossy
   eggs = stream.mayflies.insects.filter(one => one.life.stage == :egg)[..10]
   expect eggs.all(egg => shows(tab, egg.body.at, color => brightness(color) > 130))
+
+  // These have only just let go, so none of them can land while the picture is being taken.
+  adrift = stream.mayflies.insects.filter(
+    one => one.life.stage == :drifting
+      and 0.4 < one.body.seconds_in_stage < 1.1
+      and one.body.at.x < 155
+  )[..8]
+  expect adrift.all(one => shows(tab, one.body.at, color => color.b > 150))
 }

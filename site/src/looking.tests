@@ -15,6 +15,9 @@ pub fn open_stream() -> BrowserTab {
   tab.resize(width, height)
   tab.visit("/")
   tab.set_gpu_drawing(false)
+
+  // The world's clock starts at the first frame.
+  wait(17ms)
   tab
 }
 

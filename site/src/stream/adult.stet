@@ -21,6 +21,7 @@ pub fn try_to_emerge(edit colony: Mayflies, index: Size, edit insect: Body, edit
   if not around.time.is_evening() or not chance.happens(edit around.rng, 0.07) { return }
 
   colony.undergo(index, :emerge)
+  around.splash(insect.at, 2.2)
   nursery = choose_nursery(insect.at.x - insect.drifted - extra_distance, edit around)
   insect = Body { ..insect, nursery, stone: none, seconds_in_stage: 0 }
 }

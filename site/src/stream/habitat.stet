@@ -3,13 +3,28 @@ import random { Rng }
 import shading { Vec2 }
 import /site/src/rules/risk { Level, Senses }
 import ./bed { Bed }
+import ./body { Mayflies }
 import ./current { Current }
 import ./daylight { Time }
+import ./trout { Shoal }
 
 // The film grows in jumps of this many seconds, which are too small to see.
 const growth_interval: F32 = 0.25
 
-pub data Habitat { time: Time, bed: Bed, current: Current, rng: Rng, until_growth: F32 = 0 }
+// A ring that spreads on the surface, where something has broken it.
+pub data Splash { at: Vec2, radius: F32, age: F32 = 0 }
+
+pub const splash_seconds: F32 = 1.4
+
+pub data Habitat {
+  time: Time,
+  bed: Bed,
+  current: Current,
+  shoal: Shoal = Shoal.new(0),
+  splashes: List<Splash> = [],
+  rng: Rng,
+  until_growth: F32 = 0,
+}
 
 pub fn Habitat.new(seed: Int, time: Time) -> Habitat {
   var rng = random.new(seed)
@@ -17,9 +32,26 @@ pub fn Habitat.new(seed: Int, time: Time) -> Habitat {
   Habitat { time, current: Current.new(stones.stones), bed: stones, rng }
 }
 
-pub fn Habitat.step(edit self, seconds: F32) {
+pub fn Habitat.step(edit self, edit colony: Mayflies, seconds: F32) {
   @time.pass(seconds)
   @current.settle()
+  for bite in @shoal.step(edit colony, @time.light(), edit @rng, seconds) { @splash(bite, 4) }
+  @spread_splashes(seconds)
+  @grow_film(seconds)
+}
+
+pub fn Habitat.splash(edit self, at: Vec2, radius: F32) { @splashes.push(Splash { at, radius }) }
+
+fn Habitat.spread_splashes(edit self, seconds: F32) {
+  for edit ring in @splashes {
+    ring.age += seconds
+    ring.at += @current.at(ring.at) * (seconds * 0.35)
+  }
+
+  @splashes.retain(ring => ring.age < splash_seconds)
+}
+
+fn Habitat.grow_film(edit self, seconds: F32) {
   @until_growth -= seconds
   if @until_growth <= 0 {
     @until_growth += growth_interval
@@ -33,7 +65,7 @@ pub fn level(amount: F32) -> Level { (amount * 100).round().to_int_clamped(0, 10
 pub fn Habitat.senses(self, at: Vec2, caution: F32) -> Senses {
   Senses {
     light: level(@time.light()),
-    fish: 0,
+    fish: level(@shoal.smell(at)),
     current: level(@current.at(at).length() / 15),
     caution: level(caution),
   }

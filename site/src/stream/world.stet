@@ -8,8 +8,10 @@ import ./channel
 import ./daylight { Time }
 import ./habitat { Habitat }
 import ./nymph
+import ./trout { TroutCount }
 
 const founders = 560
+pub const usual_trout = 3
 
 pub type World {
   pub readonly habitat: Habitat,
@@ -20,10 +22,13 @@ pub type World {
 // The world begins a few hours before anyone sees it, so that the stones are already grazed.
 pub fn World.new(seed: Int) -> World {
   var world = World { habitat: Habitat.new(seed, Time { day: 1, hour: 10 }) }
+  world.set_trout(usual_trout)
   while world.mayflies.insects.size < founders { world.add_crowd(20) }
   while world.habitat.time.hour < 14 { world.step(0.125) }
   world
 }
+
+pub fn World.set_trout(edit self, count: TroutCount) { @habitat.shoal.wanted = count }
 
 // Puts nymphs of all sizes close together on one stone, which is more likely to be upstream.
 fn World.add_crowd(edit self, count: Int) {
@@ -40,7 +45,7 @@ fn World.add_crowd(edit self, count: Int) {
 
 pub fn World.step(edit self, seconds: F32) {
   @seconds += seconds
-  @habitat.step(seconds)
+  @habitat.step(edit @mayflies, seconds)
 
   // Removing an insect moves the last one into its place, so this goes from last to first.
   for index in reverse 0..@mayflies.insects.size {
