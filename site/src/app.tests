@@ -1,12 +1,22 @@
 import shading { Vec2, vec2 }
 import test_tabs { css, open_tab, wait }
 import ./looking {
-  brightness, color_of, is_blue, is_brown, is_gold, is_green, look, open_stream, shows, skip,
+  brightness, color_of, is_blue, is_brown, is_gold, is_green, look, open_stream, shows,
+  shows_dipper, skip,
 }
 import ./stream/channel
+import ./stream/trout { Trout }
 import ./stream/world { World }
 
 with test_tabs
+
+fn flank_of(fish: Trout) -> Vec2 {
+  fish.at + vec2(-0.3, 0.07).rotate(shading.direction(fish.angle)) * fish.length
+}
+
+fn is_clear_of_trout(stream: World, at: Vec2) -> Bool {
+  stream.habitat.shoal.fish.all(fish => (flank_of(fish) - at).length() > 12)
+}
 
 // A place on each stone that has one, where the film is within this range and no nymph is in the
 // way.
@@ -20,6 +30,7 @@ fn film_patches(stream: World, low: F32, high: F32) -> List<Vec2> {
       stone.outwardness(at) < 0.6
         and 20 < at.x < 140
         and around.all(step => low <= bed.film_at(index, at + step) <= high)
+        and is_clear_of_trout(stream, at)
         and stream.mayflies.insects.all(mayfly => (mayfly.body.at - at).length() > 1)
     })
 
@@ -46,21 +57,30 @@ test "the first picture has green stones with bright grazed patches, in blue wat
 
   gaps = List
     .filled_by(24, k => channel.place(F32(k) * 5 + 20, 0))
-    .filter(at => stream.habitat.bed.stones.all(stone => stone.outwardness(at) > 1.2))
+    .filter(
+      at => stream.habitat.bed.stones.all(stone => stone.outwardness(at) > 1.2)
+        and is_clear_of_trout(stream, at)
+    )
   expect gaps.size > 3 and gaps.all(at => is_blue(color_of(tab, at)))
   expect is_green(color_of(tab, vec2(80, 40)))
   expect tab.browser_messages() == []
 }
 
-test "grown nymphs are drawn where they are" {
+test "grown nymphs and trout are drawn where they are" {
   set_time_limit(2m)
   (tab, stream) = (open_stream(), World.new(session.seed))
   look(tab)
 
   grown = stream.mayflies.insects.filter(
-    one => one.life.stage == :clinging and one.life.energy > 4000
+    one => one.life.stage == :clinging
+      and one.life.energy > 4000
+      and is_clear_of_trout(stream, one.body.at)
   )[..12]
   expect grown.all(one => shows(tab, one.body.at, is_brown))
+
+  trout = stream.habitat.shoal.fish
+  expect trout.size == 3
+    and trout.all(fish => shows(tab, flank_of(fish), color => color.r > color.g + 10))
 }
 
 test "the evening brings a golden hatch, and the night is dark with its eggs and drifters shining" {
@@ -86,4 +106,11 @@ test "the evening brings a golden hatch, and the night is dark with its eggs and
       and one.body.at.x < 155
   )[..8]
   expect adrift.all(one => shows(tab, one.body.at, color => color.b > 150))
+}
+
+test "the dipper starts on the bank, with a dark back and a white bib" {
+  set_time_limit(2m)
+  (tab, stream) = (open_stream(), World.new(session.seed))
+  look(tab)
+  expect shows_dipper(tab, stream.habitat.dipper)
 }

@@ -3,6 +3,7 @@ import shading { Vec2, vec2 }
 import test_tabs { BrowserTab, TestColor, css, open_blank_tab, wait }
 import ./picture/lens { Lens }
 import ./session
+import ./stream/dipper { Dipper }
 import ./stream/world { World }
 
 pub const width = 960
@@ -55,6 +56,12 @@ pub fn shows(tab: BrowserTab, place: Vec2, is_right: fn(TestColor) -> Bool) -> B
   }
 
   false
+}
+
+pub fn shows_dipper(tab: BrowserTab, bird: Dipper) -> Bool {
+  bib = bird.at + vec2(2, 1.5).rotate(bird.heading)
+  back = color_of(tab, bird.at - bird.heading)
+  brightness(back) < 110 and back.b >= back.g and shows(tab, bib, color => brightness(color) > 200)
 }
 
 pub fn brightness(color: TestColor) -> Int { (color.r + color.g + color.b) / 3 }

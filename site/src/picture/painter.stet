@@ -5,6 +5,8 @@ import graphics { Frame, RenderPass, Sampler, Texture }
 import shading { Camera2d, Rgb, black, transparent, vec2 }
 import /site/src/stream/world { World }
 import ./adults
+import ./bird
+import ./fish
 import ./ground
 import ./lens { Lens }
 import ./light { Light }
@@ -43,6 +45,7 @@ pub fn Painter.draw(edit self, canvas: HTMLCanvasElement, stream: World, view: L
   scene = frame.render_to_texture(width, height, transparent, (edit pass) => {
     pass.camera = camera
     water.draw(edit pass, bed, ripples, lighting)
+    water.draw_splashes(edit pass, stream.habitat.splashes, lighting)
     nymphs.draw_streaks(edit pass, stream.mayflies.insects, lighting)
     adults.draw(edit pass, stream.mayflies.insects, lighting)
   })
@@ -79,6 +82,8 @@ fn draw_bed(edit pass: RenderPass, stream: World, lighting: Light) {
   stones.draw(edit pass, bed.stones, gpu.Buffer.of(bed.film), lighting)
   nymphs.draw(edit pass, stream.mayflies.insects, lighting)
   adults.draw_eggs(edit pass, stream.mayflies.insects, lighting)
+  bird.draw(edit pass, stream.habitat.dipper, lighting)
+  fish.draw(edit pass, stream.habitat.shoal.fish, lighting)
 }
 
 // Lets bright colors fade gently toward white, as film does.

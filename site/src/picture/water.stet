@@ -1,9 +1,10 @@
 // The surface of the water: its ripples and foam, and the net of light that it casts on the bed.
 import gpu
 import graphics { Fragment, Frame, RenderPass, Texture }
-import shading { Camera2d, Rgb, Rgba, Vec2, noise, rgb, rgba, saturate, smoothstep, vec2 }
+import shading { Camera2d, Quad, Rgb, Rgba, Vec2, noise, rgb, rgba, saturate, smoothstep, vec2 }
 import /site/src/stream/channel
 import /site/src/stream/current { Current, columns, rows }
+import /site/src/stream/habitat { Splash, splash_seconds }
 import ./ground
 import ./light { Light }
 
@@ -102,4 +103,18 @@ pub fn draw(edit pass: RenderPass, bed: Texture, ripples: Texture, light: Light)
     white = (light.sky + sun * 0.75) * rgb(0.85, 0.95, 1)
     (lit + mirrored * depth).mix(white, max(ripple.a * depth * 0.9, lapping))
   })
+}
+
+pub fn draw_splashes(edit pass: RenderPass, splashes: [Splash], light: Light) {
+  pass.draw_quads(
+    gpu.Buffer.of(splashes),
+    :add,
+    ring => Quad.square(ring.at, ring.radius),
+    (pixel, ring) => {
+      spent = saturate(ring.age / splash_seconds)
+      behind = ring.radius * spent.sqrt() - (pixel.position_2d() - ring.at).length()
+      crests = saturate((behind * 6).sin()) * smoothstep(2.6, 0, behind) * shading.step(0, behind)
+      (light.sky + light.sun * 0.6).with_alpha(crests * (1 - spent).powi(2) * 0.55)
+    },
+  )
 }

@@ -12,7 +12,7 @@ pub fn Senses.risk(self) -> Level {
   // No drift seems safe, so a nymph that is barely hungry stays where it is.
   claim result >= 25
 
-  min(25 + @current / 6 + @caution / 2 + @fish / 12 + @fish * @light / 160, 100)
+  min(25 + @current / 6 + @caution / 2 + @fish / 12 + @fish * @light / 200, 100)
 }
 
 pub proof fn darkness_is_never_riskier(senses: Senses, dimmer: Level) {

@@ -1,6 +1,6 @@
-test "among trout, noon seems twice as risky as midnight" {
+test "among trout, noon seems nearly twice as risky as midnight" {
   noon = Senses { light: 100, fish: 80, current: 30, caution: 20 }
-  expect noon.risk() == 96
+  expect noon.risk() == 86
   expect Senses { ..noon, light: 0 }.risk() == 46
 }
 

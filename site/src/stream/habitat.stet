@@ -6,6 +6,7 @@ import ./bed { Bed }
 import ./body { Mayflies }
 import ./current { Current }
 import ./daylight { Time }
+import ./dipper { Dipper }
 import ./trout { Shoal }
 
 // The film grows in jumps of this many seconds, which are too small to see.
@@ -21,6 +22,7 @@ pub data Habitat {
   bed: Bed,
   current: Current,
   shoal: Shoal = Shoal.new(0),
+  dipper: Dipper = Dipper.new(),
   splashes: List<Splash> = [],
   rng: Rng,
   until_growth: F32 = 0,
@@ -36,8 +38,15 @@ pub fn Habitat.step(edit self, edit colony: Mayflies, seconds: F32) {
   @time.pass(seconds)
   @current.settle()
   for bite in @shoal.step(edit colony, @time.light(), edit @rng, seconds) { @splash(bite, 4) }
+  @move_dipper(edit colony, seconds)
   @spread_splashes(seconds)
   @grow_film(seconds)
+}
+
+fn Habitat.move_dipper(edit self, edit colony: Mayflies, seconds: F32) {
+  was_under = @dipper.depth() > 0.8
+  @dipper.step(edit colony, @time, edit @rng, seconds)
+  if was_under != (@dipper.depth() > 0.8) { @splash(@dipper.at, 8) }
 }
 
 pub fn Habitat.splash(edit self, at: Vec2, radius: F32) { @splashes.push(Splash { at, radius }) }

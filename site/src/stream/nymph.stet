@@ -9,6 +9,7 @@ import ./habitat { Habitat, level }
 
 const grazing_speed: F32 = 0.22
 const searching_speed: F32 = 0.8
+const scuttling_speed: F32 = 1.6
 
 // A nymph tumbles for at least this long before it can grip anything.
 const tumbling_seconds: F32 = 1.3
@@ -38,6 +39,7 @@ pub fn graze_and_choose(
   meal: Meal = if nymph.stone is some(on) { around.bed.graze(on, nymph.at) } else { 0 }
   colony.undergo(index, :graze(meal))
 
+  nymph.alarm = max(nymph.alarm - beat_seconds / 3, around.dipper.menace(nymph.at))
   nymph.tiredness = max(nymph.tiredness - beat_seconds / 9, 0)
   risk = around.senses(nymph.at, nymph.timidity * 0.5 + nymph.tiredness).risk()
   colony.undergo(index, :weigh(alarm: level(nymph.alarm), risk: risk))
@@ -50,6 +52,12 @@ pub fn graze_and_choose(
 }
 
 fn choose_way(nymph: Body, meal: Meal, edit around: Habitat) -> Vec2 {
+  // One that's frightened, but not enough to let go, can only scuttle away.
+  if around.dipper.menace(nymph.at) > 0.3 {
+    away = (nymph.at - around.dipper.at).normalize_or_zero()
+    return (channel.confine(nymph.at + away, 1) - nymph.at).normalize_or_zero() * scuttling_speed
+  }
+
   wandering = nymph.heading.rotate(direction(chance.between(edit around.rng, -0.35, 0.35)))
   on = nymph.stone else return toward_a_stone(nymph, around.bed) * searching_speed
   way = toward_thicker_film(nymph.at, wandering, on, around.bed)

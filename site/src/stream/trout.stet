@@ -82,7 +82,7 @@ fn Shoal.come_and_go(edit self, edit rng: Rng) {
     @fish.push(Trout {
       at,
       station: new_station(edit rng),
-      length: chance.between(edit rng, 10.5, 14),
+      length: chance.between(edit rng, 12, 15.5),
     })
   } else if @fish.size > @wanted and @fish[@fish.size - 1].at.x > channel.length + 35 {
     _ = @fish.pop()

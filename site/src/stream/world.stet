@@ -1,4 +1,5 @@
 // The whole stream, and one step of its time. Nothing in this folder needs a GPU.
+import shading { Vec2 }
 import /site/src/rules/colony { Fate }
 import /site/src/rules/life { energy_for_wings }
 import ./adult
@@ -29,6 +30,8 @@ pub fn World.new(seed: Int) -> World {
 }
 
 pub fn World.set_trout(edit self, count: TroutCount) { @habitat.shoal.wanted = count }
+
+pub fn World.lead_dipper(edit self, to: Vec2) { @habitat.dipper.lead(to) }
 
 // Puts nymphs of all sizes close together on one stone, which is more likely to be upstream.
 fn World.add_crowd(edit self, count: Int) {

@@ -1,11 +1,17 @@
-import shading { Vec2, vec2 }
+import shading { vec2 }
 import /site/src/rules/life { Stage }
+import ./dipper
 
 pub fn run_for(edit world: World, seconds: F32) {
   for _ in 0..(seconds * 16).to_int_clamped() { world.step(0.0625) }
 }
 
-fn empty_world(hour: F32) -> World { World { habitat: Habitat.new(7, Time { day: 1, hour }) } }
+// It has no mayflies or trout, and the dipper keeps to its rock unless it's led off.
+fn empty_world(hour: F32) -> World {
+  var world = World { habitat: Habitat.new(7, Time { day: 1, hour }) }
+  world.habitat.dipper.obeying = 1e6
+  world
+}
 
 fn add_nymphs(edit world: World, count: Int, energy: Size, at: Vec2) {
   for _ in 0..count {
@@ -133,4 +139,40 @@ test "trout leave when they're sent away, and take their smell with them" {
   world.set_trout(0)
   run_for(edit world, 14)
   expect world.habitat.shoal.fish.is_empty() and world.habitat.senses(vec2(80, 0), 0).fish == 0
+}
+
+// Returns how many of a well-fed crowd let go when the dipper is led to them, and how many it eats.
+fn dipper_visit(trout: TroutCount, hour: F32) -> (Int, Int) {
+  var world = world_with_trout(trout, hour)
+  crowd = center_of(world, upper_stone(world))
+  add_nymphs(edit world, 40, 1000, crowd)
+  world.lead_dipper(crowd)
+  var fled = Set<Int>()
+  for _ in 0..80 {
+    world.step(0.0625)
+    for one in world.mayflies.insects {
+      if one.life.stage == :drifting and one.life.scales.alarm > one.life.scales.risk {
+        fled.add(one.id)
+      }
+    }
+  }
+
+  (fled.size, world.mayflies.eaten)
+}
+
+test "a crowd escapes the dipper in the dark, but loses more to it in daylight among trout" {
+  (fled_by_night, eaten_by_night) = dipper_visit(6, 23)
+  (fled_by_day, eaten_by_day) = dipper_visit(6, 12)
+  expect fled_by_night + eaten_by_night >= 40
+  expect 0 < fled_by_day < fled_by_night and eaten_by_day > eaten_by_night
+}
+
+test "the dipper stays in the stream wherever it's led, and later goes back to its rock" {
+  var world = empty_world(22)
+  world.lead_dipper(vec2(60, 500))
+  run_for(edit world, 6)
+  expect (world.habitat.dipper.at - channel.place(60, 1)).length() < 1.5
+  run_for(edit world, 14)
+  expect (world.habitat.dipper.at - dipper.perch()).length() < 1
+  expect world.habitat.dipper.menace(channel.place(78, -0.95)) == 0
 }
