@@ -1,7 +1,7 @@
 import shading { Vec2, vec2 }
 import test_tabs { css, open_tab, wait }
 import ./looking {
-  brightness, color_of, is_blue, is_brown, is_gold, is_green, look, open_stream, shows,
+  brightness, color_of, is_blue, is_brown, is_gold, is_green, look, open_stream, point_at, shows,
   shows_dipper, skip,
 }
 import ./stream/channel
@@ -16,6 +16,16 @@ fn flank_of(fish: Trout) -> Vec2 {
 
 fn is_clear_of_trout(stream: World, at: Vec2) -> Bool {
   stream.habitat.shoal.fish.all(fish => (flank_of(fish) - at).length() > 12)
+}
+
+// Places down the middle of the stream that have no stone or trout.
+fn open_water(stream: World) -> List<Vec2> {
+  List
+    .filled_by(24, k => channel.place(F32(k) * 5 + 20, 0))
+    .filter(
+      at => stream.habitat.bed.stones.all(stone => stone.outwardness(at) > 1.2)
+        and is_clear_of_trout(stream, at)
+    )
 }
 
 // A place on each stone that has one, where the film is within this range and no nymph is in the
@@ -55,12 +65,7 @@ test "the first picture has green stones with bright grazed patches, in blue wat
   expect thick.size > 10 and thick.all(at => is_green(color_of(tab, at)))
   expect bare.size > 3 and bare.all(at => brightness(color_of(tab, at)) > 150)
 
-  gaps = List
-    .filled_by(24, k => channel.place(F32(k) * 5 + 20, 0))
-    .filter(
-      at => stream.habitat.bed.stones.all(stone => stone.outwardness(at) > 1.2)
-        and is_clear_of_trout(stream, at)
-    )
+  gaps = open_water(stream)
   expect gaps.size > 3 and gaps.all(at => is_blue(color_of(tab, at)))
   expect is_green(color_of(tab, vec2(80, 40)))
   expect tab.browser_messages() == []
@@ -113,4 +118,32 @@ test "the dipper starts on the bank, with a dark back and a white bib" {
   (tab, stream) = (open_stream(), World.new(session.seed))
   look(tab)
   expect shows_dipper(tab, stream.habitat.dipper)
+}
+
+test "a tap calls the dipper to that place" {
+  set_time_limit(2m)
+  (tab, goal) = (open_stream(), channel.place(50, 0))
+  var stream = World.new(session.seed)
+  point_at(tab, goal)
+  tab.pointer_down()
+  tab.pointer_up()
+  stream.tap(goal)
+  skip(tab, edit stream, 4)
+  look(tab)
+  expect (stream.habitat.dipper.at - goal).length() < 1 and shows_dipper(tab, stream.habitat.dipper)
+}
+
+test "a dragged stone follows the pointer, and leaves open water behind" {
+  set_time_limit(2m)
+  tab = open_stream()
+  var stream = World.new(session.seed)
+  from = film_patches(stream, 0.8, 1).first_where(at => channel.from_bank(at) > 12)
+    else panic("no stone")
+  to = open_water(stream).first_where(at => (at - from).length() > 30) else panic("no gap")
+  point_at(tab, from)
+  tab.pointer_down()
+  point_at(tab, to)
+  wait(500ms)
+  look(tab)
+  expect shows(tab, to, is_green) and shows(tab, from, is_blue)
 }

@@ -44,6 +44,11 @@ pub fn in_window(place: Vec2) -> (F64, F64) {
   (F64(uv.x) * F64(width), F64(uv.y) * F64(height))
 }
 
+pub fn point_at(tab: BrowserTab, place: Vec2) {
+  (x, y) = in_window(place)
+  tab.point_at(css("canvas"), x, y)
+}
+
 pub fn color_of(tab: BrowserTab, place: Vec2) -> TestColor {
   (x, y) = in_window(place)
   tab.color_at(css("canvas"), x, y)

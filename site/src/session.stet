@@ -2,6 +2,8 @@
 import browser
 import gpu
 import graphics
+import shading { Vec2, vec2 }
+import extra/gestures
 import ./picture/lens { Lens }
 import ./picture/painter { Painter }
 import ./stream/world { World }
@@ -52,4 +54,62 @@ task play {
     @view.aspect = F32(max(canvas.width, 1)) / F32(max(canvas.height, 1))
     artist.draw(canvas, @stream, @view)
   }
+}
+
+// ## The pointer
+
+// A press isn't a drag until it has moved a little way.
+type Touch = idle | pressed(at: Vec2) | dragging
+
+var pointers = gestures.Pointers.new()
+var touch = Touch.idle
+
+pub var cursor: Literal = "pointer"
+
+fn place_of(event: PointerEvent) -> Vec2 {
+  @view.place_under(
+    vec2(F32(event.x / max(event.width, 1.0)), F32(event.y / max(event.height, 1.0)))
+  )
+}
+
+pub fn press(event: PointerEvent) {
+  if event.button != 0 { return }
+  @pointers.press(event)
+  @stream.end_drag()
+  @touch = if @pointers.count() == 1 { :pressed(place_of(event)) } else { :idle }
+}
+
+pub fn move(event: PointerEvent) {
+  if @pointers.move(event) is not none {
+    if @touch is :pressed(at) {
+      @stream.begin_drag(at)
+      @touch = :dragging
+    }
+
+    if @touch is :dragging { @stream.drag(place_of(event)) }
+  }
+
+  @cursor = if @stream.habitat.bed.held is not none {
+    "grabbing"
+  } else if @stream.stone_to_lift(place_of(event)) is not none {
+    "grab"
+  } else {
+    "pointer"
+  }
+}
+
+pub fn lift(event: PointerEvent) {
+  if @pointers.lift(event) { @stream.tap(place_of(event)) }
+  let_go()
+}
+
+pub fn cancel(event: PointerEvent) {
+  @pointers.cancel(event)
+  let_go()
+}
+
+fn let_go() {
+  @stream.end_drag()
+  @touch = :idle
+  @cursor = "pointer"
 }

@@ -79,11 +79,20 @@ fn Painter.ground(edit self, width: Int, height: Int, camera: Camera2d) -> Textu
 // These are drawn in their own colors, and lit when the water is drawn over them.
 fn draw_bed(edit pass: RenderPass, stream: World, lighting: Light) {
   bed = stream.habitat.bed
-  stones.draw(edit pass, bed.stones, gpu.Buffer.of(bed.film), lighting)
+  film = gpu.Buffer.of(bed.film)
+  stones.draw(edit pass, bed.stones, film, lighting, height: 0.22)
   nymphs.draw(edit pass, stream.mayflies.insects, lighting)
   adults.draw_eggs(edit pass, stream.mayflies.insects, lighting)
   bird.draw(edit pass, stream.habitat.dipper, lighting)
   fish.draw(edit pass, stream.habitat.shoal.fish, lighting)
+
+  // A lifted stone is drawn again over everything else, with whatever is riding on it.
+  if bed.held is some(held) {
+    riders = stream.mayflies.insects.filter(one => one.body.stone == held.index)
+    stones.draw(edit pass, [bed.stones[held.index]], film, lighting, height: 0.6)
+    nymphs.draw(edit pass, riders, lighting)
+    adults.draw_eggs(edit pass, riders, lighting)
+  }
 }
 
 // Lets bright colors fade gently toward white, as film does.

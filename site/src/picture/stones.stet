@@ -7,9 +7,15 @@ import ./ground
 import ./light { Light, relief, shadow_fall }
 import ./patterns { mottle }
 
-pub fn draw(edit pass: RenderPass, stones: [Stone], film: gpu.Buffer<F32>, light: Light) {
+pub fn draw(
+  edit pass: RenderPass,
+  stones: [Stone],
+  film: gpu.Buffer<F32>,
+  light: Light,
+  height: F32,
+) {
   items = gpu.Buffer.of(stones)
-  draw_shadows(edit pass, items, 0.22)
+  draw_shadows(edit pass, items, height)
   pass.draw_quads(
     items,
     :alpha,

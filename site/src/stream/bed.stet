@@ -13,43 +13,59 @@ const cell_energy: F32 = 200
 
 // Each cell of film runs from 0, which is bare rock, to 1. The film belongs to its stone, and goes
 // wherever that's moved.
-pub type Bed { pub readonly stones: List<Stone>, pub readonly film: List<F32> }
+pub type Bed {
+  pub readonly stones: List<Stone>,
+  pub readonly film: List<F32>,
+  pub readonly held: Held? = none,
+  jostling_seconds: F32 = 0,
+}
+
+// A stone that the viewer has lifted. `grip` is the point that it's held by, from its center.
+pub data Held { index: Size, grip: Vec2, hand: Vec2 }
 
 // The largest stones are placed first, while there's still room for them.
 pub fn Bed.new(edit rng: Rng) -> Bed {
   var bed = Bed { stones: [], film: [] }
   for k in 0..stone_count {
     radius = 2.5 + 5.2 * (1 - F32(k) / F32(stone_count)).pow(1.8)
-    if bed.find_room(edit rng, radius) is some(center) { bed.add_stone(edit rng, center, radius) }
+    shape = Stone.new(edit rng, Vec2.zero(), radius, i32(bed.film.size))
+    if bed.find_room(edit rng, shape) is some(placed) { bed.add_stone(placed) }
   }
 
   bed
 }
 
-fn Bed.find_room(self, edit rng: Rng, radius: F32) -> Vec2? {
+fn Bed.find_room(self, edit rng: Rng, shape: Stone) -> Stone? {
   for _ in 0..300 {
     x = chance.between(edit rng, 0, channel.length)
-    at = channel.confine(channel.place(x, chance.between(edit rng, -1, 1)), radius)
-    if @stones.all(other => (other.center - at).length() > (other.radius + radius) * 1.13) {
-      return at
-    }
+    center = channel.confine(channel.place(x, chance.between(edit rng, -1, 1)), shape.radius)
+    placed = Stone { ..shape, center }
+    if @stones.all(other => placed.gap_to(other) > 0.9) { return placed }
   }
 
   none
 }
 
-fn Bed.add_stone(edit self, edit rng: Rng, center: Vec2, radius: F32) {
-  added = Stone.new(edit rng, center, radius, i32(@film.size))
+fn Bed.add_stone(edit self, added: Stone) {
   for row in 0..added.side {
     for column in 0..added.side {
-      @film.push(saturate(0.62 + noise(center + vec2(F32(column), F32(row)) * 0.2) * 0.5))
+      @film.push(saturate(0.62 + noise(added.center + vec2(F32(column), F32(row)) * 0.2) * 0.5))
     }
   }
 
   @stones.push(added)
 }
 
-pub fn Bed.stone_at(self, at: Vec2) -> Size? { @stones.find_where(stone => stone.covers(at)) }
+pub fn Bed.is_held(self, index: Size?) -> Bool { @held is some(held) and index == held.index }
+
+// A stone that's been lifted is out of reach.
+pub fn Bed.stone_at(self, at: Vec2) -> Size? {
+  for index, one in @stones {
+    if one.covers(at) and not @is_held(index) { return index }
+  }
+
+  none
+}
 
 // How thick the film is at a place, which is 0 if that's off this stone.
 pub fn Bed.film_at(self, index: Size, at: Vec2) -> F32 {
@@ -70,4 +86,58 @@ pub fn Bed.graze(edit self, index: Size, at: Vec2) -> Meal {
 pub fn Bed.grow(edit self, seconds_of_light: F32) {
   rate = seconds_of_light * 0.04
   for edit thickness in @film { thickness += (0.09 + thickness) * (1 - thickness) * rate }
+}
+
+// ## Moving stones
+
+pub fn Bed.lift(edit self, index: Size, hand: Vec2) {
+  @held = Held { index, grip: hand - @stones[index].center, hand }
+}
+
+pub fn Bed.carry(edit self, hand: Vec2) {
+  if edit @held is some(held) { held.hand = hand }
+}
+
+// Returns the stone that was put down, if one was being held.
+pub fn Bed.put_down(edit self) -> Stone? {
+  held = try @held.take()
+  @jostling_seconds = 3
+  @stones[held.index]
+}
+
+pub fn Bed.is_moving(self) -> Bool { @held is not none or @jostling_seconds > 0 }
+
+// Moves the held stone toward the hand, and pushes apart any others that overlap. Returns how far
+// each stone has moved.
+pub fn Bed.shift(edit self, seconds: F32) -> List<Vec2> {
+  @jostling_seconds = max(@jostling_seconds - seconds, 0)
+  pulls = List.filled_by(@stones.size, index => @pull_on(index))
+  var shifts = List<Vec2>()
+  for index, pull in pulls {
+    edit one = @stones[index]
+    moved = channel.confine(one.center + pull * min(seconds * 20, 1), one.radius)
+    shifts.push(moved - one.center)
+    one.center = moved
+  }
+
+  shifts
+}
+
+// A small stone gives way to a large one.
+fn Bed.pull_on(self, index: Size) -> Vec2 {
+  one = @stones[index]
+  if @held is some(held) and held.index == index { return held.hand - held.grip - one.center }
+
+  var push = Vec2.zero()
+  for other_index, other in @stones {
+    away = one.center - other.center
+    is_far = away.length() > (one.radius + other.radius) * stone.widest
+    if is_far or other_index == index or @is_held(other_index) { continue }
+
+    // Two stones that are exactly on top of each other still have to part.
+    way = away.normalize() else vec2(if index < other_index { -1 } else { 1 }, 0)
+    push += way * (max(-one.gap_to(other), 0) * other.radius / (one.radius + other.radius))
+  }
+
+  push
 }

@@ -35,7 +35,8 @@ pub fn graze_and_choose(
   edit nymph: Body,
   edit around: Habitat,
 ) {
-  nymph.stone = around.bed.stone_at(nymph.at)
+  is_lifted = around.bed.is_held(nymph.stone)
+  if not is_lifted { nymph.stone = around.bed.stone_at(nymph.at) }
   meal: Meal = if nymph.stone is some(on) { around.bed.graze(on, nymph.at) } else { 0 }
   colony.undergo(index, :graze(meal))
 
@@ -47,7 +48,7 @@ pub fn graze_and_choose(
     nymph.stone = none
     nymph.seconds_in_stage = 0
   } else {
-    nymph.velocity = choose_way(nymph, meal, edit around)
+    nymph.velocity = if is_lifted { Vec2.zero() } else { choose_way(nymph, meal, edit around) }
   }
 }
 

@@ -66,3 +66,10 @@ pub fn Stone.cell(self, point: Vec2) -> i32 {
   row = i32(min(point.y, last).to_int_clamped(0, 127))
   @first_cell +% row *% @side +% column
 }
+
+// How far two stones are from touching, along the line between their centers.
+pub fn Stone.gap_to(self, other: Stone) -> F32 {
+  offset = other.center - @center
+  toward = offset.normalize_or_zero()
+  offset.length() - @reach(toward) - other.reach(toward * -1)
+}

@@ -9,6 +9,7 @@ import ./channel
 import ./daylight { Time }
 import ./habitat { Habitat }
 import ./nymph
+import ./stone { Stone }
 import ./trout { TroutCount }
 
 const founders = 560
@@ -29,10 +30,6 @@ pub fn World.new(seed: Int) -> World {
   world
 }
 
-pub fn World.set_trout(edit self, count: TroutCount) { @habitat.shoal.wanted = count }
-
-pub fn World.lead_dipper(edit self, to: Vec2) { @habitat.dipper.lead(to) }
-
 // Puts nymphs of all sizes close together on one stone, which is more likely to be upstream.
 fn World.add_crowd(edit self, count: Int) {
   edit rng = @habitat.rng
@@ -49,11 +46,24 @@ fn World.add_crowd(edit self, count: Int) {
 pub fn World.step(edit self, seconds: F32) {
   @seconds += seconds
   @habitat.step(edit @mayflies, seconds)
+  if @habitat.bed.is_moving() { @shift_stones(seconds) }
 
   // Removing an insect moves the last one into its place, so this goes from last to first.
   for index in reverse 0..@mayflies.insects.size {
     @step_mayfly(index, seconds)
     if @fate_of(index) is some(fate) { @mayflies.remove(index, fate) }
+  }
+}
+
+// Whatever is on a stone goes with it.
+fn World.shift_stones(edit self, seconds: F32) {
+  shifts = @habitat.bed.shift(seconds)
+  @habitat.current.reroute(@habitat.bed.stones)
+  for index in 0..@mayflies.insects.size {
+    rider = @mayflies.insects[index].body
+    if rider.stone is some(on) {
+      @mayflies.set_body(index, Body { ..rider, at: rider.at + shifts[on] })
+    }
   }
 }
 
@@ -96,4 +106,45 @@ fn World.fate_of(self, index: Size) -> Fate? {
   if mayfly.life.stage == :drifting and mayfly.body.at.x > channel.length { return :washed_out }
   is_worn_out = mayfly.life.stage == :winged and mayfly.body.seconds_in_stage > adult.longest_flight
   if mayfly.life.is_over() or is_worn_out { :finished } else { none }
+}
+
+// ## What the viewer can do
+
+pub fn World.set_trout(edit self, count: TroutCount) { @habitat.shoal.wanted = count }
+
+pub fn World.lead_dipper(edit self, to: Vec2) { @habitat.dipper.lead(to) }
+
+pub fn World.tap(edit self, at: Vec2) {
+  @lead_dipper(at)
+  @habitat.splash(@habitat.dipper.goal, 3)
+}
+
+// A drag that begins on the dipper leads it, even if it's standing on a stone.
+pub fn World.stone_to_lift(self, at: Vec2) -> Size? {
+  if (at - @habitat.dipper.at).length() < 3 { none } else { @habitat.bed.stone_at(at) }
+}
+
+pub fn World.begin_drag(edit self, at: Vec2) {
+  index = @stone_to_lift(at) else return
+  @habitat.bed.lift(index, at)
+  @disturb(@habitat.bed.stones[index], 0.6)
+}
+
+pub fn World.drag(edit self, to: Vec2) {
+  if @habitat.bed.held is none { @lead_dipper(to) } else { @habitat.bed.carry(to) }
+}
+
+pub fn World.end_drag(edit self) {
+  if @habitat.bed.put_down() is some(dropped) { @disturb(dropped, 0.7) }
+}
+
+// A jolt never shakes a nymph loose. It only alarms those nearby, and each then makes its choice.
+fn World.disturb(edit self, moved: Stone, alarm: F32) {
+  @habitat.splash(moved.center, moved.radius + 7)
+  for index in 0..@mayflies.insects.size {
+    nearby = @mayflies.insects[index].body
+    if moved.outwardness(nearby.at) < 1.2 {
+      @mayflies.set_body(index, Body { ..nearby, alarm: max(nearby.alarm, alarm) })
+    }
+  }
 }

@@ -176,3 +176,45 @@ test "the dipper stays in the stream wherever it's led, and later goes back to i
   expect (world.habitat.dipper.at - dipper.perch()).length() < 1
   expect world.habitat.dipper.menace(channel.place(78, -0.95)) == 0
 }
+
+fn drag_stone(edit world: World, stone: Size, to: Vec2) {
+  world.begin_drag(center_of(world, stone))
+  world.drag(to)
+  run_for(edit world, 1)
+  world.end_drag()
+  run_for(edit world, 3)
+}
+
+test "a stone takes its nymphs and its grazed patch with it, and shoulders others aside" {
+  var world = world_with_trout(6, 10)
+  moved = upper_stone(world)
+  add_nymphs(edit world, 12, 1000, center_of(world, moved))
+  run_for(edit world, 3)
+  target = channel.place(110, 0.1)
+  drag_stone(edit world, moved, target)
+
+  bed = world.habitat.bed
+  expect (center_of(world, moved) - target).length() < 6
+  expect world.mayflies.insects.count(one => bed.stone_at(one.body.at) == moved) == 12
+  expect bed.film_at(moved, center_of(world, moved)) < 0.3
+  for index, one in bed.stones {
+    expect bed.stones[..index].all(other => one.gap_to(other) > -0.1)
+  }
+}
+
+test "lifting a stone at night frightens its nymphs off it" {
+  var world = empty_world(23)
+  moved = upper_stone(world)
+  add_nymphs(edit world, 20, 1000, center_of(world, moved))
+  world.begin_drag(center_of(world, moved))
+  run_for(edit world, 0.5)
+  expect count(world, :drifting) > 10
+}
+
+test "a stone can't be dragged out of the stream" {
+  var world = empty_world(10)
+  drag_stone(edit world, 0, each(vec2(-900, -900), vec2(80, 60), vec2(900, 0)))
+  for one in world.habitat.bed.stones {
+    expect channel.from_bank(one.center) > one.radius - 0.01 and 7 < one.center.x < 153
+  }
+}
