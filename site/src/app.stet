@@ -1,9 +1,11 @@
-// The page: a canvas that fills the window.
+// The page: a canvas that fills the window, with a few panels over it.
 import browser
+import ./panels/heading { Heading }
+import ./panels/ledger { Ledger }
 import ./session
 
 view Page() {
-  <main>
+  <main class="dark">
     <canvas
       role="img"
       aria-label="A mountain stream from above, with mayfly nymphs grazing on its stones."
@@ -14,6 +16,12 @@ view Page() {
       on.pointerup={session.lift(event)}
       on.pointercancel={session.cancel(event)}
     ></canvas>
+    <header class="top">
+      <Heading time={session.time} counts={session.counts} trout={session.trout}/>
+    </header>
+    <footer class="bottom">
+      <div class="panel figures"><Ledger counts={session.counts}/></div>
+    </footer>
     if session.has_gpu == false { <p class="notice">"This page needs WebGPU."</p> }
   </main>
 }

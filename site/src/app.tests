@@ -1,9 +1,6 @@
 import shading { Vec2, vec2 }
 import test_tabs { css, open_tab, wait }
-import ./looking {
-  brightness, color_of, is_blue, is_brown, is_gold, is_green, look, open_stream, point_at, shows,
-  shows_dipper, skip,
-}
+import ./looking { Visit, brightness, is_blue, is_brown, is_gold, is_green }
 import ./stream/channel
 import ./stream/trout { Trout }
 import ./stream/world { World }
@@ -58,92 +55,91 @@ test "a browser with no GPU is told so" {
 
 test "the first picture has green stones with bright grazed patches, in blue water" {
   set_time_limit(2m)
-  (tab, stream) = (open_stream(), World.new(session.seed))
-  look(tab)
-  expect not tab.is_visible("This page needs WebGPU.")
-  (thick, bare) = (film_patches(stream, 0.8, 1), film_patches(stream, 0, 0.2))
-  expect thick.size > 10 and thick.all(at => is_green(color_of(tab, at)))
-  expect bare.size > 3 and bare.all(at => brightness(color_of(tab, at)) > 150)
+  var visit = Visit()
+  visit.look()
+  expect not visit.tab.is_visible("This page needs WebGPU.")
+  (thick, bare) = (film_patches(visit.twin, 0.8, 1), film_patches(visit.twin, 0, 0.2))
+  expect thick.size > 10 and thick.all(at => is_green(visit.color_of(at)))
+  expect bare.size > 3 and bare.all(at => brightness(visit.color_of(at)) > 150)
 
-  gaps = open_water(stream)
-  expect gaps.size > 3 and gaps.all(at => is_blue(color_of(tab, at)))
-  expect is_green(color_of(tab, vec2(80, 40)))
-  expect tab.browser_messages() == []
+  gaps = open_water(visit.twin)
+  expect gaps.size > 3 and gaps.all(at => is_blue(visit.color_of(at)))
+  expect is_green(visit.color_of(vec2(80, 40)))
+  expect visit.tab.browser_messages() == []
 }
 
 test "grown nymphs and trout are drawn where they are" {
   set_time_limit(2m)
-  (tab, stream) = (open_stream(), World.new(session.seed))
-  look(tab)
+  var visit = Visit()
+  visit.look()
 
-  grown = stream.mayflies.insects.filter(
+  grown = visit.twin.mayflies.insects.filter(
     one => one.life.stage == :clinging
       and one.life.energy > 4000
-      and is_clear_of_trout(stream, one.body.at)
+      and is_clear_of_trout(visit.twin, one.body.at)
   )[..12]
-  expect grown.all(one => shows(tab, one.body.at, is_brown))
+  expect grown.all(one => visit.shows(one.body.at, is_brown))
 
-  trout = stream.habitat.shoal.fish
+  trout = visit.twin.habitat.shoal.fish
   expect trout.size == 3
-    and trout.all(fish => shows(tab, flank_of(fish), color => color.r > color.g + 10))
+    and trout.all(fish => visit.shows(flank_of(fish), color => color.r > color.g + 10))
 }
 
 test "the evening brings a golden hatch, and the night is dark with its eggs and drifters shining" {
   set_time_limit(3m)
-  tab = open_stream()
-  var stream = World.new(session.seed)
-  skip(tab, edit stream, 21)
-  look(tab)
-  flying = stream.mayflies.insects.filter(one => one.body.height > 0.5 and one.body.at.x > 3)[..10]
-  expect flying.all(one => shows(tab, one.body.at, is_gold))
+  var visit = Visit()
+  visit.skip(21)
+  visit.look()
+  flying =
+    visit.twin.mayflies.insects.filter(one => one.body.height > 0.5 and one.body.at.x > 3)[..10]
+  expect flying.all(one => visit.shows(one.body.at, is_gold))
 
-  mossy = brightness(color_of(tab, vec2(80, 36)))
-  skip(tab, edit stream, 16)
-  look(tab)
-  expect 5 < brightness(color_of(tab, vec2(80, 36))) < mossy
-  eggs = stream.mayflies.insects.filter(one => one.life.stage == :egg)[..10]
-  expect eggs.all(egg => shows(tab, egg.body.at, color => brightness(color) > 130))
+  mossy = brightness(visit.color_of(vec2(80, 36)))
+  visit.skip(16)
+  visit.look()
+  expect 5 < brightness(visit.color_of(vec2(80, 36))) < mossy
+  eggs = visit.twin.mayflies.insects.filter(one => one.life.stage == :egg)[..10]
+  expect eggs.all(egg => visit.shows(egg.body.at, color => brightness(color) > 130))
 
   // These have only just let go, so none of them can land while the picture is being taken.
-  adrift = stream.mayflies.insects.filter(
+  adrift = visit.twin.mayflies.insects.filter(
     one => one.life.stage == :drifting
       and 0.4 < one.body.seconds_in_stage < 1.1
       and one.body.at.x < 155
   )[..8]
-  expect adrift.all(one => shows(tab, one.body.at, color => color.b > 150))
+  expect adrift.all(one => visit.shows(one.body.at, color => color.b > 150))
 }
 
 test "the dipper starts on the bank, with a dark back and a white bib" {
   set_time_limit(2m)
-  (tab, stream) = (open_stream(), World.new(session.seed))
-  look(tab)
-  expect shows_dipper(tab, stream.habitat.dipper)
+  var visit = Visit()
+  visit.look()
+  expect visit.shows_dipper()
 }
 
 test "a tap calls the dipper to that place" {
   set_time_limit(2m)
-  (tab, goal) = (open_stream(), channel.place(50, 0))
-  var stream = World.new(session.seed)
-  point_at(tab, goal)
-  tab.pointer_down()
-  tab.pointer_up()
-  stream.tap(goal)
-  skip(tab, edit stream, 4)
-  look(tab)
-  expect (stream.habitat.dipper.at - goal).length() < 1 and shows_dipper(tab, stream.habitat.dipper)
+  var visit = Visit()
+  goal = channel.place(50, 0)
+  visit.point_at(goal)
+  visit.tab.pointer_down()
+  visit.tab.pointer_up()
+  visit.twin.tap(goal)
+  visit.skip(4)
+  visit.look()
+  expect (visit.twin.habitat.dipper.at - goal).length() < 1 and visit.shows_dipper()
 }
 
 test "a dragged stone follows the pointer, and leaves open water behind" {
   set_time_limit(2m)
-  tab = open_stream()
-  var stream = World.new(session.seed)
-  from = film_patches(stream, 0.8, 1).first_where(at => channel.from_bank(at) > 12)
+  var visit = Visit()
+  from = film_patches(visit.twin, 0.8, 1).first_where(at => channel.from_bank(at) > 12)
     else panic("no stone")
-  to = open_water(stream).first_where(at => (at - from).length() > 30) else panic("no gap")
-  point_at(tab, from)
-  tab.pointer_down()
-  point_at(tab, to)
-  wait(500ms)
-  look(tab)
-  expect shows(tab, to, is_green) and shows(tab, from, is_blue)
+  to = open_water(visit.twin).first_where(at => (at - from).length() > 30) else panic("no gap")
+  visit.point_at(from)
+  visit.tab.pointer_down()
+  visit.point_at(to)
+  visit.skip(1)
+  visit.look()
+  expect visit.shows(to, is_green) and visit.shows(from, is_blue)
 }

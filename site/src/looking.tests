@@ -1,72 +1,79 @@
-// Helpers for tests that look at the picture.
+// Helpers for tests that open the page and look at its picture.
 import shading { Vec2, vec2 }
 import test_tabs { BrowserTab, TestColor, css, open_blank_tab, wait }
 import ./picture/lens { Lens }
 import ./session
-import ./stream/dipper { Dipper }
 import ./stream/world { World }
 
-pub const width = 960
-pub const height = 600
+const width = 960
+const height = 600
+
+// `twin` is a world that takes the same steps as the tab's, so a test knows what should be where.
+pub data Visit { tab: BrowserTab, twin: World, view: Lens = Lens { aspect: F32(width) / height } }
 
 // Drawing in software is slow, so the tab draws only when `look` asks it to.
-pub fn open_stream() -> BrowserTab {
+pub fn Visit.new() -> Visit {
   tab = open_blank_tab()
   tab.add_gpu()
   tab.resize(width, height)
   tab.visit("/")
   tab.set_gpu_drawing(false)
-
-  // The world's clock starts at the first frame.
+  var visit = Visit { tab, twin: World.new(session.seed) }
   wait(17ms)
-  tab
+  visit.step_twin(1)
+  visit
 }
 
-// Lets time pass in both the tab and a world that began as the tab's did, so that a test knows what
-// should be where. Fewer frames make it quicker, and the steps are the same.
-pub fn skip(tab: BrowserTab, edit twin: World, seconds: Int) {
-  tab.set_frame_rate(5)
+fn Visit.step_twin(edit self, steps: Int) {
+  for _ in 0..steps { @twin.step(F32(session.step_seconds)) }
+}
+
+// Fewer frames make this quicker, and the world's steps are the same.
+pub fn Visit.skip(edit self, seconds: Int) {
+  @tab.set_frame_rate(5)
   wait(1s * seconds)
-  tab.set_frame_rate(60)
-  for _ in 0..seconds * 60 { twin.step(F32(session.step_seconds)) }
+  @tab.set_frame_rate(60)
+  @step_twin(seconds * 60)
 }
 
-pub fn look(tab: BrowserTab) {
-  tab.set_gpu_drawing(true)
+pub fn Visit.look(edit self) {
+  @tab.set_gpu_drawing(true)
   wait(34ms)
-  tab.set_gpu_drawing(false)
+  @tab.set_gpu_drawing(false)
+  @step_twin(2)
 }
 
-// Where a place in the stream is in the window, while the whole stream is in view.
-pub fn in_window(place: Vec2) -> (F64, F64) {
-  camera = Lens { aspect: F32(width) / F32(height) }.camera()
+fn Visit.in_window(self, place: Vec2) -> (F64, F64) {
+  camera = @view.camera()
   uv = (place - camera.top_left) / camera.size
-  (F64(uv.x) * F64(width), F64(uv.y) * F64(height))
+  (F64(uv.x) * width, F64(uv.y) * height)
 }
 
-pub fn point_at(tab: BrowserTab, place: Vec2) {
-  (x, y) = in_window(place)
-  tab.point_at(css("canvas"), x, y)
+pub fn Visit.point_at(self, place: Vec2) {
+  (x, y) = @in_window(place)
+  @tab.point_at(css("canvas"), x, y)
 }
 
-pub fn color_of(tab: BrowserTab, place: Vec2) -> TestColor {
-  (x, y) = in_window(place)
-  tab.color_at(css("canvas"), x, y)
+pub fn Visit.color_of(self, place: Vec2) -> TestColor {
+  (x, y) = @in_window(place)
+  @tab.color_at(css("canvas"), x, y)
 }
 
 // Ripples shift what's under them by about a pixel, so this looks that far to each side.
-pub fn shows(tab: BrowserTab, place: Vec2, is_right: fn(TestColor) -> Bool) -> Bool {
+pub fn Visit.shows(self, place: Vec2, is_right: fn(TestColor) -> Bool) -> Bool {
   for step in [vec2(0, 0), vec2(1, 0), vec2(-1, 0), vec2(0, 1), vec2(0, -1)] {
-    if is_right(color_of(tab, place + step * 0.17)) { return true }
+    if is_right(@color_of(place + step * 0.17)) { return true }
   }
 
   false
 }
 
-pub fn shows_dipper(tab: BrowserTab, bird: Dipper) -> Bool {
+// It has a sooty back and a white bib.
+pub fn Visit.shows_dipper(self) -> Bool {
+  bird = @twin.habitat.dipper
+  back = @color_of(bird.at - bird.heading)
   bib = bird.at + vec2(2, 1.5).rotate(bird.heading)
-  back = color_of(tab, bird.at - bird.heading)
-  brightness(back) < 110 and back.b >= back.g and shows(tab, bib, color => brightness(color) > 200)
+  brightness(back) < 110 and back.b >= back.g and @shows(bib, color => brightness(color) > 200)
 }
 
 pub fn brightness(color: TestColor) -> Int { (color.r + color.g + color.b) / 3 }

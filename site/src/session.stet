@@ -6,6 +6,7 @@ import shading { Vec2, vec2 }
 import extra/gestures
 import ./picture/lens { Lens }
 import ./picture/painter { Painter }
+import ./stream/census { Census }
 import ./stream/world { World }
 
 pub const seed = 7
@@ -18,6 +19,10 @@ pub var has_gpu: Bool? = none
 var stream = World.new(seed)
 var view = Lens {}
 var screen: HTMLCanvasElement? = none
+
+pub live time = @stream.habitat.time
+pub live counts = Census.of(@stream.mayflies)
+pub live trout = @stream.habitat.shoal.wanted
 
 pub fn show_on(canvas: HTMLCanvasElement) { @screen = canvas }
 
