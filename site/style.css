@@ -18,6 +18,7 @@ canvas { position: fixed; inset: 0; width: 100%; height: 100%; touch-action: non
 .bottom { bottom: 0; flex-direction: column; align-items: center; }
 .panel { display: flex; align-items: center; gap: 0.2rem 1.2rem; padding: 0.4rem 0.8rem; border: 1px solid #ffffff1c; border-radius: 0.8rem; background: #07130fd0; }
 .figures { flex-wrap: wrap; justify-content: center; }
+.hint { margin: 0; font: italic 1.05rem var(--font-heading); color: #fff6df; text-shadow: 0 1px 5px #000, 0 0 14px #000; }
 .notice { position: fixed; inset: 45% 1rem auto; text-align: center; }
 
 @media (max-width: 760px) {

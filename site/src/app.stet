@@ -1,11 +1,12 @@
 // The page: a canvas that fills the window, with a few panels over it.
 import browser
+import ./panels/controls { Controls }
 import ./panels/heading { Heading }
 import ./panels/ledger { Ledger }
 import ./session
 
 view Page() {
-  <main class="dark">
+  <main class="dark" on.keydown={controls.press_key(event)}>
     <canvas
       role="img"
       aria-label="A mountain stream from above, with mayfly nymphs grazing on its stones."
@@ -18,8 +19,12 @@ view Page() {
     ></canvas>
     <header class="top">
       <Heading time={session.time} counts={session.counts} trout={session.trout}/>
+      <Controls/>
     </header>
     <footer class="bottom">
+      if not session.has_been_touched {
+        <p class="hint">"Tap to walk the dipper. Drag a stone to move it."</p>
+      }
       <div class="panel figures"><Ledger counts={session.counts}/></div>
     </footer>
     if session.has_gpu == false { <p class="notice">"This page needs WebGPU."</p> }

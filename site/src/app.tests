@@ -130,16 +130,43 @@ test "a tap calls the dipper to that place" {
   expect (visit.twin.habitat.dipper.at - goal).length() < 1 and visit.shows_dipper()
 }
 
-test "a dragged stone follows the pointer, and leaves open water behind" {
+test "a dragged stone follows the pointer, even in a pause, and leaves open water behind" {
   set_time_limit(2m)
   var visit = Visit()
   from = film_patches(visit.twin, 0.8, 1).first_where(at => channel.from_bank(at) > 12)
     else panic("no stone")
   to = open_water(visit.twin).first_where(at => (at - from).length() > 30) else panic("no gap")
+  visit.tab.click("Pause")
   visit.point_at(from)
   visit.tab.pointer_down()
   visit.point_at(to)
   visit.skip(1)
   visit.look()
   expect visit.shows(to, is_green) and visit.shows(from, is_blue)
+}
+
+test "an arrow key walks the dipper" {
+  set_time_limit(2m)
+  var visit = Visit()
+  for _ in 0..2 {
+    visit.tab.press("down")
+    visit.twin.lead_dipper(visit.twin.habitat.dipper.at + vec2(0, 9))
+    visit.skip(1)
+  }
+
+  visit.look()
+  expect visit.shows_dipper()
+}
+
+test "the world is kept while the GPU is lost, and is drawn again when it's back" {
+  set_time_limit(2m)
+  var visit = Visit()
+  visit.skip(2)
+  visit.tab.lose_gpu(missing_for: 3s)
+  wait(3900ms)
+
+  // The page asks for a GPU every two seconds, and draws the ground in its first frame.
+  visit.tab.set_gpu_drawing(true)
+  wait(150ms)
+  expect visit.tab.is_visible("Day 1, 14:30") and is_green(visit.color_of(vec2(80, 40)))
 }

@@ -1,5 +1,5 @@
 // Tests of what the page says, and of its controls.
-import test_tabs { BrowserTab, css }
+import test_tabs { BrowserTab, css, open_tab }
 import ./looking { Visit }
 import ./rules/life
 
@@ -27,4 +27,38 @@ test "the ledger counts every mayfly under the right name, and the heading follo
   expect figures(visit.tab) == expected.map(count => count.with_commas())
   expect visit.tab.texts(css("dt")).join(", ")
     == "Eggs, Holding on, Adrift, Winged, Living, Eaten, Washed out, Finished, Ever lived"
+}
+
+test "pausing stops the clock, and hurrying runs it four times as fast" {
+  set_time_limit(2m)
+  var visit = Visit()
+  visit.tab.click("Pause")
+  visit.skip(2)
+  expect visit.tab.is_visible("Day 1, 14:00")
+  visit.tab.press("h")
+  visit.skip(2)
+  expect visit.tab.is_visible("Day 1, 16:00")
+  visit.tab.click("Hurry")
+  visit.skip(2)
+  expect visit.tab.is_visible("Day 1, 16:30")
+}
+
+test "the slider sends the trout away" {
+  tab = open_tab("/")
+  expect tab.texts(css("output")) == ["3"]
+  tab.type("Trout", "0")
+  expect tab.texts(css("output")) == ["0"]
+  expect tab.is_visible("With no trout about, the hungry let go at any hour.")
+}
+
+test "the help opens and closes, and the hint goes at the first touch" {
+  tab = open_tab("/")
+  tab.press("?")
+  expect tab.is_visible("A stream is always carrying its insects away")
+  tab.click("Back to the stream")
+  expect not tab.is_visible("A stream is always carrying its insects away")
+
+  expect tab.is_visible("Tap to walk the dipper. Drag a stone to move it.")
+  tab.click(css("canvas"))
+  expect not tab.is_visible("Tap to walk the dipper. Drag a stone to move it.")
 }

@@ -7,6 +7,7 @@ import extra/gestures
 import ./picture/lens { Lens }
 import ./picture/painter { Painter }
 import ./stream/census { Census }
+import ./stream/trout { TroutCount }
 import ./stream/world { World }
 
 pub const seed = 7
@@ -14,7 +15,10 @@ pub const step_seconds = 1.0 / 60.0
 const longest_frame = 0.25
 const most_pixels = 2_600_000
 
+pub type Pace = paused | usual | hurried
+
 pub var has_gpu: Bool? = none
+pub var pace = Pace.usual
 
 var stream = World.new(seed)
 var view = Lens {}
@@ -25,6 +29,17 @@ pub live counts = Census.of(@stream.mayflies)
 pub live trout = @stream.habitat.shoal.wanted
 
 pub fn show_on(canvas: HTMLCanvasElement) { @screen = canvas }
+
+pub fn toggle_pace(chosen: Pace) {
+  @pace = if @pace == chosen { :usual } else { chosen }
+}
+
+pub fn set_trout(count: TroutCount) { @stream.set_trout(count) }
+
+// `direction` is across and down the window.
+pub fn nudge_dipper(direction: Vec2) {
+  @stream.lead_dipper(@stream.habitat.dipper.at + @view.turn(direction) * 9)
+}
 
 // A browser may take its GPU away, as after a long sleep. The world waits until it's back.
 task find_gpu {
@@ -51,13 +66,21 @@ task play {
     unspent += min((now - last_frame) / 1000.0, longest_frame)
     last_frame = now
     while unspent >= step_seconds {
-      @stream.step(F32(step_seconds))
+      step()
       unspent -= step_seconds
     }
 
     graphics.resize_to_display(canvas, most_pixels: most_pixels)
     @view.aspect = F32(max(canvas.width, 1)) / F32(max(canvas.height, 1))
     artist.draw(canvas, @stream, @view)
+  }
+}
+
+fn step() {
+  match @pace {
+    :paused => @stream.shift_stones(F32(step_seconds))
+    :usual => @stream.step(F32(step_seconds))
+    :hurried => @stream.step(F32(step_seconds * 4))
   }
 }
 
@@ -69,6 +92,8 @@ type Touch = idle | pressed(at: Vec2) | dragging
 var pointers = gestures.Pointers.new()
 var touch = Touch.idle
 
+pub var has_been_touched = false
+
 pub var cursor: Literal = "pointer"
 
 fn place_of(event: PointerEvent) -> Vec2 {
@@ -79,6 +104,7 @@ fn place_of(event: PointerEvent) -> Vec2 {
 
 pub fn press(event: PointerEvent) {
   if event.button != 0 { return }
+  @has_been_touched = true
   @pointers.press(event)
   @stream.end_drag()
   @touch = if @pointers.count() == 1 { :pressed(place_of(event)) } else { :idle }

@@ -113,10 +113,10 @@ fn Pose.plumage(self, half: Vec2, light: Light) -> Rgb {
   var color = srgb(0x34323a) * (0.6 + fract(half.y * 3.5) * 0.7)
   color = color.mix(srgb(0xffffff) * 1.3, light.coverage(@bib(half)))
   color =
-    color.mix(srgb(0x484a56) * (1.2 - scallops * 0.55), light.coverage(back(half + vec2(0.5, 0))))
-  color = color.mix(srgb(0x3c3840) * quills, light.coverage(@wing(half)))
+    color.mix(srgb(0x3a3a44) * (1.2 - scallops * 0.55), light.coverage(back(half + vec2(0.5, 0))))
+  color = color.mix(srgb(0x322e34) * quills, light.coverage(@wing(half)))
   color = color.mix(srgb(0x1c1816), light.coverage(@beak(half)))
-  brown = srgb(0x484048).mix(srgb(0x74482c), smoothstep(0.4, 2, half.x))
+  brown = srgb(0x3a343a).mix(srgb(0x664028), smoothstep(0.4, 2, half.x))
   color = color.mix(brown * (0.8 + noise(half * vec2(3, 11)) * 0.4), light.coverage(@head(half)))
   color
     .mix(shading.white, light.coverage(eye - 0.2) * 0.5)

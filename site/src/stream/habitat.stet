@@ -36,7 +36,6 @@ pub fn Habitat.new(seed: Int, time: Time) -> Habitat {
 
 pub fn Habitat.step(edit self, edit colony: Mayflies, seconds: F32) {
   @time.pass(seconds)
-  @current.settle()
   for bite in @shoal.step(edit colony, @time.light(), edit @rng, seconds) { @splash(bite, 4) }
   @move_dipper(edit colony, seconds)
   @spread_splashes(seconds)

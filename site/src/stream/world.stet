@@ -46,7 +46,7 @@ fn World.add_crowd(edit self, count: Int) {
 pub fn World.step(edit self, seconds: F32) {
   @seconds += seconds
   @habitat.step(edit @mayflies, seconds)
-  if @habitat.bed.is_moving() { @shift_stones(seconds) }
+  @shift_stones(seconds)
 
   // Removing an insect moves the last one into its place, so this goes from last to first.
   for index in reverse 0..@mayflies.insects.size {
@@ -55,8 +55,11 @@ pub fn World.step(edit self, seconds: F32) {
   }
 }
 
-// Whatever is on a stone goes with it.
-fn World.shift_stones(edit self, seconds: F32) {
+// This is all that moves while the world is paused. Whatever is on a stone goes with it.
+pub fn World.shift_stones(edit self, seconds: F32) {
+  @habitat.current.settle()
+  if not @habitat.bed.is_moving() { return }
+
   shifts = @habitat.bed.shift(seconds)
   @habitat.current.reroute(@habitat.bed.stones)
   for index in 0..@mayflies.insects.size {

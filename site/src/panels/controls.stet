@@ -1,0 +1,87 @@
+// The buttons, the keys that do the same things, and the page of help.
+import icons { Icon }
+import shading { vec2 }
+import widgets/dialog
+import widgets/shortcuts { Command }
+import widgets/tooltips
+import /site/src/session
+import /site/src/stream/trout { TroutCount }
+
+type Deed = pause | hurry | help | walk(right: F32, down: F32)
+
+const commands: List<Command<Deed>> = [
+  Command { id: :walk(-1, 0), label: "Walk the dipper left", keys: "left" },
+  Command { id: :walk(1, 0), label: "Walk it right", keys: "right" },
+  Command { id: :walk(0, -1), label: "Walk it up", keys: "up" },
+  Command { id: :walk(0, 1), label: "Walk it down", keys: "down" },
+  Command { id: :pause, label: "Pause", keys: "p" },
+  Command { id: :hurry, label: "Hurry", keys: "h" },
+  Command { id: :help, label: "About this stream", keys: "?" },
+]
+
+var listener = shortcuts.Listener()
+var shows_help = false
+
+pub fn press_key(key: KeyEvent) {
+  if @listener.press(key, commands) is some(deed) { perform(deed) }
+}
+
+fn perform(deed: Deed) {
+  match deed {
+    :pause => session.toggle_pace(:paused)
+    :hurry => session.toggle_pace(:hurried)
+    :help => @shows_help = true
+    :walk(right, down) => session.nudge_dipper(vec2(right, down))
+  }
+}
+
+pub view Controls() {
+  <div class="panel controls">
+    // The slider keeps its arrow keys from the dipper.
+    <label on.keydown={if event.key.starts_with("Arrow") { event.stop_propagation() }}>
+      "Trout"
+      <input
+        type="range"
+        min="0"
+        max="6"
+        value={session.trout}
+        on.input={session.set_trout(value)}
+      />
+    </label>
+    <output aria-label="Trout in the stream">"{session.trout}"</output>
+    <Tool label="Pause" aria-pressed={session.pace == :paused} on.click={perform(:pause)}>
+      <Icon name={icons.pause}/>
+    </Tool>
+    <Tool label="Hurry" aria-pressed={session.pace == :hurried} on.click={perform(:hurry)}>
+      <Icon name={icons.fast_forward}/>
+    </Tool>
+    <Tool label="About this stream" on.click={perform(:help)}><Icon name={icons.info}/></Tool>
+    <tooltips.Tooltips/>
+    if @shows_help { <Help/> }
+  </div>
+}
+
+view Tool(label: Str, children: view(), ...button) {
+  <button class="ghost icon" aria-label={label} data-tip={label} ...>children()</button>
+}
+
+view Help() {
+  <dialog.Dialog aria-label="About this stream" on.close={@shows_help = false}>
+    <h2>"A stream is always carrying its insects away"</h2>
+    <p>
+      "Mayfly nymphs graze the green film from the stones. One lets go only when its hunger or its "
+      "alarm outweighs the risk that it senses, and the smell of trout makes daylight seem risky. "
+      "Each evening the grown ones take wing, fly back as far as they drifted, and spend what they "
+      "gathered on eggs."
+    </p>
+    <ul>
+      <li>"Tap the stream to walk the dipper there, or drag it along."</li>
+      <li>"Drag a stone to move it. Try a dam, or bring a green stone to a hungry crowd."</li>
+      <li>"Send the trout away, and see when the nymphs drift then."</li>
+    </ul>
+    <shortcuts.Sheet commands={commands}/>
+    <footer>
+      <button class="primary" on.click={@shows_help = false}>"Back to the stream"</button>
+    </footer>
+  </dialog.Dialog>
+}
