@@ -3,6 +3,7 @@ import browser
 import ./panels/controls { Controls }
 import ./panels/heading { Heading }
 import ./panels/ledger { Ledger }
+import ./panels/portrait { Portrait }
 import ./session
 
 view Page() {
@@ -16,13 +17,20 @@ view Page() {
       on.pointermove={session.move(event)}
       on.pointerup={session.lift(event)}
       on.pointercancel={session.cancel(event)}
+      on.wheel={session.turn_wheel(event)}
     ></canvas>
     <header class="top">
       <Heading time={session.time} counts={session.counts} trout={session.trout}/>
       <Controls/>
     </header>
     <footer class="bottom">
-      if not session.has_been_touched {
+      if session.followed is some(followed) {
+        <Portrait
+          followed={followed}
+          on.another={session.follow_a_nymph()}
+          on.leave={session.show_whole_stream()}
+        />
+      } else if not session.has_been_touched {
         <p class="hint">"Tap to walk the dipper. Drag a stone to move it."</p>
       }
       <div class="panel figures"><Ledger counts={session.counts}/></div>

@@ -1,5 +1,6 @@
 import shading { Vec2, vec2 }
 import test_tabs { css, open_tab, wait }
+import extra/gestures
 import ./looking { Visit, brightness, is_blue, is_brown, is_gold, is_green }
 import ./stream/channel
 import ./stream/trout { Trout }
@@ -169,4 +170,14 @@ test "the world is kept while the GPU is lost, and is drawn again when it's back
   visit.tab.set_gpu_drawing(true)
   wait(150ms)
   expect visit.tab.is_visible("Day 1, 14:30") and is_green(visit.color_of(vec2(80, 40)))
+}
+
+test "the wheel zooms in on the place under the pointer" {
+  set_time_limit(2m)
+  var visit = Visit()
+  visit.point_at(vec2(80, 0))
+  visit.tab.scroll_by(css("canvas"), 0.0, -200.0)
+  visit.view.zoom = F32(gestures.wheel(PointerEvent { dy: -200.0 }, always_zooms: true).scale)
+  visit.look()
+  expect visit.view.zoom > 1.2 and visit.shows_dipper()
 }

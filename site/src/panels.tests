@@ -1,6 +1,7 @@
 // Tests of what the page says, and of its controls.
+import shading
 import test_tabs { BrowserTab, css, open_tab }
-import ./looking { Visit }
+import ./looking { Visit, brightness }
 import ./rules/life
 
 with test_tabs
@@ -61,4 +62,29 @@ test "the help opens and closes, and the hint goes at the first touch" {
   expect tab.is_visible("Tap to walk the dipper. Drag a stone to move it.")
   tab.click(css("canvas"))
   expect not tab.is_visible("Tap to walk the dipper. Drag a stone to move it.")
+}
+
+test "following a nymph brings it to the middle of the window, and shows what it's weighing" {
+  set_time_limit(3m)
+  var visit = Visit()
+  visit.tab.click("Follow a nymph")
+  visit.twin.follow_one_near(visit.view.middle())
+  visit.skip(2)
+  visit.look()
+
+  mayfly = (visit.twin.followed else panic("none is followed")).mayfly
+  scales = mayfly.life.scales
+  expect visit.tab.is_visible("Mayfly no. {mayfly.id + 1}")
+  expect visit.tab.texts(css(".level")) == ["{scales.hunger}", "{scales.alarm}", "{scales.risk}"]
+  expect visit.tab.is_visible(
+    "{min(mayfly.life.energy * 100 / life.energy_for_wings, 100)}% of the energy for wings"
+  )
+
+  (visit.view.zoom, visit.view.focus) = (3.5, mayfly.body.at)
+
+  // Its ring is one pixel wide, and the view trails a little behind it, so this looks along a line.
+  line = List.filled_by(15, k => mayfly.body.at + shading.vec2(0, 1.55 + F32(k) * 0.05))
+  expect line.any(at => brightness(visit.color_of(at)) > 200)
+  visit.tab.click("Whole stream")
+  expect not visit.tab.is_visible("Mayfly no. {mayfly.id + 1}")
 }

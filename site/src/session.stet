@@ -13,6 +13,7 @@ import ./stream/world { World }
 pub const seed = 7
 pub const step_seconds = 1.0 / 60.0
 const longest_frame = 0.25
+const following_zoom: F32 = 3.5
 const most_pixels = 2_600_000
 
 pub type Pace = paused | usual | hurried
@@ -22,11 +23,14 @@ pub var pace = Pace.usual
 
 var stream = World.new(seed)
 var view = Lens {}
+var wanted_zoom: F32? = none
 var screen: HTMLCanvasElement? = none
 
 pub live time = @stream.habitat.time
 pub live counts = Census.of(@stream.mayflies)
 pub live trout = @stream.habitat.shoal.wanted
+
+pub live followed = @stream.followed
 
 pub fn show_on(canvas: HTMLCanvasElement) { @screen = canvas }
 
@@ -39,6 +43,16 @@ pub fn set_trout(count: TroutCount) { @stream.set_trout(count) }
 // `direction` is across and down the window.
 pub fn nudge_dipper(direction: Vec2) {
   @stream.lead_dipper(@stream.habitat.dipper.at + @view.turn(direction) * 9)
+}
+
+pub fn follow_a_nymph() {
+  @stream.follow_one_near(@view.middle())
+  if @stream.followed is not none { @wanted_zoom = max(@view.zoom, following_zoom) }
+}
+
+pub fn show_whole_stream() {
+  @stream.stop_following()
+  @wanted_zoom = 1
 }
 
 // A browser may take its GPU away, as after a long sleep. The world waits until it's back.
@@ -82,6 +96,13 @@ fn step() {
     :usual => @stream.step(F32(step_seconds))
     :hurried => @stream.step(F32(step_seconds * 4))
   }
+
+  if @wanted_zoom is some(zoom) { @view.ease_zoom(zoom, 0.07) }
+
+  // The view holds still during a drag, or the stream would slide away under the pointer.
+  if @stream.followed is some(watched) and @touch == :idle {
+    @view.focus = @view.focus.mix(watched.mayfly.body.at, 0.08)
+  }
 }
 
 // ## The pointer
@@ -96,11 +117,11 @@ pub var has_been_touched = false
 
 pub var cursor: Literal = "pointer"
 
-fn place_of(event: PointerEvent) -> Vec2 {
-  @view.place_under(
-    vec2(F32(event.x / max(event.width, 1.0)), F32(event.y / max(event.height, 1.0)))
-  )
+fn in_window(x: F64, y: F64, event: PointerEvent) -> Vec2 {
+  vec2(F32(x / max(event.width, 1.0)), F32(y / max(event.height, 1.0)))
 }
+
+fn place_of(event: PointerEvent) -> Vec2 { @view.place_under(in_window(event.x, event.y, event)) }
 
 pub fn press(event: PointerEvent) {
   if event.button != 0 { return }
@@ -111,7 +132,8 @@ pub fn press(event: PointerEvent) {
 }
 
 pub fn move(event: PointerEvent) {
-  if @pointers.move(event) is not none {
+  if @pointers.move(event) is some(motion) {
+    if motion.pointer_count > 1 { pinch(motion, event) }
     if @touch is :pressed(at) {
       @stream.begin_drag(at)
       @touch = :dragging
@@ -127,6 +149,17 @@ pub fn move(event: PointerEvent) {
   } else {
     "pointer"
   }
+}
+
+pub fn turn_wheel(event: PointerEvent) {
+  event.prevent_default()
+  pinch(gestures.wheel(event, always_zooms: true), event)
+}
+
+fn pinch(motion: gestures.Motion, event: PointerEvent) {
+  to = in_window(motion.x, motion.y, event)
+  @view.pinch(to - in_window(motion.dx, motion.dy, event), to, F32(motion.scale))
+  @wanted_zoom = none
 }
 
 pub fn lift(event: PointerEvent) {

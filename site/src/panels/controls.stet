@@ -7,13 +7,14 @@ import widgets/tooltips
 import /site/src/session
 import /site/src/stream/trout { TroutCount }
 
-type Deed = pause | hurry | help | walk(right: F32, down: F32)
+type Deed = follow | pause | hurry | help | walk(right: F32, down: F32)
 
 const commands: List<Command<Deed>> = [
   Command { id: :walk(-1, 0), label: "Walk the dipper left", keys: "left" },
   Command { id: :walk(1, 0), label: "Walk it right", keys: "right" },
   Command { id: :walk(0, -1), label: "Walk it up", keys: "up" },
   Command { id: :walk(0, 1), label: "Walk it down", keys: "down" },
+  Command { id: :follow, label: "Follow a nymph", keys: "f" },
   Command { id: :pause, label: "Pause", keys: "p" },
   Command { id: :hurry, label: "Hurry", keys: "h" },
   Command { id: :help, label: "About this stream", keys: "?" },
@@ -28,6 +29,8 @@ pub fn press_key(key: KeyEvent) {
 
 fn perform(deed: Deed) {
   match deed {
+    :follow if session.followed is none => session.follow_a_nymph()
+    :follow => session.show_whole_stream()
     :pause => session.toggle_pace(:paused)
     :hurry => session.toggle_pace(:hurried)
     :help => @shows_help = true
@@ -49,6 +52,10 @@ pub view Controls() {
       />
     </label>
     <output aria-label="Trout in the stream">"{session.trout}"</output>
+    <button class="ghost" aria-pressed={session.followed is not none} on.click={perform(:follow)}>
+      <Icon name={icons.scan_search}/>
+      "Follow a nymph"
+    </button>
     <Tool label="Pause" aria-pressed={session.pace == :paused} on.click={perform(:pause)}>
       <Icon name={icons.pause}/>
     </Tool>
@@ -78,6 +85,7 @@ view Help() {
       <li>"Tap the stream to walk the dipper there, or drag it along."</li>
       <li>"Drag a stone to move it. Try a dam, or bring a green stone to a hungry crowd."</li>
       <li>"Send the trout away, and see when the nymphs drift then."</li>
+      <li>"Scroll or pinch to look closer, or follow one nymph and watch it choose."</li>
     </ul>
     <shortcuts.Sheet commands={commands}/>
     <footer>

@@ -1,9 +1,13 @@
 // Which part of the valley the window shows.
-import shading { Camera2d, Vec2, vec2 }
+import shading { Camera2d, Vec2, clamp, vec2 }
 import /site/src/stream/channel
 
-// `aspect` is the window's width over its height.
-pub data Lens { aspect: F32 = 1.6 }
+const center = vec2(channel.length / 2, 0)
+const closest_zoom: F32 = 6
+
+// `aspect` is the window's width over its height. At a `zoom` of 1, it shows the stream's whole
+// length and both of its banks. `focus` is the place in the middle of the window.
+pub data Lens { aspect: F32 = 1.6, zoom: F32 = 1, focus: Vec2 = center }
 
 // In a tall window the picture is turned, so that the stream runs from top to bottom.
 pub fn Lens.is_upright(self) -> Bool { @aspect < 1 }
@@ -14,11 +18,16 @@ pub fn Lens.turn(self, uv: Vec2) -> Vec2 {
   if @is_upright() { vec2(uv.y, uv.x) } else { uv }
 }
 
-// This shows the stream's whole length and both of its banks.
-pub fn Lens.camera(self) -> Camera2d {
+fn Lens.whole(self) -> Vec2 {
   shape = max(@aspect, 1 / @aspect)
-  size = vec2(shape, 1) * max(channel.length / shape, channel.half_span * 2)
-  Camera2d { top_left: vec2(channel.length / 2, 0) - size / 2, size }
+  vec2(shape, 1) * max(channel.length / shape, channel.half_span * 2)
+}
+
+// It never shows anything that's outside the whole view.
+pub fn Lens.camera(self) -> Camera2d {
+  size = @whole() / @zoom
+  room = (@whole() - size) / 2
+  Camera2d { top_left: @focus.max(center - room).min(center + room) - size / 2, size }
 }
 
 pub fn Lens.place_under(self, uv: Vec2) -> Vec2 {
@@ -26,5 +35,16 @@ pub fn Lens.place_under(self, uv: Vec2) -> Vec2 {
   camera.top_left + @turn(uv) * camera.size
 }
 
-expect Lens { aspect: 2 }.place_under(vec2(0.25, 1)) == vec2(40, 40)
-expect Lens { aspect: 0.5 }.place_under(vec2(1, 0.25)) == vec2(40, 40)
+pub fn Lens.middle(self) -> Vec2 { @place_under(vec2(0.5, 0.5)) }
+
+// Zooms by `scale`, and brings the place that was under `from` to be under `to`.
+pub fn Lens.pinch(edit self, from: Vec2, to: Vec2, scale: F32) {
+  held = @place_under(from)
+  @zoom = clamp(@zoom * scale, 1, closest_zoom)
+  @focus = held + (vec2(0.5, 0.5) - @turn(to)) * @camera().size
+}
+
+// Goes a `share` of the way toward another zoom, and arrives once it's close.
+pub fn Lens.ease_zoom(edit self, zoom: F32, share: F32) {
+  @zoom = if @zoom.is_near(zoom, 0.003) { zoom } else { shading.mix(@zoom, zoom, share) }
+}

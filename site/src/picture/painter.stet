@@ -2,7 +2,7 @@
 import browser
 import gpu
 import graphics { Frame, RenderPass, Sampler, Texture }
-import shading { Camera2d, Rgb, black, transparent, vec2 }
+import shading { Camera2d, Quad, Rgb, Vec2, black, transparent, vec2 }
 import /site/src/stream/world { World }
 import ./adults
 import ./bird
@@ -48,6 +48,9 @@ pub fn Painter.draw(edit self, canvas: HTMLCanvasElement, stream: World, view: L
     water.draw_splashes(edit pass, stream.habitat.splashes, lighting)
     nymphs.draw_streaks(edit pass, stream.mayflies.insects, lighting)
     adults.draw(edit pass, stream.mayflies.insects, lighting)
+    if stream.followed is some(watched) and watched.fate is none {
+      draw_ring(edit pass, watched.mayfly.body.at, lighting)
+    }
   })
 
   frame.render_to_screen(black, (edit pass) => pass.fill(pixel => {
@@ -93,6 +96,19 @@ fn draw_bed(edit pass: RenderPass, stream: World, lighting: Light) {
     nymphs.draw(edit pass, riders, lighting)
     adults.draw_eggs(edit pass, riders, lighting)
   }
+}
+
+// Marks the mayfly that's being followed.
+fn draw_ring(edit pass: RenderPass, around: Vec2, lighting: Light) {
+  pass.draw_quads(
+    gpu.Buffer.of([around]),
+    :alpha,
+    at => Quad.square(at, 3),
+    (pixel, at) => {
+      off_ring = ((pixel.position_2d() - at).length() - 1.9).abs()
+      shading.gray(2).with_alpha(lighting.coverage(off_ring - 0.025) * 0.6)
+    },
+  )
 }
 
 // Lets bright colors fade gently toward white, as film does.

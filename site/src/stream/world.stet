@@ -3,7 +3,7 @@ import shading { Vec2 }
 import /site/src/rules/colony { Fate }
 import /site/src/rules/life { energy_for_wings }
 import ./adult
-import ./body { Body, Mayflies }
+import ./body { Body, Mayflies, Mayfly }
 import ./chance
 import ./channel
 import ./daylight { Time }
@@ -19,7 +19,11 @@ pub type World {
   pub readonly habitat: Habitat,
   pub readonly mayflies: Mayflies = Mayflies.new(),
   pub readonly seconds: F64 = 0.0,
+  pub readonly followed: Followed? = none,
 }
+
+// The mayfly that the viewer is watching, as it was last seen, and what became of it.
+pub data Followed { mayfly: Mayfly, fate: Fate? = none }
 
 // The world begins a few hours before anyone sees it, so that the stones are already grazed.
 pub fn World.new(seed: Int) -> World {
@@ -46,12 +50,26 @@ fn World.add_crowd(edit self, count: Int) {
 pub fn World.step(edit self, seconds: F32) {
   @seconds += seconds
   @habitat.step(edit @mayflies, seconds)
+
+  @notice_if_eaten()
   @shift_stones(seconds)
 
   // Removing an insect moves the last one into its place, so this goes from last to first.
   for index in reverse 0..@mayflies.insects.size {
     @step_mayfly(index, seconds)
-    if @fate_of(index) is some(fate) { @mayflies.remove(index, fate) }
+    fate = @fate_of(index)
+    if edit @followed is some(watched) and watched.mayfly.id == @mayflies.insects[index].id {
+      watched = Followed { mayfly: @mayflies.insects[index], fate }
+    }
+
+    if fate is some(ending) { @mayflies.remove(index, ending) }
+  }
+}
+
+// Only a trout or the dipper can take an insect during the habitat's step.
+fn World.notice_if_eaten(edit self) {
+  if edit @followed is some(watched) and watched.fate is none {
+    if @mayflies.insects.all(one => one.id != watched.mayfly.id) { watched.fate = :eaten }
   }
 }
 
@@ -116,6 +134,19 @@ fn World.fate_of(self, index: Size) -> Fate? {
 pub fn World.set_trout(edit self, count: TroutCount) { @habitat.shoal.wanted = count }
 
 pub fn World.lead_dipper(edit self, to: Vec2) { @habitat.dipper.lead(to) }
+
+// It favors a nymph that's well grown and hungry, since more is about to happen to that one.
+pub fn World.follow_one_near(edit self, at: Vec2) {
+  last = @followed?.mayfly.id
+  chosen = @mayflies.insects
+    .filter(one => one.life.stage == :clinging and one.id != last)
+    .min_by(
+      one => (one.body.at - at).length() - F32(one.life.hunger) / 3 - F32(one.life.energy) / 150
+    )
+  @followed = chosen.map(mayfly => Followed { mayfly })
+}
+
+pub fn World.stop_following(edit self) { @followed = none }
 
 pub fn World.tap(edit self, at: Vec2) {
   @lead_dipper(at)

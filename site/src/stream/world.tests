@@ -218,3 +218,35 @@ test "a stone can't be dragged out of the stream" {
     expect channel.from_bank(one.center) > one.radius - 0.01 and 7 < one.center.x < 153
   }
 }
+
+fn fate_of_followed(world: World) -> Fate? { (world.followed else panic("none is followed")).fate }
+
+test "a followed nymph's ending is the one that was counted" {
+  var swept = empty_world(9)
+  add_nymphs(edit swept, 1, 1000, channel.place(152, 0))
+  swept.follow_one_near(vec2(0, 0))
+  swept.mayflies.undergo(0, :weigh(alarm: 100, risk: 50))
+  expect fate_of_followed(swept) is none
+  run_for(edit swept, 4)
+  expect fate_of_followed(swept) == Fate.washed_out
+
+  var pecked = empty_world(9)
+  pecked.habitat.dipper = dipper.Dipper {
+    at: vec2(80, 0),
+    goal: vec2(80, 0),
+    heading: vec2(1, 0),
+    obeying: 9,
+  }
+
+  add_nymphs(edit pecked, 1, 1000, vec2(83.8, 0))
+  pecked.follow_one_near(vec2(0, 0))
+  run_for(edit pecked, 1)
+  expect fate_of_followed(pecked) == Fate.eaten and pecked.mayflies.eaten == 1
+
+  var grown = empty_world(17)
+  add_nymphs(edit grown, 1, 9000, center_of(grown, upper_stone(grown)))
+  grown.follow_one_near(vec2(0, 0))
+  run_for(edit grown, 35)
+  expect fate_of_followed(grown) == Fate.finished
+  expect grown.followed?.mayfly.life.eggs_laid == grown.mayflies.laid and grown.mayflies.laid > 0
+}
