@@ -1,6 +1,7 @@
 // The page: a canvas that fills the window, with a few panels over it.
 import browser
 import ./panels/controls { Controls }
+import ./panels/drift_chart { DriftChart }
 import ./panels/heading { Heading }
 import ./panels/ledger { Ledger }
 import ./panels/portrait { Portrait }
@@ -33,7 +34,10 @@ view Page() {
       } else if not session.has_been_touched {
         <p class="hint">"Tap to walk the dipper. Drag a stone to move it."</p>
       }
-      <div class="panel figures"><Ledger counts={session.counts}/></div>
+      <div class="panel figures">
+        <Ledger counts={session.counts}/>
+        <DriftChart log={session.drift_log}/>
+      </div>
     </footer>
     if session.has_gpu == false { <p class="notice">"This page needs WebGPU."</p> }
   </main>

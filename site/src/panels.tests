@@ -88,3 +88,14 @@ test "following a nymph brings it to the middle of the window, and shows what it
   visit.tab.click("Whole stream")
   expect not visit.tab.is_visible("Mayfly no. {mayfly.id + 1}")
 }
+
+test "the chart has a bar for each hour from noon, and the present one shows the dipper's scare" {
+  set_time_limit(2m)
+  var visit = Visit()
+  visit.skip(3)
+  counts = visit.twin.habitat.drift_log.counts
+  expect counts[14] > 10 and visit.tab.count(css(".bar")) == 24
+  expect visit.tab.attribute(css(".now"), "x") == "13"
+  expect visit.tab.attribute(css(".now"), "height")
+    == "{1 + counts[14] * 26 / max(counts.max() else 0, 60)}"
+}

@@ -30,6 +30,7 @@ pub live time = @stream.habitat.time
 pub live counts = Census.of(@stream.mayflies)
 pub live trout = @stream.habitat.shoal.wanted
 
+pub live drift_log = @stream.habitat.drift_log
 pub live followed = @stream.followed
 
 pub fn show_on(canvas: HTMLCanvasElement) { @screen = canvas }

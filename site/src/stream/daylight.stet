@@ -10,6 +10,8 @@ pub fn Time.pass(edit self, seconds: F32) {
   if @hour >= 24 { (@day, @hour) = (@day + 1, @hour - 24) }
 }
 
+pub fn Time.whole_hour(self) -> Int { @hour.to_int_clamped(0, 23) }
+
 // This runs from 0 at night to 1 by day.
 pub fn Time.light(self) -> F32 { smoothstep(4.5, 7, @hour) * smoothstep(21.5, 18.5, @hour) }
 

@@ -7,6 +7,7 @@ import ./body { Mayflies }
 import ./current { Current }
 import ./daylight { Time }
 import ./dipper { Dipper }
+import ./drift_log { DriftLog }
 import ./trout { Shoal }
 
 // The film grows in jumps of this many seconds, which are too small to see.
@@ -24,6 +25,7 @@ pub data Habitat {
   shoal: Shoal = Shoal.new(0),
   dipper: Dipper = Dipper.new(),
   splashes: List<Splash> = [],
+  drift_log: DriftLog = DriftLog.new(0),
   rng: Rng,
   until_growth: F32 = 0,
 }
@@ -36,6 +38,7 @@ pub fn Habitat.new(seed: Int, time: Time) -> Habitat {
 
 pub fn Habitat.step(edit self, edit colony: Mayflies, seconds: F32) {
   @time.pass(seconds)
+  @drift_log.move_to(@time.whole_hour())
   for bite in @shoal.step(edit colony, @time.light(), edit @rng, seconds) { @splash(bite, 4) }
   @move_dipper(edit colony, seconds)
   @spread_splashes(seconds)

@@ -45,6 +45,7 @@ pub fn graze_and_choose(
   risk = around.senses(nymph.at, nymph.timidity * 0.5 + nymph.tiredness).risk()
   colony.undergo(index, :weigh(alarm: level(nymph.alarm), risk: risk))
   if colony.insects[index].life.stage == :drifting {
+    around.drift_log.add_one()
     nymph.stone = none
     nymph.seconds_in_stage = 0
   } else {
