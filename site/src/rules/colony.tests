@@ -1,6 +1,6 @@
 test "a mother's eggs join the count, and each death goes under its own fate" {
   var colony = Colony.new<Int>()
-  colony.add_nymph(6100, 0)
+  colony.add_nymph(7100, 0)
   expect not colony.lay_egg(0, 0)
   colony.undergo(0, :emerge)
   for _ in 0..4 { expect colony.lay_egg(0, 0) }

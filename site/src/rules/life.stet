@@ -6,8 +6,8 @@ import ./risk { Level }
 // second.
 pub const full_meal = 20
 pub const upkeep = 4
-pub const egg_cost = 1500
-pub const energy_for_wings = 6000
+pub const egg_cost = 1750
+pub const energy_for_wings = 4800
 pub const beats_to_hatch = 120
 pub const lifespan = 2000
 

@@ -53,5 +53,5 @@ test "an adult lays the eggs that it can afford, and can't feed to afford more" 
   for _ in 0..10 { life.undergo(:graze(20)) }
   for _ in 0..4 { expect life.pay_for_egg() }
   expect not life.pay_for_egg()
-  expect life.energy == 1400 and life.is_over()
+  expect life.energy == 400 and life.is_over()
 }

@@ -84,7 +84,7 @@ pub fn Bed.graze(edit self, index: Size, at: Vec2) -> Meal {
 
 // Film spreads from what's left of it, so a patch that's been scraped bare is slow to recover.
 pub fn Bed.grow(edit self, seconds_of_light: F32) {
-  rate = seconds_of_light * 0.04
+  rate = seconds_of_light * 0.052
   for edit thickness in @film { thickness += (0.09 + thickness) * (1 - thickness) * rate }
 }
 

@@ -8,6 +8,7 @@ import ./current { Current }
 import ./daylight { Time }
 import ./dipper { Dipper }
 import ./drift_log { DriftLog }
+import ./footprints { Footprints }
 import ./trout { Shoal }
 
 // The film grows in jumps of this many seconds, which are too small to see.
@@ -26,6 +27,7 @@ pub data Habitat {
   dipper: Dipper = Dipper.new(),
   splashes: List<Splash> = [],
   drift_log: DriftLog = DriftLog.new(0),
+  footprints: Footprints = Footprints.new(),
   rng: Rng,
   until_growth: F32 = 0,
 }

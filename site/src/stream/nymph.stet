@@ -10,12 +10,13 @@ import ./habitat { Habitat, level }
 const grazing_speed: F32 = 0.22
 const searching_speed: F32 = 0.8
 const scuttling_speed: F32 = 1.6
+const elbowing_speed: F32 = 0.7
 
 // A nymph tumbles for at least this long before it can grip anything.
 const tumbling_seconds: F32 = 1.3
 
 pub fn crawl(edit nymph: Body, seconds: F32) {
-  nymph.at += nymph.velocity * seconds
+  nymph.at = channel.off_banks(nymph.at + nymph.velocity * seconds, 0)
   nymph.turn_toward(nymph.velocity, seconds * 4)
 }
 
@@ -48,8 +49,11 @@ pub fn graze_and_choose(
     around.drift_log.add_one()
     nymph.stone = none
     nymph.seconds_in_stage = 0
+  } else if is_lifted {
+    nymph.velocity = Vec2.zero()
   } else {
-    nymph.velocity = if is_lifted { Vec2.zero() } else { choose_way(nymph, meal, edit around) }
+    elbow_room = around.footprints.step_on(colony.insects[index].id, nymph.at) * elbowing_speed
+    nymph.velocity = choose_way(nymph, meal, edit around) + elbow_room
   }
 }
 

@@ -12,14 +12,16 @@ import ./nymph
 import ./stone { Stone }
 import ./trout { TroutCount }
 
-const founders = 560
-pub const usual_trout = 3
+const founders = 600
+const usual_trout = 3
 
 pub type World {
   pub readonly habitat: Habitat,
   pub readonly mayflies: Mayflies = Mayflies.new(),
   pub readonly seconds: F64 = 0.0,
   pub readonly followed: Followed? = none,
+  // With fewer insects than this, young nymphs climb out of the gravel to start the stream again.
+  fewest: Int = 0,
 }
 
 // The mayfly that the viewer is watching, as it was last seen, and what became of it.
@@ -27,15 +29,19 @@ pub data Followed { mayfly: Mayfly, fate: Fate? = none }
 
 // The world begins a few hours before anyone sees it, so that the stones are already grazed.
 pub fn World.new(seed: Int) -> World {
-  var world = World { habitat: Habitat.new(seed, Time { day: 1, hour: 10 }) }
+  var world = World { habitat: Habitat.new(seed, Time { day: 1, hour: 10 }), fewest: 30 }
   world.set_trout(usual_trout)
-  while world.mayflies.insects.size < founders { world.add_crowd(20) }
+  while world.mayflies.insects.size < founders {
+    world.add_crowd(20, most_energy: energy_for_wings)
+  }
+
   while world.habitat.time.hour < 14 { world.step(0.125) }
   world
 }
 
-// Puts nymphs of all sizes close together on one stone, which is more likely to be upstream.
-fn World.add_crowd(edit self, count: Int) {
+// Puts nymphs of all sizes close together on one stone, which is more likely to be upstream. Each
+// has some drifting behind it already.
+fn World.add_crowd(edit self, count: Int, most_energy: Int) {
   edit rng = @habitat.rng
   stones = @habitat.bed.stones
   (one, other) = (rng.below(stones.size), rng.below(stones.size))
@@ -43,7 +49,8 @@ fn World.add_crowd(edit self, count: Int) {
   spot = stones[index].center + chance.offset(edit rng, stones[index].radius * 0.5)
   for _ in 0..count {
     at = spot + chance.offset(edit rng, stones[index].radius * 0.3)
-    @mayflies.add_nymph(rng.below(energy_for_wings), Body.new(edit rng, at, index))
+    drifted = at.x * chance.between(edit rng, 0.2, 0.8)
+    @mayflies.add_nymph(rng.below(most_energy), Body { ..Body.new(edit rng, at, index), drifted })
   }
 }
 
@@ -52,6 +59,7 @@ pub fn World.step(edit self, seconds: F32) {
   @habitat.step(edit @mayflies, seconds)
 
   @notice_if_eaten()
+  if @mayflies.insects.size < @fewest { @add_crowd(10, most_energy: 500) }
   @shift_stones(seconds)
 
   // Removing an insect moves the last one into its place, so this goes from last to first.

@@ -87,7 +87,7 @@ test "an adult flies back as far as it drifted, and spends its energy on eggs th
   run_for(edit world, 22)
 
   eggs = world.mayflies.insects
-  expect eggs.size == mother.life.energy / 1500 and world.mayflies.finished == 1
+  expect eggs.size == mother.life.energy / 1750 and world.mayflies.finished == 1
   for egg in eggs {
     expect egg.life.stage == :egg and world.habitat.bed.stone_at(egg.body.at) == egg.body.stone
     expect drifted < mother.body.at.x - egg.body.at.x < drifted + 55
@@ -189,7 +189,7 @@ test "a stone takes its nymphs and its grazed patch with it, and shoulders other
   var world = world_with_trout(6, 10)
   moved = upper_stone(world)
   add_nymphs(edit world, 12, 1000, center_of(world, moved))
-  run_for(edit world, 3)
+  for _ in 0..20 { _ = world.habitat.bed.graze(moved, center_of(world, moved)) }
   target = channel.place(110, 0.1)
   drag_stone(edit world, moved, target)
 
@@ -249,4 +249,11 @@ test "a followed nymph's ending is the one that was counted" {
   run_for(edit grown, 35)
   expect fate_of_followed(grown) == Fate.finished
   expect grown.followed?.mayfly.life.eggs_laid == grown.mayflies.laid and grown.mayflies.laid > 0
+}
+
+test "an emptied stream is started again from the gravel, and the newcomers are counted" {
+  var world = World.new(7)
+  while not world.mayflies.insects.is_empty() { world.mayflies.remove(0, :eaten) }
+  run_for(edit world, 1)
+  expect world.mayflies.insects.size == 30 and world.mayflies.arrived == founders + 30
 }

@@ -1,0 +1,78 @@
+// Tests of the whole stream, over days, and with a viewer who meddles at random.
+import shading { Vec2, vec2 }
+import ./census { Census }
+import ./channel
+import ./trout { TroutCount }
+import ./world { World, run_for }
+
+// What was seen in one day, by looking once an hour.
+data Diary { most_winged: Int = 0, adrift_by_day: Int = 0, adrift_by_night: Int = 0 }
+
+fn watch_a_day(edit stream: World) -> Diary {
+  var diary = Diary {}
+  for _ in 0..24 {
+    run_for(edit stream, 4)
+    (counts, hour) = (Census.of(stream.mayflies), stream.habitat.time.hour)
+    diary.most_winged = max(diary.most_winged, counts.winged)
+
+    // These are six hours each, and the dipper is on its rock in both.
+    if 10.5 < hour < 13.5 or 16.5 < hour < 19.5 { diary.adrift_by_day += counts.drifting }
+    if hour > 21.5 or hour < 3.5 { diary.adrift_by_night += counts.drifting }
+  }
+
+  diary
+}
+
+test "left alone, the mayflies keep their place in the valley, and hatch every evening" {
+  set_time_limit(3m)
+  trout = TroutCount(each(0, 3, 6))
+  var stream = World.new(7), by_day = 0, by_night = 0
+  stream.set_trout(trout)
+  for _ in 0..8 {
+    diary = watch_a_day(edit stream)
+    expect diary.most_winged > 40 and 300 < stream.mayflies.insects.size < 1500
+    by_day += diary.adrift_by_day
+    by_night += diary.adrift_by_night
+  }
+
+  expect stream.mayflies.arrived == 600
+  expect stream.mayflies.insects.count(one => one.body.at.x < channel.length / 2) > 150
+  expect if trout == 0 { by_night < by_day } else { by_night > 2 * by_day }
+}
+
+type Meddling = tap(Spot) | grab(Spot) | drag(Spot) | drop | trout(TroutCount) | follow(Spot) | wait
+
+// This reaches well past both banks and both ends.
+data Spot { x: u8, y: u8 }
+
+fn Spot.place(self) -> Vec2 { vec2(F32(@x) * 0.8 - 20, F32(@y) * 0.4 - 51) }
+
+fn meddle(edit stream: World, meddling: Meddling) {
+  match meddling {
+    :tap(spot) => stream.tap(spot.place())
+    :grab(spot) => stream.begin_drag(spot.place())
+    :drag(spot) => stream.drag(spot.place())
+    :drop => stream.end_drag()
+    :trout(count) => stream.set_trout(count)
+    :follow(spot) => stream.follow_one_near(spot.place())
+    :wait => run_for(edit stream, 2)
+  }
+}
+
+test "however the viewer meddles, stones and nymphs stay in the water" (meddlings: [Meddling; 16]) {
+  set_time_limit(5m)
+  var stream = World.new(7)
+  for meddling in meddlings {
+    meddle(edit stream, meddling)
+    run_for(edit stream, 0.25)
+    for one in stream.mayflies.insects {
+      expect one.body.at.is_finite()
+      if one.life.is_nymph() {
+        expect channel.from_bank(one.body.at) > -1 and 0 < one.body.at.x <= channel.length
+      }
+    }
+
+    expect stream.habitat.bed.stones.all(stone => channel.from_bank(stone.center) > 2)
+    expect stream.habitat.current.velocities.all(velocity => velocity.length() < 100)
+  }
+}
