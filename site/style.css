@@ -16,9 +16,9 @@ canvas { position: fixed; inset: 0; width: 100%; height: 100%; touch-action: non
 .top, .bottom { position: fixed; inset-inline: 0; display: flex; flex-wrap: wrap; gap: 0.4rem 1rem; margin: 0; padding: 0.7rem 1.1rem; pointer-events: none; user-select: none; }
 .top { top: 0; align-items: start; justify-content: space-between; background: linear-gradient(#04100bb0, transparent); }
 .bottom { bottom: 0; flex-direction: column; align-items: center; }
-.panel { display: flex; align-items: center; gap: 0.2rem 1.2rem; padding: 0.4rem 0.8rem; border: 1px solid #ffffff1c; border-radius: 0.8rem; background: #07130fd0; }
+.panel { display: flex; align-items: center; gap: 0.2rem 1.2rem; padding: 0.4rem 0.8rem; border: 1px solid #ffffff1c; border-radius: 0.8rem; background: #07130fe0; }
 .figures { flex-wrap: wrap; justify-content: center; }
-.hint { margin: 0; font: italic 1.05rem var(--font-heading); color: #fff6df; text-shadow: 0 1px 5px #000, 0 0 14px #000; }
+.hint { margin: 0; padding: 0.2rem 0.9rem; border-radius: 1rem; font: italic 1.02rem var(--font-heading); color: #fff6df; background: #07130fe0; }
 .notice { position: fixed; inset: 45% 1rem auto; text-align: center; }
 
 @media (max-width: 760px) {

@@ -181,3 +181,11 @@ test "the wheel zooms in on the place under the pointer" {
   visit.look()
   expect visit.view.zoom > 1.2 and visit.shows_dipper()
 }
+
+test "sunlit ferns stand out from the dark moss" {
+  set_time_limit(2m)
+  var visit = Visit()
+  visit.look()
+  line = List.filled_by(60, k => vec2(F32(k) * 0.9 + 100, 33))
+  expect line.any(at => is_green(visit.color_of(at)) and visit.color_of(at).g > 140)
+}

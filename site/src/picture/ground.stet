@@ -55,6 +55,6 @@ fn lay_pebbles(below: Rgb, at: Vec2, turn: Vec2, share: F32) -> Rgb {
 fn moss(at: Vec2) -> Rgb {
   cushions = mottle(at * 0.28)
   slope = cushions - mottle((at - shadow_fall * 0.5) * 0.28)
-  color = srgb(0x142c1a).mix(srgb(0x4a6a24), smoothstep(0.25, 0.8, cushions))
+  color = srgb(0x12261c).mix(srgb(0x3c5626), smoothstep(0.25, 0.8, cushions))
   color * max(0.62 + slope * 3 + noise(at * 5) * 0.5, 0.2)
 }

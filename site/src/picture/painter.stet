@@ -5,6 +5,7 @@ import graphics { Frame, RenderPass, Sampler, Texture }
 import shading { Camera2d, Quad, Rgb, Vec2, black, transparent, vec2 }
 import /site/src/stream/world { World }
 import ./adults
+import ./banks { Banks }
 import ./bird
 import ./fish
 import ./ground
@@ -15,12 +16,12 @@ import ./stones
 import ./water
 
 // All that lives on the GPU, and has to be made again if that's lost.
-pub type Painter { backdrop: Backdrop? = none }
+pub type Painter { scenery: Banks, backdrop: Backdrop? = none }
 
 // The ground, as it was last drawn.
 data Backdrop { texture: Texture, camera: Camera2d }
 
-pub fn Painter.new() -> Painter { Painter {} }
+pub fn Painter.new() -> Painter { Painter { scenery: Banks.new() } }
 
 pub fn Painter.draw(edit self, canvas: HTMLCanvasElement, stream: World, view: Lens) {
   var frame = Frame.new(canvas)
@@ -32,7 +33,7 @@ pub fn Painter.draw(edit self, canvas: HTMLCanvasElement, stream: World, view: L
 
   camera = view.camera()
   lighting = Light.new(stream.habitat.time, stream.seconds, camera.size.x / F32(width))
-  backdrop = @ground(width, height, camera)
+  backdrop = @ground(width, height, camera, lighting)
   flow = water.flow_map(edit frame, stream.habitat.current)
   ripples = water.surface(edit frame, (width, height), camera, flow, lighting)
 
@@ -47,6 +48,7 @@ pub fn Painter.draw(edit self, canvas: HTMLCanvasElement, stream: World, view: L
     water.draw(edit pass, bed, ripples, lighting)
     water.draw_splashes(edit pass, stream.habitat.splashes, lighting)
     nymphs.draw_streaks(edit pass, stream.mayflies.insects, lighting)
+    @scenery.draw_plants(edit pass, lighting)
     adults.draw(edit pass, stream.mayflies.insects, lighting)
     if stream.followed is some(watched) and watched.fate is none {
       draw_ring(edit pass, watched.mayfly.body.at, lighting)
@@ -59,7 +61,13 @@ pub fn Painter.draw(edit self, canvas: HTMLCanvasElement, stream: World, view: L
   }))
 }
 
-fn Painter.ground(edit self, width: Int, height: Int, camera: Camera2d) -> Texture {
+fn Painter.ground(
+  edit self,
+  width: Int,
+  height: Int,
+  camera: Camera2d,
+  lighting: Light,
+) -> Texture {
   if @backdrop is some(last) and last.camera == camera and last.texture.width == width {
     return last.texture
   }
@@ -72,6 +80,7 @@ fn Painter.ground(edit self, width: Int, height: Int, camera: Camera2d) -> Textu
     (edit pass) => {
       pass.camera = camera
       pass.fill(pixel => ground.color_at(pixel.position_2d()))
+      @scenery.draw_boulders(edit pass, lighting)
     },
   )
 
