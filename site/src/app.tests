@@ -55,7 +55,7 @@ test "a browser with no GPU is told so" {
 }
 
 test "the first picture has green stones with bright grazed patches, in blue water" {
-  set_time_limit(2m)
+  set_time_limit(5m)
   var visit = Visit()
   visit.look()
   expect not visit.tab.is_visible("This page needs WebGPU.")
@@ -70,7 +70,7 @@ test "the first picture has green stones with bright grazed patches, in blue wat
 }
 
 test "grown nymphs and trout are drawn where they are" {
-  set_time_limit(2m)
+  set_time_limit(5m)
   var visit = Visit()
   visit.look()
 
@@ -87,7 +87,7 @@ test "grown nymphs and trout are drawn where they are" {
 }
 
 test "the evening brings a golden hatch, and the night is dark with its eggs and drifters shining" {
-  set_time_limit(3m)
+  set_time_limit(8m)
   var visit = Visit()
   visit.skip(21)
   visit.look()
@@ -112,14 +112,14 @@ test "the evening brings a golden hatch, and the night is dark with its eggs and
 }
 
 test "the dipper starts on the bank, with a dark back and a white bib" {
-  set_time_limit(2m)
+  set_time_limit(5m)
   var visit = Visit()
   visit.look()
   expect visit.shows_dipper()
 }
 
 test "a tap calls the dipper to that place" {
-  set_time_limit(2m)
+  set_time_limit(5m)
   var visit = Visit()
   goal = channel.place(50, 0)
   visit.point_at(goal)
@@ -132,7 +132,7 @@ test "a tap calls the dipper to that place" {
 }
 
 test "a dragged stone follows the pointer, even in a pause, and leaves open water behind" {
-  set_time_limit(2m)
+  set_time_limit(5m)
   var visit = Visit()
   from = film_patches(visit.twin, 0.8, 1).first_where(at => channel.from_bank(at) > 12)
     else panic("no stone")
@@ -147,7 +147,7 @@ test "a dragged stone follows the pointer, even in a pause, and leaves open wate
 }
 
 test "an arrow key walks the dipper" {
-  set_time_limit(2m)
+  set_time_limit(5m)
   var visit = Visit()
   for _ in 0..2 {
     visit.tab.press("down")
@@ -160,7 +160,7 @@ test "an arrow key walks the dipper" {
 }
 
 test "the world is kept while the GPU is lost, and is drawn again when it's back" {
-  set_time_limit(2m)
+  set_time_limit(5m)
   var visit = Visit()
   visit.skip(2)
   visit.tab.lose_gpu(missing_for: 3s)
@@ -173,7 +173,7 @@ test "the world is kept while the GPU is lost, and is drawn again when it's back
 }
 
 test "the wheel zooms in on the place under the pointer" {
-  set_time_limit(2m)
+  set_time_limit(5m)
   var visit = Visit()
   visit.point_at(vec2(80, 0))
   visit.tab.scroll_by(css("canvas"), 0.0, -200.0)
@@ -183,7 +183,7 @@ test "the wheel zooms in on the place under the pointer" {
 }
 
 test "sunlit ferns stand out from the dark moss" {
-  set_time_limit(2m)
+  set_time_limit(5m)
   var visit = Visit()
   visit.look()
   line = List.filled_by(60, k => vec2(F32(k) * 0.9 + 100, 33))

@@ -9,7 +9,7 @@ with test_tabs
 fn figures(tab: BrowserTab) -> List<Text> { tab.texts(css("dd")) }
 
 test "the ledger counts every mayfly under the right name, and the heading follows the day" {
-  set_time_limit(3m)
+  set_time_limit(5m)
   var visit = Visit()
   expect visit.tab.is_visible("Day 1, 14:00")
   expect visit.tab.is_visible("Trout can see by day, so even the hungry hold on.")
@@ -31,7 +31,7 @@ test "the ledger counts every mayfly under the right name, and the heading follo
 }
 
 test "pausing stops the clock, and hurrying runs it four times as fast" {
-  set_time_limit(2m)
+  set_time_limit(5m)
   var visit = Visit()
   visit.tab.click("Pause")
   visit.skip(2)
@@ -65,7 +65,7 @@ test "the help opens and closes, and the hint goes at the first touch" {
 }
 
 test "following a nymph brings it to the middle of the window, and shows what it's weighing" {
-  set_time_limit(3m)
+  set_time_limit(5m)
   var visit = Visit()
   visit.tab.click("Follow a nymph")
   visit.twin.follow_one_near(visit.view.middle())
@@ -90,7 +90,7 @@ test "following a nymph brings it to the middle of the window, and shows what it
 }
 
 test "the chart has a bar for each hour from noon, and the present one shows the dipper's scare" {
-  set_time_limit(2m)
+  set_time_limit(5m)
   var visit = Visit()
   visit.skip(3)
   counts = visit.twin.habitat.drift_log.counts

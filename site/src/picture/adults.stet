@@ -85,8 +85,8 @@ fn Adult.color_at(self, at: Vec2, light: Light) -> Rgba {
   hind = oval(on_wing, vec2(-0.38, 0.26), vec2(0.15, 0.22))
   wings = light.coverage(min(fore, hind))
   veins = smoothstep(0.6, 1, sin(on_wing.x / (on_wing.y + 0.15) * 22)) + smoothstep(-0.06, 0, fore)
-  gold = rgb(1.25, 0.7, 0.16) * (0.8 + veins * 0.35 + sin(@wingbeat + 1) * 0.25)
-  gold.mix(rgb(1.5, 1.05, 0.4), trunk).with_alpha(max(max(trunk, tails), wings * 0.75))
+  gold = rgb(1.3, 0.62, 0.1) * (0.8 + veins * 0.35 + sin(@wingbeat + 1) * 0.25)
+  gold.mix(rgb(1.6, 0.9, 0.25), trunk).with_alpha(max(max(trunk, tails), wings * 0.75))
 }
 
 pub fn draw_eggs(edit pass: RenderPass, mayflies: [Mayfly], light: Light) {

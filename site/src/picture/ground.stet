@@ -10,8 +10,8 @@ pub fn from_shore(at: Vec2) -> F32 { channel.from_bank(at) + 0.3 + noise(at * 0.
 
 // Water takes the red out of whatever lies under it.
 pub fn submerged(color: Rgb, depth: F32) -> Rgb {
-  clarity = (rgb(-1.5, -0.62, -0.58) * depth).map(x => x.exp())
-  color * clarity + rgb(0.003, 0.042, 0.056) * (1 - clarity.r)
+  clarity = (rgb(-1.55, -0.7, -0.55) * depth).map(x => x.exp())
+  color * clarity + rgb(0.003, 0.04, 0.06) * (1 - clarity.r)
 }
 
 pub fn color_at(at: Vec2) -> Rgb {

@@ -14,12 +14,12 @@ pub fn Light.new(time: Time, seconds: F64, pixel: F32) -> Light {
   dusk = smoothstep(15.5, 18.2, time.hour) * smoothstep(21, 19.2, time.hour)
   dawn = smoothstep(4.5, 6, time.hour) * smoothstep(8.5, 6.3, time.hour)
   sun = rgb(1.12, 1.05, 0.86)
-    .mix(rgb(0.1, 0.17, 0.34), night)
-    .mix(rgb(1.05, 0.55, 0.22), dusk * 0.9)
+    .mix(rgb(0.12, 0.22, 0.42), night)
+    .mix(rgb(1.05, 0.56, 0.2), dusk * 0.9)
     .mix(rgb(0.85, 0.5, 0.5), dawn * 0.7)
   sky = rgb(0.36, 0.46, 0.54)
-    .mix(rgb(0.07, 0.115, 0.25), night)
-    .mix(rgb(0.19, 0.19, 0.3), max(dusk, dawn) * 0.8)
+    .mix(rgb(0.075, 0.13, 0.29), night)
+    .mix(rgb(0.11, 0.17, 0.31), max(dusk, dawn) * 0.8)
 
   // An F32 is too coarse to animate by after some hours, so the seconds start again now and then.
   Light { sun, sky, night, glow: max(dusk, dawn), seconds: F32(seconds.floor_mod(3600.0)), pixel }

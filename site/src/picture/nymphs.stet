@@ -22,7 +22,7 @@ fn Nymph.of(mayfly: Mayfly, seconds: F32) -> Nymph {
   }
 }
 
-fn Nymph.scale(self) -> F32 { mix(0.6, 1.4, @growth.sqrt()) }
+fn Nymph.scale(self) -> F32 { mix(0.7, 1.4, @growth.sqrt()) }
 
 pub fn draw(edit pass: RenderPass, mayflies: [Mayfly], light: Light) {
   var nymphs = List<Nymph>()
@@ -60,15 +60,15 @@ fn Nymph.color_at(self, at: Vec2, light: Light) -> Rgba {
   bands = smoothstep(0.1, 0.9, sin(half.x * 42)) * smoothstep(0, -0.1, half.x)
   pads = smoothstep(0.03, -0.03, oval(half, vec2(0.12, 0.09), vec2(0.2, 0.08))) * @growth
   eyes = smoothstep(0.07, 0.04, (half - vec2(0.48, 0.13)).length())
-  back = srgb(0xb87c30).mix(srgb(0x40220e), smoothstep(-0.14, -0.02, trunk))
+  back = srgb(0xa06c2c).mix(srgb(0x301a0c), smoothstep(-0.14, -0.02, trunk))
   color = back.mix(srgb(0x1c0e08), max(max(bands * 0.5, pads * 0.85), eyes))
   srgb(0x3c2412).mix(color, solid).with_alpha(max(solid, max(fine, gills)))
 }
 
 // The distance outside its legs, its feelers and its three tails.
 fn Nymph.hairs(self, half: Vec2, side: F32) -> F32 {
-  var nearest = limb(half, vec2(-0.6, 0), vec2(-1.45, 0), 0.02, 0)
-  nearest = min(nearest, limb(half, vec2(-0.6, 0.02), vec2(-1.35, 0.36), 0.02, 0))
+  var nearest = limb(half, vec2(-0.6, 0), vec2(-1.45, 0), 0.028, 0.008)
+  nearest = min(nearest, limb(half, vec2(-0.6, 0.02), vec2(-1.35, 0.36), 0.028, 0.008))
   nearest = min(nearest, limb(half, vec2(0.58, 0.06), vec2(0.9, 0.24), 0.012, 0))
   for pair in 0..3 {
     (order, stride) = (F32(pair), sin(@phase + F32(pair) * 3.1) * side * min(@effort, 1) * 0.1)

@@ -2,11 +2,14 @@
 import browser
 import gpu
 import graphics { Frame, RenderPass, Sampler, Texture }
-import shading { Camera2d, Quad, Rgb, Vec2, black, transparent, vec2 }
+import shading { Camera2d, Quad, Vec2, transparent }
+import /site/src/stream/current { Current }
 import /site/src/stream/world { World }
 import ./adults
 import ./banks { Banks }
 import ./bird
+import ./bubbles { Bubble }
+import ./finish
 import ./fish
 import ./ground
 import ./lens { Lens }
@@ -16,12 +19,21 @@ import ./stones
 import ./water
 
 // All that lives on the GPU, and has to be made again if that's lost.
-pub type Painter { scenery: Banks, backdrop: Backdrop? = none }
+pub type Painter {
+  scenery: Banks,
+  bubbles: gpu.Buffer<Bubble>,
+  backdrop: Backdrop? = none,
+  flow: FlowMap? = none,
+  last_seconds: F64 = 0.0,
+}
+
+// The current, as it was at this revision.
+data FlowMap { texture: Texture, revision: Int }
 
 // The ground, as it was last drawn.
 data Backdrop { texture: Texture, camera: Camera2d }
 
-pub fn Painter.new() -> Painter { Painter { scenery: Banks.new() } }
+pub fn Painter.new() -> Painter { Painter { scenery: Banks.new(), bubbles: bubbles.new() } }
 
 pub fn Painter.draw(edit self, canvas: HTMLCanvasElement, stream: World, view: Lens) {
   var frame = Frame.new(canvas)
@@ -34,7 +46,9 @@ pub fn Painter.draw(edit self, canvas: HTMLCanvasElement, stream: World, view: L
   camera = view.camera()
   lighting = Light.new(stream.habitat.time, stream.seconds, camera.size.x / F32(width))
   backdrop = @ground(width, height, camera, lighting)
-  flow = water.flow_map(edit frame, stream.habitat.current)
+  flow = @flow_map(stream.habitat.current)
+  bubbles.step(edit @bubbles, flow, F32(min(stream.seconds - @last_seconds, 0.25)))
+  @last_seconds = stream.seconds
   ripples = water.surface(edit frame, (width, height), camera, flow, lighting)
 
   bed = frame.render_to_texture(width, height, transparent, (edit pass) => {
@@ -46,6 +60,7 @@ pub fn Painter.draw(edit self, canvas: HTMLCanvasElement, stream: World, view: L
   scene = frame.render_to_texture(width, height, transparent, (edit pass) => {
     pass.camera = camera
     water.draw(edit pass, bed, ripples, lighting)
+    bubbles.draw(edit pass, @bubbles, flow, lighting)
     water.draw_splashes(edit pass, stream.habitat.splashes, lighting)
     nymphs.draw_streaks(edit pass, stream.mayflies.insects, lighting)
     @scenery.draw_plants(edit pass, lighting)
@@ -55,10 +70,15 @@ pub fn Painter.draw(edit self, canvas: HTMLCanvasElement, stream: World, view: L
     }
   })
 
-  frame.render_to_screen(black, (edit pass) => pass.fill(pixel => {
-    vignette = 1.1 - (pixel.uv - vec2(0.5, 0.5)).length_squared() * 0.7
-    develop(scene.sample(view.turn(pixel.uv)).rgb() * vignette)
-  }))
+  finish.show(frame, scene, view)
+}
+
+fn Painter.flow_map(edit self, flow: Current) -> Texture {
+  if @flow is some(last) and last.revision == flow.revision { return last.texture }
+
+  texture = water.flow_map(flow)
+  @flow = FlowMap { texture, revision: flow.revision }
+  texture
 }
 
 fn Painter.ground(
@@ -119,6 +139,3 @@ fn draw_ring(edit pass: RenderPass, around: Vec2, lighting: Light) {
     },
   )
 }
-
-// Lets bright colors fade gently toward white, as film does.
-fn develop(color: Rgb) -> Rgb { color.map(amount => (max(amount, 0) * 1.1).tanh()) }

@@ -25,8 +25,8 @@ pub fn draw(
       outwardness = one.outwardness(at)
       if outwardness > 1.05 { return none }
 
-      color = filmed(one, at, film_under(one, at, film)) * roundness(one, at, outwardness)
-      ground.submerged(color, 0.06 + outwardness.powi(6) * 0.55)
+      color = filmed(one, at, blurred_film(one, at, film)) * roundness(one, at, outwardness)
+      ground.submerged(color, 0.08 + outwardness.powi(5) * 0.6)
         .with_alpha(light.coverage((outwardness - 1) * one.radius))
     },
   )
@@ -47,6 +47,12 @@ pub fn draw_shadows(edit pass: RenderPass, stones: gpu.Buffer<Stone>, height: F3
 
 pub fn outline(one: Stone) -> Quad { Quad.square(one.center, one.radius * stone.widest * 1.03) }
 
+// Blurring and bending the film hides the grid that it's kept in.
+fn blurred_film(one: Stone, at: Vec2, film: gpu.Buffer<F32>) -> F32 {
+  offset = shading.direction(noise(on_surface(one, at) * 1.4) * 9) * 0.26
+  (film_under(one, at + offset, film) + film_under(one, at - offset, film)) / 2
+}
+
 // Blends the four nearest cells.
 fn film_under(one: Stone, at: Vec2, film: gpu.Buffer<F32>) -> F32 {
   point = one.on_film(at) - vec2(0.5, 0.5)
@@ -66,12 +72,12 @@ pub fn on_surface(one: Stone, at: Vec2) -> Vec2 { at - one.center + vec2(91, 53)
 fn filmed(one: Stone, at: Vec2, thickness: F32) -> Rgb {
   spot = on_surface(one, at)
   tufts = noise(spot * 3.1) * 0.6 + noise(spot * 8) * 0.4
-  thick = srgb(0x2c6238).mix(srgb(0x587f2c), noise(spot * 0.3)) * (0.6 + tufts * 0.8)
-  green = srgb(0x96a450).mix(thick, smoothstep(0.3, 0.85, thickness))
+  thick = srgb(0x225636).mix(srgb(0x4c742a), noise(spot * 0.3)) * (0.6 + tufts * 0.8)
+  green = srgb(0x8c9c4c).mix(thick, smoothstep(0.4, 0.92, thickness))
   rock = bare(one, spot)
   rock.mix(
-    green * (0.5 + rock.g * 1.1),
-    smoothstep(0.08, 0.5, thickness + (tufts - 0.5) * 0.25) * 0.97,
+    green * (0.5 + rock.g * 1.4),
+    smoothstep(0.1, 0.6, thickness + (tufts - 0.5) * 0.22) * 0.97,
   )
 }
 
@@ -82,7 +88,7 @@ pub fn bare(one: Stone, spot: Vec2) -> Rgb {
     .mix(srgb(0xe6c0a4), smoothstep(0.65, 0.95, one.mineral))
   strata = (spot.dot(one.two_lobes.normalize_or_zero()) * 0.5 + noise(spot * 0.35) * 1.6).sin()
   vein = smoothstep(0.07, 0.02, strata.abs())
-  color * (0.5 + noise(spot * 6) * 0.16 + strata * 0.05 + vein * 0.16)
+  color * (0.38 + noise(spot * 6) * 0.13 + strata * 0.05 + vein * 0.12)
 }
 
 // The shading of a worn dome, which is flat on top and steep at the rim.

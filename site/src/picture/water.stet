@@ -1,6 +1,6 @@
 // The surface of the water: its ripples and foam, and the net of light that it casts on the bed.
 import gpu
-import graphics { Fragment, Frame, RenderPass, Texture }
+import graphics { Frame, RenderPass, Sampler, Texture }
 import shading { Camera2d, Quad, Rgb, Rgba, Vec2, noise, rgb, rgba, saturate, smoothstep, vec2 }
 import /site/src/stream/channel
 import /site/src/stream/current { Current, columns, rows }
@@ -10,18 +10,26 @@ import ./light { Light }
 
 // A texture of the current. Red and green are its velocity. Blue is how far the water at each place
 // has been pushed across the valley, so that a pattern can follow the lines that it flows along.
-pub fn flow_map(edit frame: Frame, flow: Current) -> Texture {
+pub fn flow_map(flow: Current) -> Texture {
   nodes = gpu.Buffer.of(List.filled_by(columns * rows, node => {
     (velocity, lane) = (flow.velocities[node], flow.passed[node] * 0.1 - 24)
     rgba(velocity.x, velocity.y, lane - current.place_of(node).y, 1)
   }))
 
-  frame.render_to_texture(columns, rows, shading.transparent, (edit pass) => {
-    pass.fill_with_alpha(
-      :replace,
-      pixel => nodes.items().get(pixel.row() *% columns +% pixel.column()) else shading.transparent,
-    )
-  })
+  sampler = Sampler { repeats: false, mipmaps: false }
+  graphics.create_texture_by_drawing(
+    columns,
+    rows,
+    shading.transparent,
+    sampler: sampler,
+    (edit pass) => {
+      pass.fill_with_alpha(
+        :replace,
+        pixel => nodes.items().get(pixel.row() *% columns +% pixel.column())
+          else shading.transparent,
+      )
+    },
+  )
 }
 
 pub fn flow_at(map: Texture, at: Vec2) -> Rgba {
@@ -94,11 +102,15 @@ pub fn draw(edit pass: RenderPass, bed: Texture, ripples: Texture, light: Light)
     depth = smoothstep(0, 3, wet)
     below = bed.sample(pixel.uv + ripple.rg() * (0.3 * depth) / span).rgb()
     sun = light.sun * light.sunshine(at)
-    lit = below * (light.sky + sun * (1 + (ripple.b * 0.75 - 0.18) * depth))
+    lit = below * (light.sky + sun * (1 + (ripple.b * 0.95 - 0.2) * depth))
+      + sun * rgb(0.012, 0.036, 0.045) * (ripple.b * depth)
 
     // Ripples that tilt toward the sun mirror the sky, and the steepest of them sparkle.
     tilt = -ripple.r * 0.8 - ripple.g * 0.6
-    mirrored = (light.sky + sun * light.glow) * (smoothstep(0, 0.6, tilt) * 0.08)
+    glitter = noise(vec2(at.x * 2.2 - light.seconds * 11, at.y * 3.6 + ripple.g * 6))
+    sparkle = smoothstep(0.12, 0.45, tilt) * smoothstep(0.8, 0.97, glitter)
+      * (0.3 + light.glow * 0.5 + light.night * 1.2)
+    mirrored = light.sky * rgb(0.5, 0.8, 1) * (smoothstep(-0.2, 0.6, tilt) * 0.05) + sun * sparkle
     lapping = smoothstep(0.4, 0, (wet - 0.3 - tilt).abs()) * saturate(tilt + 0.1) * 0.5
     white = (light.sky + sun * 0.75) * rgb(0.85, 0.95, 1)
     (lit + mirrored * depth).mix(white, max(ripple.a * depth * 0.9, lapping))

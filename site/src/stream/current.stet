@@ -22,6 +22,8 @@ pub type Current {
   drag: List<F32>,
   wet_nodes: List<Size>,
   pub readonly velocities: List<Vec2>,
+  // This changes whenever the velocities do.
+  pub readonly revision: Int = 0,
   sweeps_left: Int = 0,
 }
 
@@ -74,6 +76,7 @@ pub fn Current.settle(edit self) {
   if @sweeps_left <= 0 { return }
   for _ in 0..sweeps_per_step { @sweep() }
   @sweeps_left -= sweeps_per_step
+  @revision += 1
 
   for node in @wet_nodes {
     (left, right) = beside(node)
