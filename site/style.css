@@ -14,7 +14,7 @@ canvas { position: fixed; inset: 0; width: 100%; height: 100%; touch-action: non
 
 /* The panels lie over the banks, and let the pointer through to the stream. */
 .top, .bottom { position: fixed; inset-inline: 0; display: flex; flex-wrap: wrap; gap: 0.4rem 1rem; margin: 0; padding: 0.7rem 1.1rem; pointer-events: none; user-select: none; }
-.top { top: 0; align-items: start; justify-content: space-between; background: linear-gradient(#04100bb0, transparent); }
+.top { top: 0; padding-bottom: 1.4rem; align-items: start; justify-content: space-between; background: linear-gradient(#04100bd8, #04100b90 60%, transparent); }
 .bottom { bottom: 0; flex-direction: column; align-items: center; }
 .panel { display: flex; align-items: center; gap: 0.2rem 1.2rem; padding: 0.4rem 0.8rem; border: 1px solid #ffffff1c; border-radius: 0.8rem; background: #07130fe0; }
 .figures { flex-wrap: wrap; justify-content: center; }

@@ -96,7 +96,12 @@ test "the evening brings a golden hatch, and the night is dark with its eggs and
   expect flying.all(one => visit.shows(one.body.at, is_gold))
 
   mossy = brightness(visit.color_of(vec2(80, 36)))
-  visit.skip(16)
+  visit.skip(9)
+  visit.look()
+  spent = visit.twin.habitat.spent.filter(adult => 1 < adult.age < 2.5)[..4]
+  expect spent.all(adult => visit.shows(adult.at, color => color.r > color.b + 30))
+
+  visit.skip(7)
   visit.look()
   expect 5 < brightness(visit.color_of(vec2(80, 36))) < mossy
   eggs = visit.twin.mayflies.insects.filter(one => one.life.stage == :egg)[..10]
@@ -107,8 +112,8 @@ test "the evening brings a golden hatch, and the night is dark with its eggs and
     one => one.life.stage == :drifting
       and 0.4 < one.body.seconds_in_stage < 1.1
       and one.body.at.x < 155
-  )[..8]
-  expect adrift.all(one => visit.shows(one.body.at, color => color.b > 150))
+  )
+  expect adrift.size >= 4 and adrift.all(one => visit.shows(one.body.at, color => color.b > 150))
 }
 
 test "the dipper starts on the bank, with a dark back and a white bib" {

@@ -16,7 +16,7 @@ test "the ledger counts every mayfly under the right name, and the heading follo
   visit.skip(20)
   expect visit.tab.is_visible("The hatch is flying back up the valley.")
   visit.skip(8)
-  expect visit.tab.is_visible("The adults are spending all they have on eggs.")
+  expect visit.tab.is_visible("The adults are spending what they gathered on eggs.")
 
   colony = visit.twin.mayflies
   stages = [life.Stage.egg, :clinging, :drifting, :winged].map(

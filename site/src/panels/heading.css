@@ -1,4 +1,4 @@
-.heading { display: block; min-width: 0; text-shadow: 0 1px 6px #000; }
+.heading { display: block; min-width: 0; text-shadow: 0 1px 3px #000, 0 0 10px #000; }
 h1 { margin: 0; font: italic 1.7rem/1.15 var(--font-heading); letter-spacing: 0; color: #fff6df; }
 p { display: flex; align-items: center; gap: 0.45rem; margin: 0.15rem 0 0; font-size: 0.88rem; color: var(--gold); }
 .clock { min-width: 5.6rem; white-space: nowrap; font-variant-numeric: tabular-nums; }

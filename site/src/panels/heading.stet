@@ -22,8 +22,8 @@ fn clock(time: Time) -> Text {
 expect clock(Time { day: 3, hour: 7.6 }) == "Day 3, 07:30"
 
 fn news(time: Time, counts: Census, trout: Int) -> Str {
-  if counts.winged > 0 and time.light() > 0.5 { return "The hatch is flying back up the valley." }
-  if counts.winged > 0 { return "The adults are spending all they have on eggs." }
+  if counts.winged > 0 and time.is_evening() { return "The hatch is flying back up the valley." }
+  if counts.winged >= 10 { return "The adults are spending what they gathered on eggs." }
   if trout == 0 { return "With no trout about, the hungry let go at any hour." }
   if time.light() > 0.5 { return "Trout can see by day, so even the hungry hold on." }
   "The trout can't see now, and the hungry are letting go."

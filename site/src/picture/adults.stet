@@ -4,6 +4,7 @@ import graphics { RenderPass }
 import math
 import shading { Quad, Rgba, Vec2, direction, rgb, saturate, sin, smoothstep, srgb, vec2 }
 import /site/src/stream/body { Mayfly }
+import /site/src/stream/habitat { Spent, floating_seconds }
 import ./light { Light, shadow_fall }
 import ./patterns { limb, oval }
 
@@ -49,12 +50,8 @@ pub fn draw(edit pass: RenderPass, mayflies: [Mayfly], light: Light) {
   pass.draw_quads(
     adults,
     :alpha,
-    adult => Quad {
-      center: adult.at - adult.heading * (0.6 * adult.scale()),
-      across: adult.heading * (1.4 * adult.scale()),
-      down: adult.heading.perpendicular() * (1.3 * adult.scale()),
-    },
-    (pixel, adult) => adult.color_at(pixel.uv * vec2(2.8, 2.6) - vec2(2, 1.3), light),
+    adult => adult.quad(),
+    (pixel, adult) => adult.color_at(pixel.uv, light),
   )
 }
 
@@ -68,8 +65,14 @@ fn Adult.shimmer_at(self, at: Vec2) -> Rgba {
   rgb(1, 0.55, 0.1).with_alpha((halo * 0.35 + trail * 0.4) * @unfolded)
 }
 
-// `at` is measured from the thorax, with x toward the head.
-fn Adult.color_at(self, at: Vec2, light: Light) -> Rgba {
+fn Adult.quad(self) -> Quad {
+  forward = @heading * @scale()
+  Quad { center: @at - forward * 0.6, across: forward * 1.4, down: forward.perpendicular() * 1.3 }
+}
+
+fn Adult.color_at(self, uv: Vec2, light: Light) -> Rgba {
+  // This is measured from the thorax, with x toward the head.
+  at = uv * vec2(2.8, 2.6) - vec2(2, 1.3)
   half = vec2(at.x, at.y.abs())
   trunk = light.coverage(limb(half, vec2(0.32, 0), vec2(-0.85, 0), 0.14, 0.04))
   tails = light.coverage(limb(half, vec2(-0.8, 0), vec2(-1.95, 0.3), 0.012, 0)) * 0.6
@@ -87,6 +90,31 @@ fn Adult.color_at(self, at: Vec2, light: Light) -> Rgba {
   veins = smoothstep(0.6, 1, sin(on_wing.x / (on_wing.y + 0.15) * 22)) + smoothstep(-0.06, 0, fore)
   gold = rgb(1.3, 0.62, 0.1) * (0.8 + veins * 0.35 + sin(@wingbeat + 1) * 0.25)
   gold.mix(rgb(1.6, 0.9, 0.25), trunk).with_alpha(max(max(trunk, tails), wings * 0.75))
+}
+
+// Their gold fades as the current takes them.
+pub fn draw_spent(edit pass: RenderPass, spent: [Spent], light: Light) {
+  pass.draw_quads(
+    gpu.Buffer.of(spent),
+    :alpha,
+    one => lying(one).quad(),
+    (pixel, one) => {
+      color = lying(one).color_at(pixel.uv, light)
+      left = 1 - one.age / floating_seconds
+      (color.rgb() * (0.15 + left * left * 0.6)).with_alpha(color.a * saturate(left * 1.5))
+    },
+  )
+}
+
+fn lying(spent: Spent) -> Adult {
+  Adult {
+    at: spent.at,
+    heading: spent.heading,
+    velocity: Vec2.zero(),
+    height: 0,
+    unfolded: 1,
+    wingbeat: math.pi / 2,
+  }
 }
 
 pub fn draw_eggs(edit pass: RenderPass, mayflies: [Mayfly], light: Light) {

@@ -63,6 +63,7 @@ pub fn Painter.draw(edit self, canvas: HTMLCanvasElement, stream: World, view: L
     bubbles.draw(edit pass, @bubbles, flow, lighting)
     water.draw_splashes(edit pass, stream.habitat.splashes, lighting)
     nymphs.draw_streaks(edit pass, stream.mayflies.insects, lighting)
+    adults.draw_spent(edit pass, stream.habitat.spent, lighting)
     @scenery.draw_plants(edit pass, lighting)
     adults.draw(edit pass, stream.mayflies.insects, lighting)
     if stream.followed is some(watched) and watched.fate is none {

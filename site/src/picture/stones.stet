@@ -73,11 +73,11 @@ fn filmed(one: Stone, at: Vec2, thickness: F32) -> Rgb {
   spot = on_surface(one, at)
   tufts = noise(spot * 3.1) * 0.6 + noise(spot * 8) * 0.4
   thick = srgb(0x225636).mix(srgb(0x4c742a), noise(spot * 0.3)) * (0.6 + tufts * 0.8)
-  green = srgb(0x8c9c4c).mix(thick, smoothstep(0.4, 0.92, thickness))
+  green = srgb(0x74903c).mix(thick, smoothstep(0.35, 0.85, thickness))
   rock = bare(one, spot)
   rock.mix(
-    green * (0.5 + rock.g * 1.4),
-    smoothstep(0.1, 0.6, thickness + (tufts - 0.5) * 0.22) * 0.97,
+    green * (0.5 + rock.g * 1.05),
+    smoothstep(0.15, 0.58, thickness + (tufts - 0.5) * 0.22) * 0.97,
   )
 }
 
@@ -88,7 +88,7 @@ pub fn bare(one: Stone, spot: Vec2) -> Rgb {
     .mix(srgb(0xe6c0a4), smoothstep(0.65, 0.95, one.mineral))
   strata = (spot.dot(one.two_lobes.normalize_or_zero()) * 0.5 + noise(spot * 0.35) * 1.6).sin()
   vein = smoothstep(0.07, 0.02, strata.abs())
-  color * (0.38 + noise(spot * 6) * 0.13 + strata * 0.05 + vein * 0.12)
+  color * (0.5 + noise(spot * 6) * 0.13 + strata * 0.05 + vein * 0.12)
 }
 
 // The shading of a worn dome, which is flat on top and steep at the rim.

@@ -109,7 +109,7 @@ pub fn draw(edit pass: RenderPass, bed: Texture, ripples: Texture, light: Light)
     tilt = -ripple.r * 0.8 - ripple.g * 0.6
     glitter = noise(vec2(at.x * 2.2 - light.seconds * 11, at.y * 3.6 + ripple.g * 6))
     sparkle = smoothstep(0.12, 0.45, tilt) * smoothstep(0.8, 0.97, glitter)
-      * (0.3 + light.glow * 0.5 + light.night * 1.2)
+      * (0.3 + light.glow * 0.5 + light.night.powi(4) * 2.4)
     mirrored = light.sky * rgb(0.5, 0.8, 1) * (smoothstep(-0.2, 0.6, tilt) * 0.05) + sun * sparkle
     lapping = smoothstep(0.4, 0, (wet - 0.3 - tilt).abs()) * saturate(tilt + 0.1) * 0.5
     white = (light.sky + sun * 0.75) * rgb(0.85, 0.95, 1)

@@ -8,7 +8,7 @@ pub const full_meal = 20
 pub const upkeep = 4
 pub const egg_cost = 1750
 pub const energy_for_wings = 4800
-pub const beats_to_hatch = 120
+pub const beats_to_hatch = 280
 pub const lifespan = 2000
 
 pub type Meal = Int where 0 <= it <= full_meal

@@ -41,7 +41,9 @@ fn choose_nursery(x: F32, edit around: Habitat) -> Size {
 
 fn laying_place(adult: Body, around: Habitat) -> Vec2 {
   stone = around.bed.stones[adult.nursery]
-  stone.center + (vec2(0.3, 0) + direction(adult.timidity * 200) * 0.25) * stone.radius
+  stone.center
+    + (vec2(0.3, 0) + direction(adult.timidity * 200) * (adult.timidity.sqrt() * 0.38))
+      * stone.radius
 }
 
 pub fn fly(edit adult: Body, around: Habitat, seconds: F32) {

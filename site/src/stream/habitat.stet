@@ -19,6 +19,11 @@ pub data Splash { at: Vec2, radius: F32, age: F32 = 0 }
 
 pub const splash_seconds: F32 = 1.4
 
+// An adult that has finished its life, and floats away with its wings spread.
+pub data Spent { at: Vec2, heading: Vec2, age: F32 = 0 }
+
+pub const floating_seconds: F32 = 6
+
 pub data Habitat {
   time: Time,
   bed: Bed,
@@ -26,6 +31,7 @@ pub data Habitat {
   shoal: Shoal = Shoal.new(0),
   dipper: Dipper = Dipper.new(),
   splashes: List<Splash> = [],
+  spent: List<Spent> = [],
   drift_log: DriftLog = DriftLog.new(0),
   footprints: Footprints = Footprints.new(),
   rng: Rng,
@@ -44,6 +50,7 @@ pub fn Habitat.step(edit self, edit colony: Mayflies, seconds: F32) {
   for bite in @shoal.step(edit colony, @time.light(), edit @rng, seconds) { @splash(bite, 4) }
   @move_dipper(edit colony, seconds)
   @spread_splashes(seconds)
+  @float_spent(seconds)
   @grow_film(seconds)
 }
 
@@ -62,6 +69,16 @@ fn Habitat.spread_splashes(edit self, seconds: F32) {
   }
 
   @splashes.retain(ring => ring.age < splash_seconds)
+}
+
+fn Habitat.float_spent(edit self, seconds: F32) {
+  for edit adult in @spent {
+    adult.age += seconds
+    adult.at += @current.at(adult.at) * (seconds * min(adult.age, 0.8))
+    adult.heading = adult.heading.rotate(shading.direction(seconds * 0.6))
+  }
+
+  @spent.retain(adult => adult.age < floating_seconds)
 }
 
 fn Habitat.grow_film(edit self, seconds: F32) {

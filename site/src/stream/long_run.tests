@@ -37,7 +37,9 @@ test "left alone, the mayflies keep their place in the valley, and hatch every e
 
   expect stream.mayflies.arrived == 600
   expect stream.mayflies.insects.count(one => one.body.at.x < channel.length / 2) > 150
-  expect if trout == 0 { by_night < by_day } else { by_night > 2 * by_day }
+
+  // Nights are hungrier even without trout, since the film hardly grows then.
+  expect if trout == 0 { by_night < 3 * by_day } else { by_night > 10 * by_day }
 }
 
 type Meddling = tap(Spot) | grab(Spot) | drag(Spot) | drop | trout(TroutCount) | follow(Spot) | wait

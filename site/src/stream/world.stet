@@ -7,7 +7,7 @@ import ./body { Body, Mayflies, Mayfly }
 import ./chance
 import ./channel
 import ./daylight { Time }
-import ./habitat { Habitat }
+import ./habitat { Habitat, Spent }
 import ./nymph
 import ./stone { Stone }
 import ./trout { TroutCount }
@@ -70,8 +70,17 @@ pub fn World.step(edit self, seconds: F32) {
       watched = Followed { mayfly: @mayflies.insects[index], fate }
     }
 
-    if fate is some(ending) { @mayflies.remove(index, ending) }
+    if fate is some(ending) { @end_life(index, ending) }
   }
+}
+
+fn World.end_life(edit self, index: Size, fate: Fate) {
+  mayfly = @mayflies.insects[index]
+  if mayfly.life.stage == :winged {
+    @habitat.spent.push(Spent { at: mayfly.body.at, heading: mayfly.body.heading })
+  }
+
+  @mayflies.remove(index, fate)
 }
 
 // Only a trout or the dipper can take an insect during the habitat's step.
