@@ -29,7 +29,6 @@ var screen: HTMLCanvasElement? = none
 pub live time = @stream.habitat.time
 pub live counts = Census.of(@stream.mayflies)
 pub live trout = @stream.habitat.shoal.wanted
-
 pub live drift_log = @stream.habitat.drift_log
 pub live followed = @stream.followed
 
@@ -115,7 +114,6 @@ var pointers = gestures.Pointers.new()
 var touch = Touch.idle
 
 pub var has_been_touched = false
-
 pub var cursor: Literal = "pointer"
 
 fn in_window(x: F64, y: F64, event: PointerEvent) -> Vec2 {

@@ -1,9 +1,9 @@
 // Draws the world: first the bed, then the water over it, and then whatever is in the air.
 import browser
 import gpu
-import graphics { Frame, RenderPass, Sampler, Texture }
+import graphics { Extent, Frame, RenderPass, Sampler, Texture }
 import shading { Camera2d, Quad, Vec2, transparent }
-import /site/src/stream/current { Current }
+import /site/src/stream/current
 import /site/src/stream/world { World }
 import ./adults
 import ./banks { Banks }
@@ -18,22 +18,31 @@ import ./nymphs
 import ./stones
 import ./water
 
-// All that lives on the GPU, and has to be made again if that's lost.
+// All that lives on the GPU, and has to be made again if that's lost. The ground and the flow map
+// are only drawn again when the view or the current has changed since they last were.
 pub type Painter {
   scenery: Banks,
   bubbles: gpu.Buffer<Bubble>,
-  backdrop: Backdrop? = none,
-  flow: FlowMap? = none,
+  ground: Texture,
+  ground_camera: Camera2d? = none,
+  flow: Texture,
+  flow_revision: Int? = none,
   last_seconds: F64 = 0.0,
 }
 
-// The current, as it was at this revision.
-data FlowMap { texture: Texture, revision: Int }
+pub fn Painter.new() -> Painter {
+  Painter {
+    scenery: Banks.new(),
+    bubbles: bubbles.new(),
+    ground: blank_texture(1, 1),
+    flow: blank_texture(current.columns, current.rows),
+  }
+}
 
-// The ground, as it was last drawn.
-data Backdrop { texture: Texture, camera: Camera2d }
-
-pub fn Painter.new() -> Painter { Painter { scenery: Banks.new(), bubbles: bubbles.new() } }
+fn blank_texture(width: Extent, height: Extent) -> Texture {
+  sampler = Sampler { repeats: false, mipmaps: false }
+  graphics.create_texture_by_drawing(width, height, transparent, sampler: sampler, _ => {})
+}
 
 pub fn Painter.draw(edit self, canvas: HTMLCanvasElement, stream: World, view: Lens) {
   var frame = Frame.new(canvas)
@@ -45,68 +54,65 @@ pub fn Painter.draw(edit self, canvas: HTMLCanvasElement, stream: World, view: L
 
   camera = view.camera()
   lighting = Light.new(stream.habitat.time, stream.seconds, camera.size.x / F32(width))
-  backdrop = @ground(width, height, camera, lighting)
-  flow = @flow_map(stream.habitat.current)
-  bubbles.step(edit @bubbles, flow, F32(min(stream.seconds - @last_seconds, 0.25)))
-  @last_seconds = stream.seconds
-  ripples = water.surface(edit frame, (width, height), camera, flow, lighting)
+  @refresh_ground(width, height, camera, lighting)
+  @follow_current(stream)
+  ripples = water.surface(edit frame, (width, height), camera, @flow, lighting)
 
   bed = frame.render_to_texture(width, height, transparent, (edit pass) => {
     pass.camera = camera
-    pass.fill(pixel => backdrop.sample(pixel.uv).rgb())
+    pass.fill(pixel => @ground.sample(pixel.uv).rgb())
     draw_bed(edit pass, stream, lighting)
   })
 
   scene = frame.render_to_texture(width, height, transparent, (edit pass) => {
     pass.camera = camera
     water.draw(edit pass, bed, ripples, lighting)
-    bubbles.draw(edit pass, @bubbles, flow, lighting)
-    water.draw_splashes(edit pass, stream.habitat.splashes, lighting)
-    nymphs.draw_streaks(edit pass, stream.mayflies.insects, lighting)
-    adults.draw_spent(edit pass, stream.habitat.spent, lighting)
-    @scenery.draw_plants(edit pass, lighting)
-    adults.draw(edit pass, stream.mayflies.insects, lighting)
-    if stream.followed is some(watched) and watched.fate is none {
-      draw_ring(edit pass, watched.mayfly.body.at, lighting)
-    }
+    @draw_above_water(edit pass, stream, lighting)
   })
 
   finish.show(frame, scene, view)
 }
 
-fn Painter.flow_map(edit self, flow: Current) -> Texture {
-  if @flow is some(last) and last.revision == flow.revision { return last.texture }
-
-  texture = water.flow_map(flow)
-  @flow = FlowMap { texture, revision: flow.revision }
-  texture
-}
-
-fn Painter.ground(
+fn Painter.refresh_ground(
   edit self,
-  width: Int,
-  height: Int,
+  width: Extent,
+  height: Extent,
   camera: Camera2d,
   lighting: Light,
-) -> Texture {
-  if @backdrop is some(last) and last.camera == camera and last.texture.width == width {
-    return last.texture
+) {
+  if (@ground.width, @ground.height) != (width, height) {
+    (@ground, @ground_camera) = (blank_texture(width, height), none)
   }
 
-  texture = graphics.create_texture_by_drawing(
-    width,
-    height,
-    transparent,
-    sampler: Sampler { repeats: false, mipmaps: false },
-    (edit pass) => {
-      pass.camera = camera
-      pass.fill(pixel => ground.color_at(pixel.position_2d()))
-      @scenery.draw_boulders(edit pass, lighting)
-    },
-  )
+  if @ground_camera == camera { return }
+  @ground_camera = camera
+  @ground.redraw(none, (edit pass) => {
+    pass.camera = camera
+    pass.fill(pixel => ground.color_at(pixel.position_2d()))
+    @scenery.draw_boulders(edit pass, lighting)
+  })
+}
 
-  @backdrop = Backdrop { texture, camera }
-  texture
+fn Painter.follow_current(edit self, stream: World) {
+  if @flow_revision != stream.habitat.current.revision {
+    @flow_revision = stream.habitat.current.revision
+    water.draw_flow_map(@flow, stream.habitat.current)
+  }
+
+  bubbles.step(edit @bubbles, @flow, F32(min(stream.seconds - @last_seconds, 0.25)))
+  @last_seconds = stream.seconds
+}
+
+fn Painter.draw_above_water(self, edit pass: RenderPass, stream: World, lighting: Light) {
+  bubbles.draw(edit pass, @bubbles, @flow, lighting)
+  water.draw_splashes(edit pass, stream.habitat.splashes, lighting)
+  nymphs.draw_streaks(edit pass, stream.mayflies.insects, lighting)
+  adults.draw_spent(edit pass, stream.habitat.spent, lighting)
+  @scenery.draw_plants(edit pass, lighting)
+  adults.draw(edit pass, stream.mayflies.insects, lighting)
+  if stream.followed is some(watched) and watched.fate is none {
+    draw_ring(edit pass, watched.mayfly.body.at, lighting)
+  }
 }
 
 // These are drawn in their own colors, and lit when the water is drawn over them.

@@ -1,6 +1,6 @@
 // The surface of the water: its ripples and foam, and the net of light that it casts on the bed.
 import gpu
-import graphics { Frame, RenderPass, Sampler, Texture }
+import graphics { Frame, RenderPass, Texture }
 import shading { Camera2d, Quad, Rgb, Rgba, Vec2, noise, rgb, rgba, saturate, smoothstep, vec2 }
 import /site/src/stream/channel
 import /site/src/stream/current { Current, columns, rows }
@@ -8,27 +8,20 @@ import /site/src/stream/habitat { Splash, splash_seconds }
 import ./ground
 import ./light { Light }
 
-// A texture of the current. Red and green are its velocity. Blue is how far the water at each place
+// In a map of the current, red and green are its velocity. Blue is how far the water at each place
 // has been pushed across the valley, so that a pattern can follow the lines that it flows along.
-pub fn flow_map(flow: Current) -> Texture {
+pub fn draw_flow_map(map: Texture, flow: Current) {
   nodes = gpu.Buffer.of(List.filled_by(columns * rows, node => {
     (velocity, lane) = (flow.velocities[node], flow.passed[node] * 0.1 - 24)
     rgba(velocity.x, velocity.y, lane - current.place_of(node).y, 1)
   }))
 
-  sampler = Sampler { repeats: false, mipmaps: false }
-  graphics.create_texture_by_drawing(
-    columns,
-    rows,
-    shading.transparent,
-    sampler: sampler,
-    (edit pass) => {
-      pass.fill_with_alpha(
-        :replace,
-        pixel => nodes.items().get(pixel.row() *% columns +% pixel.column())
-          else shading.transparent,
-      )
-    },
+  map.redraw(
+    none,
+    (edit pass) => pass.fill_with_alpha(
+      :replace,
+      pixel => nodes.items().get(pixel.row() *% columns +% pixel.column()) else shading.transparent,
+    ),
   )
 }
 

@@ -57,7 +57,6 @@ fn World.add_crowd(edit self, count: Int, most_energy: Int) {
 pub fn World.step(edit self, seconds: F32) {
   @seconds += seconds
   @habitat.step(edit @mayflies, seconds)
-
   @notice_if_eaten()
   if @mayflies.insects.size < @fewest { @add_crowd(10, most_energy: 500) }
   @shift_stones(seconds)
