@@ -3,6 +3,7 @@ import test_tabs { css, open_tab, wait }
 import extra/gestures
 import ./looking { Visit, brightness, is_blue, is_brown, is_gold, is_green }
 import ./stream/channel
+import ./stream/habitat
 import ./stream/trout { Trout }
 import ./stream/world { World }
 
@@ -193,4 +194,21 @@ test "sunlit ferns stand out from the dark moss" {
   visit.look()
   line = List.filled_by(60, k => vec2(F32(k) * 0.9 + 100, 33))
   expect line.any(at => is_green(visit.color_of(at)) and visit.color_of(at).g > 140)
+}
+
+test "a tap sends a ring out over the water" {
+  set_time_limit(5m)
+  var visit = Visit()
+  at = open_water(visit.twin).last() else panic("no gap")
+  visit.point_at(at)
+  visit.tab.pointer_down()
+  visit.tab.pointer_up()
+  visit.twin.tap(at)
+  for _ in 0..3 { visit.look() }
+
+  ring = visit.twin.habitat.splashes.last() else panic("no splash")
+  crest = ring.radius * (ring.age / habitat.splash_seconds).sqrt() - 0.26
+  for way in [vec2(1, 0), vec2(0, 1), vec2(-1, 0), vec2(0, -1)] {
+    expect visit.shows(ring.at + way * crest, color => color.r > 160)
+  }
 }

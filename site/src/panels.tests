@@ -99,3 +99,20 @@ test "the chart has a bar for each hour from noon, and the present one shows the
   expect visit.tab.attribute(css(".now"), "height")
     == "{1 + counts[14] * 26 / max(counts.max() else 0, 60)}"
 }
+
+test "on a phone the panels fit, and the stream runs down the window" {
+  set_time_limit(5m)
+  var visit = Visit()
+  visit.tab.click("Pause")
+  visit.tab.set_gpu_drawing(true)
+  visit.tab.resize(360, 720)
+  visit.look()
+  for panel in visit.tab.bounding_boxes(css(".panel")) {
+    expect panel.x >= 0 and panel.x + panel.width <= 360 and panel.y + panel.height <= 720
+  }
+
+  // A unit is 4.5 pixels here, and the dipper is on its rock, halfway down the left bank.
+  bird = visit.twin.habitat.dipper
+  bib = (bird.at + shading.vec2(2, 1.55).rotate(bird.heading)) * 4.5
+  expect brightness(visit.tab.color_at(css("canvas"), F64(bib.y) + 180, F64(bib.x))) > 180
+}

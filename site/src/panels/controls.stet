@@ -52,9 +52,14 @@ pub view Controls() {
       />
     </label>
     <output aria-label="Trout in the stream">"{session.trout}"</output>
-    <button class="ghost" aria-pressed={session.followed is not none} on.click={perform(:follow)}>
+    <button
+      class="ghost"
+      aria-label="Follow a nymph"
+      aria-pressed={session.followed is not none}
+      on.click={perform(:follow)}
+    >
       <Icon name={icons.scan_search}/>
-      "Follow a nymph"
+      <span class="wide-only">"Follow a nymph"</span>
     </button>
     <Tool label="Pause" aria-pressed={session.pace == :paused} on.click={perform(:pause)}>
       <Icon name={icons.pause}/>

@@ -102,7 +102,7 @@ pub fn draw_streaks(edit pass: RenderPass, mayflies: [Mayfly], light: Light) {
       line = smoothstep(0.18, -0.15, limb(at, streak.tail, streak.at, 0, 0.15)) * pixel.uv.x.powi(2)
       halo = smoothstep(1, 0, (at - streak.at).length()).powi(2)
       rgb(0.5, 0.85, 1)
-        .with_alpha((line + halo * 0.5) * streak.strength * (0.55 + light.night * 0.4))
+        .with_alpha((line * 0.7 + halo * (0.15 + light.night * 0.35)) * streak.strength)
     },
   )
 }

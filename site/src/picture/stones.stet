@@ -49,7 +49,7 @@ pub fn outline(one: Stone) -> Quad { Quad.square(one.center, one.radius * stone.
 
 // Blurring and bending the film hides the grid that it's kept in.
 fn blurred_film(one: Stone, at: Vec2, film: gpu.Buffer<F32>) -> F32 {
-  offset = shading.direction(noise(on_surface(one, at) * 1.4) * 9) * 0.26
+  offset = shading.direction(noise(on_surface(one, at) * 1.1) * 5) * 0.24
   (film_under(one, at + offset, film) + film_under(one, at - offset, film)) / 2
 }
 

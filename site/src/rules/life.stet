@@ -78,6 +78,12 @@ pub fn Life.undergo(edit self, event: Event) {
       else => 0
     }
 
+  // The scales show just what was weighed.
+  claim @scales == match event {
+    :weigh(alarm, risk) if was_clinging => Scales { hunger: old @hunger, alarm, risk }
+    else => old @scales
+  }
+
   claim @eggs_laid == old @eggs_laid
   claim if old @stage == :winged { @stage == :winged and @energy == old @energy }
   claim if old @stage != :winged and @stage == :winged { old @energy >= energy_for_wings }

@@ -257,3 +257,18 @@ test "an emptied stream is started again from the gravel, and the newcomers are 
   run_for(edit world, 1)
   expect world.mayflies.insects.size == 30 and world.mayflies.arrived == founders + 30
 }
+
+test "trout can't take a nymph that's holding on" {
+  var world = world_with_trout(6, 9)
+  for stone in 0..25 { add_nymphs(edit world, 1, 1000, center_of(world, stone)) }
+  run_for(edit world, 20)
+  expect count(world, :clinging) == 25
+}
+
+test "a nymph that starves is counted as finished" {
+  var world = empty_world(9)
+  add_nymphs(edit world, 1, 0, center_of(world, 0))
+  for _ in 0..100 { world.mayflies.undergo(0, :beat) }
+  world.step(0.001)
+  expect world.mayflies.finished == 1 and world.mayflies.insects.is_empty()
+}
