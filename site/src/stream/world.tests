@@ -272,3 +272,22 @@ test "a nymph that starves is counted as finished" {
   world.step(0.001)
   expect world.mayflies.finished == 1 and world.mayflies.insects.is_empty()
 }
+
+test "each nymph that lets go is logged once, in the hour that it went" {
+  var world = empty_world(23)
+  moved = upper_stone(world)
+  add_nymphs(edit world, 20, 1000, center_of(world, moved))
+  world.begin_drag(center_of(world, moved))
+  run_for(edit world, 1)
+  counts = world.habitat.drift_log.counts
+  expect counts[23] == count(world, :drifting) > 0 and counts.sum() == counts[23]
+}
+
+test "the water runs faster where a stone has been taken away" {
+  var world = empty_world(10)
+  moved = upper_stone(world)
+  place = center_of(world, moved)
+  before = world.habitat.current.at(place).length()
+  drag_stone(edit world, moved, channel.place(130, 0))
+  expect world.habitat.current.at(place).length() > before * 1.5
+}
