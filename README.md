@@ -15,7 +15,7 @@ To run it:
 
 ## Its rules
 
-These are proved, in site/src/rules and site/src/stream/census.stet. No other module can write the fields that they're about.
+These are proved, in site/src/rules and site/src/stream/census.stet. Other modules can only change an insect's life or the colony's counts through the proved methods.
 
 - **A nymph lets go only when its hunger or its alarm outweighs the risk.** Offered the choice, it goes exactly when one of the two is greater, and nothing else can set it adrift. Working out its alarm and what it senses, and handing it those, is only tested.
 - **Darkness never seems riskier than light.** Where the smell of trout is 10 or more out of 100, night seems safer than any light from 50 up. With no smell, light makes no difference, and a stronger smell never seems safer.
