@@ -6,7 +6,12 @@ import ./trout { TroutCount }
 import ./world { World, run_for }
 
 // What was seen in one day, by looking once an hour.
-data Diary { most_winged: Int = 0, adrift_by_day: Int = 0, adrift_by_night: Int = 0 }
+data Diary {
+  most_winged: Int = 0,
+  adrift_by_day: Int = 0,
+  adrift_by_night: Int = 0,
+  living: Int = 0,
+}
 
 fn watch_a_day(edit stream: World) -> Diary {
   var diary = Diary {}
@@ -14,6 +19,7 @@ fn watch_a_day(edit stream: World) -> Diary {
     run_for(edit stream, 4)
     (counts, hour) = (Census.of(stream.mayflies), stream.habitat.time.hour)
     diary.most_winged = max(diary.most_winged, counts.winged)
+    diary.living = counts.living
 
     // These are six hours each, and the dipper is on its rock in both.
     if 10.5 < hour < 13.5 or 16.5 < hour < 19.5 { diary.adrift_by_day += counts.drifting }
@@ -23,23 +29,32 @@ fn watch_a_day(edit stream: World) -> Diary {
   diary
 }
 
+// Any change to the stream deals this test a different run, so each limit lies well outside what 72
+// runs gave, with 24 seeds. Their figures are in the comments.
 test "left alone, the mayflies keep their place in the valley, and hatch every evening" {
   set_time_limit(3m)
   trout = TroutCount(each(0, 3, 6))
-  var stream = World.new(7), by_day = 0, by_night = 0
+  var stream = World.new(7)
   stream.set_trout(trout)
-  for _ in 0..8 {
-    diary = watch_a_day(edit stream)
-    expect diary.most_winged > 40 and 300 < stream.mayflies.insects.size < 1500
-    by_day += diary.adrift_by_day
-    by_night += diary.adrift_by_night
-  }
+  var days = List<Diary>()
+  for _ in 0..8 { days.push(watch_a_day(edit stream)) }
 
-  expect stream.mayflies.arrived == 600
-  expect stream.mayflies.insects.count(one => one.body.at.x < channel.length / 2) > 150
+  // The third hatch falls between two generations, and was as small as 28. The mean was over 100.
+  expect days.all(day => day.most_winged >= 10)
+  expect days.sum(day => day.most_winged) > 8 * 75
 
-  // Nights are hungrier even without trout, since the film hardly grows then.
-  expect if trout == 0 { by_night < 3 * by_day } else { by_night > 10 * by_day }
+  // There were 301 to 1,438, and 552 or more at the end. None came from the gravel.
+  expect days.all(day => 150 < day.living < 2000)
+  expect stream.mayflies.insects.size > 400 and stream.mayflies.arrived == 600
+
+  // The upper half of the valley had 57% of them or more.
+  upper = stream.mayflies.insects.count(one => one.body.at.x < channel.length / 2)
+  expect upper * 100 > stream.mayflies.insects.size * 40
+
+  // Nights are hungrier even without trout, since the film hardly grows then. That made the drift
+  // 1.9 to 2.9 times the day's, and trout made it 17 times or more.
+  (by_day, by_night) = (days.sum(day => day.adrift_by_day), days.sum(day => day.adrift_by_night))
+  expect if trout == 0 { by_night < 5 * by_day } else { by_night > 10 * by_day }
 }
 
 type Meddling = tap(Spot) | grab(Spot) | drag(Spot) | drop | trout(TroutCount) | follow(Spot) | wait
