@@ -5,7 +5,13 @@ import ./panels/drift_chart { DriftChart }
 import ./panels/heading { Heading }
 import ./panels/ledger { Ledger }
 import ./panels/portrait { Portrait }
+import ./rules/colony { Colony }
 import ./session
+import ./stream/world { World }
+
+// Whatever the viewer does, nothing befalls a mayfly outside its own step, whose claims say what
+// may.
+claim never uses Colony.undergo except [World.step_mayfly]
 
 view Page() {
   <main class="dark" on.keydown={controls.press_key(event)}>

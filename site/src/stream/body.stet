@@ -47,6 +47,8 @@ pub fn Body.keep_time(edit self, seconds: F32) -> Bool {
   true
 }
 
+pub fn Body.caution(self) -> F32 { @timidity * 0.5 + @tiredness }
+
 // `share` is how much of the way round to turn, from 0 to 1.
 pub fn Body.turn_toward(edit self, direction: Vec2, share: F32) {
   @heading = @heading.mix(direction.normalize_or_zero(), share).normalize() else @heading

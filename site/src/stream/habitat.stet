@@ -90,9 +90,19 @@ fn Habitat.grow_film(edit self, seconds: F32) {
 }
 
 // Turns an amount from 0 to 1 into the whole number that the rules weigh.
-pub fn level(amount: F32) -> Level { (amount * 100).round().to_int_clamped(0, 100) }
+pub fn level(amount: F32) -> Level {
+  claim if amount == 0 { result == 0 }
 
+  (amount * 100).round().to_int_clamped(0, 100)
+}
+
+expect [0.004, 0.006, 0.37, 1, 1.4].map(amount => level(F32(amount))) == [0, 1, 37, 100, 100]
+
+// A current of 15 units a second is as fast as a nymph can tell.
 pub fn Habitat.senses(self, at: Vec2, caution: F32) -> Senses {
+  claim result.light == level(@time.light()) and result.fish == level(@shoal.smell(at))
+  claim result.current == level(@current.at(at).length() / 15) and result.caution == level(caution)
+
   Senses {
     light: level(@time.light()),
     fish: level(@shoal.smell(at)),

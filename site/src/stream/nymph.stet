@@ -1,6 +1,6 @@
 // What a nymph does: it grazes, crawls toward thicker film, and sometimes lets go.
 import shading { Vec2, direction, mix, smoothstep, vec2 }
-import /site/src/rules/life { Meal, full_meal }
+import /site/src/rules/life { Life, Meal, Scales, full_meal }
 import ./bed { Bed }
 import ./body { Body, Mayflies, beat_seconds }
 import ./chance
@@ -36,15 +36,15 @@ pub fn graze_and_choose(
   edit nymph: Body,
   edit around: Habitat,
 ) {
+  proved require index < colony.insects.size and colony.insects[index].life.stage == :clinging
+  claim has_weighed(colony.insects[index].life, nymph, around)
+
   is_lifted = around.bed.is_held(nymph.stone)
   if not is_lifted { nymph.stone = around.bed.stone_at(nymph.at) }
   meal: Meal = if nymph.stone is some(on) { around.bed.graze(on, nymph.at) } else { 0 }
   colony.undergo(index, :graze(meal))
 
-  nymph.alarm = max(nymph.alarm - beat_seconds / 3, around.dipper.menace(nymph.at))
-  nymph.tiredness = max(nymph.tiredness - beat_seconds / 9, 0)
-  risk = around.senses(nymph.at, nymph.timidity * 0.5 + nymph.tiredness).risk()
-  colony.undergo(index, :weigh(alarm: level(nymph.alarm), risk: risk))
+  weigh(edit colony, index, edit nymph, around)
   if colony.insects[index].life.stage == :drifting {
     around.drift_log.add_one()
     nymph.stone = none
@@ -55,6 +55,41 @@ pub fn graze_and_choose(
     elbow_room = around.footprints.step_on(colony.insects[index].id, nymph.at) * elbowing_speed
     nymph.velocity = choose_way(nymph, meal, edit around) + elbow_room
   }
+}
+
+// Its scales hold its own hunger and alarm, and the risk that it senses just where it is.
+pub spec fn has_weighed(life: Life, nymph: Body, around: Habitat) -> Bool {
+  life.scales == Scales {
+    hunger: life.hunger,
+    alarm: level(nymph.alarm),
+    risk: around.senses(nymph.at, nymph.caution()).risk(),
+  }
+}
+
+fn weigh(edit colony: Mayflies, index: Size, edit nymph: Body, around: Habitat) {
+  proved require index < colony.insects.size and colony.insects[index].life.stage == :clinging
+  spec hunger = (old colony).insects[index].life.hunger
+  spec menace = around.dipper.menace(old nymph.at)
+
+  claim has_weighed(colony.insects[index].life, nymph, around)
+  claim identical(nymph.alarm, next_alarm(old nymph.alarm, menace))
+
+  // Nothing sweeps away a nymph that's fed, and that nothing has frightened.
+  claim if hunger <= 25 and old nymph.alarm == 0 and menace == 0 {
+    colony.insects[index].life.stage == :clinging
+  }
+
+  nymph.alarm = next_alarm(nymph.alarm, around.dipper.menace(nymph.at))
+  nymph.tiredness = max(nymph.tiredness - beat_seconds / 9, 0)
+  risk = around.senses(nymph.at, nymph.caution()).risk()
+  colony.undergo(index, :weigh(alarm: level(nymph.alarm), risk: risk))
+}
+
+fn next_alarm(alarm: F32, menace: F32) -> F32 {
+  // The dipper alarms it at once, and any other alarm is less on each beat until it's gone.
+  claim if 0 <= alarm <= 1 and 0 <= menace <= 1 { menace <= result <= max(menace, alarm - 0.05) }
+
+  max(alarm - beat_seconds / 3, menace)
 }
 
 fn choose_way(nymph: Body, meal: Meal, edit around: Habitat) -> Vec2 {

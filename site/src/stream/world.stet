@@ -105,6 +105,14 @@ pub fn World.shift_stones(edit self, seconds: F32) {
 }
 
 fn World.step_mayfly(edit self, index: Size, seconds: F32) {
+  require index < @mayflies.insects.size
+
+  // A nymph that lets go has just weighed its own surroundings.
+  claim if (old @mayflies).insects[index].life.stage != :drifting
+      and @mayflies.insects[index].life.stage == :drifting {
+    nymph.has_weighed(@mayflies.insects[index].life, @mayflies.insects[index].body, @habitat)
+  }
+
   var moved = copy @mayflies.insects[index].body
   is_beat = moved.keep_time(seconds)
   if is_beat { @mayflies.undergo(index, :beat) }

@@ -7,13 +7,13 @@ pub fn run_for(edit world: World, seconds: F32) {
 }
 
 // It has no mayflies or trout, and the dipper keeps to its rock unless it's led off.
-fn empty_world(hour: F32) -> World {
+pub fn empty_world(hour: F32) -> World {
   var world = World { habitat: Habitat.new(7, Time { day: 1, hour }) }
   world.habitat.dipper.obeying = 1e6
   world
 }
 
-fn add_nymphs(edit world: World, count: Int, energy: Size, at: Vec2) {
+pub fn add_nymphs(edit world: World, count: Int, energy: Size, at: Vec2) {
   for _ in 0..count {
     place = at + chance.offset(edit world.habitat.rng, 1)
     under = world.habitat.bed.stone_at(place)
@@ -21,16 +21,32 @@ fn add_nymphs(edit world: World, count: Int, energy: Size, at: Vec2) {
   }
 }
 
-fn count(world: World, stage: Stage) -> Int {
+// These let the other files' tests set a scene.
+pub fn habitat_of(world: World) -> edit Habitat { world.habitat }
+
+pub fn colony_of(world: World) -> edit Mayflies { world.mayflies }
+
+// A nymph that's neither timid nor tired, and whose first beat falls in the next step.
+pub fn bold_nymph(world: World, at: Vec2) -> Body {
+  Body {
+    at,
+    stone: world.habitat.bed.stone_at(at),
+    heading: vec2(1, 0),
+    timidity: 0,
+    until_beat: 0,
+  }
+}
+
+pub fn count(world: World, stage: Stage) -> Int {
   world.mayflies.insects.count(mayfly => mayfly.life.stage == stage)
 }
 
 // The biggest stone in the upper half of the stream.
-fn upper_stone(world: World) -> Size {
+pub fn upper_stone(world: World) -> Size {
   world.habitat.bed.stones.find_where(stone => 25 < stone.center.x < 80) else panic("no stone")
 }
 
-fn center_of(world: World, stone: Size) -> Vec2 { world.habitat.bed.stones[stone].center }
+pub fn center_of(world: World, stone: Size) -> Vec2 { world.habitat.bed.stones[stone].center }
 
 test "a lone nymph on a green stone stays there, and grows" {
   var world = empty_world(9)
@@ -95,7 +111,7 @@ test "an adult flies back as far as it drifted, and spends its energy on eggs th
 }
 
 // The trout have had time to swim in, and the clock is then set to `hour`.
-fn world_with_trout(trout: TroutCount, hour: F32) -> World {
+pub fn world_with_trout(trout: TroutCount, hour: F32) -> World {
   var world = empty_world(0)
   world.set_trout(trout)
   run_for(edit world, 15)
@@ -177,7 +193,7 @@ test "the dipper stays in the stream wherever it's led, and later goes back to i
   expect world.habitat.dipper.menace(channel.place(78, -0.95)) == 0
 }
 
-fn drag_stone(edit world: World, stone: Size, to: Vec2) {
+pub fn drag_stone(edit world: World, stone: Size, to: Vec2) {
   world.begin_drag(center_of(world, stone))
   world.drag(to)
   run_for(edit world, 1)

@@ -1,0 +1,105 @@
+// Tests of single nymphs, which take the whole world's steps.
+import ./dipper { Dipper }
+import ./world {
+  World, bold_nymph, center_of, colony_of, empty_world, habitat_of, run_for, upper_stone,
+  world_with_trout,
+}
+
+// ## What it weighs
+
+fn scales_of(world: World, index: Size) -> Scales { world.mayflies.insects[index].life.scales }
+
+// A place where the water runs at this speed, as nearly as a nymph can tell.
+fn place_with_current(world: World, speed: F32) -> Vec2 {
+  List
+      .filled_by(5000, k => channel.place(20 + F32(k) * 0.02, F32(k % 17 - 8) * 0.1))
+      .first_where(at => world.habitat.current.at(at).length().is_near(speed, 0.05))
+    else panic("no such place")
+}
+
+test "with no trout, the risk on its scales is that of the current and its own temper" {
+  // Any drift risks 25. Each 0.9 of speed adds one, and being as timid as can be adds 25.
+  (speed, timidity, risk) = each((4.5, 0, 30), (9, 0, 35), (13.5, 0, 40), (9, 1, 60))
+  var world = empty_world(each(12, 23))
+  nymph = bold_nymph(world, place_with_current(world, F32(speed)))
+  colony_of(edit world).add_nymph(1000, Body { ..nymph, timidity: F32(timidity) })
+  world.step(0.001)
+  expect scales_of(world, 0) == Scales { hunger: 1, alarm: 0, risk }
+}
+
+test "among six trout, daylight adds over 45 to the risk on its scales" {
+  var risks = List<Int>()
+  for hour in [23, 12] {
+    var world = world_with_trout(6, F32(hour))
+    colony_of(edit world).add_nymph(1000, bold_nymph(world, place_with_current(world, 9)))
+    world.step(0.001)
+    risks.push(scales_of(world, 0).risk)
+  }
+
+  // Their smell is from 92 to 100. A twelfth of it counts at any hour, and half of it by day.
+  expect 42 <= risks[0] <= 43 and 46 <= risks[1] - risks[0] <= 50
+}
+
+test "of two nymphs that are equally hungry, the one in slack water lets go" {
+  var world = empty_world(12)
+  for speed in [4.5, 13.5] {
+    colony_of(edit world).add_nymph(1000, bold_nymph(world, place_with_current(world, F32(speed))))
+    for _ in 0..36 {
+      colony_of(edit world).undergo(world.mayflies.insects.size - 1, :beat)
+    }
+  }
+
+  world.step(0.001)
+  expect world.mayflies.insects.map(one => one.life.stage) == [:drifting, :clinging]
+}
+
+test "a jolt alarms just the nymphs on that stone, and is forgotten in two seconds" {
+  var world = world_with_trout(6, 12)
+  jolted = upper_stone(world)
+  colony_of(edit world).add_nymph(1000, bold_nymph(world, center_of(world, jolted)))
+  colony_of(edit world).add_nymph(1000, bold_nymph(world, center_of(world, jolted + 1)))
+  world.begin_drag(center_of(world, jolted))
+  world.end_drag()
+
+  var alarms = List<Int>()
+  for _ in 0..10 {
+    world.step(if alarms.is_empty() { 0.001 } else { beat_seconds })
+    alarms.push(scales_of(world, 0).alarm)
+    expect scales_of(world, 1).alarm == 0
+  }
+
+  expect alarms == [62, 53, 45, 37, 28, 20, 12, 3, 0, 0]
+}
+
+test "the nearer the dipper, the greater the alarm" {
+  (ahead, alarm) = each((-2, 100), (11, 50), (16, 0))
+  var world = empty_world(12)
+  at = vec2(80, 0)
+  habitat_of(edit world).dipper = Dipper { at, goal: at, heading: vec2(1, 0), obeying: 9 }
+  colony_of(edit world).add_nymph(1000, bold_nymph(world, at + vec2(F32(ahead), 0)))
+  world.step(0.001)
+  expect scales_of(world, 0).alarm == alarm
+}
+
+test "a nymph that has just landed is calm, and too tired to go again for some seconds" {
+  var world = empty_world(12)
+  colony_of(edit world)
+    .add_nymph(1000, Body { ..bold_nymph(world, channel.place(12, 0)), alarm: 1 })
+  world.step(0.001)
+  expect world.mayflies.insects[0].life.stage == :drifting
+  while world.mayflies.insects[0].life.stage == :drifting { world.step(0.0625) }
+
+  run_for(edit world, 0.25)
+  expect scales_of(world, 0).alarm == 0 and scales_of(world, 0).risk >= 25 + 48
+  run_for(edit world, 4)
+  expect world.mayflies.insects[0].body.tiredness.is_near(0.53, 0.01)
+}
+
+test "a nymph has four beats in a second, at any pace" {
+  steps_a_second = each(60, 15, 8)
+  var world = empty_world(9)
+  nymph = bold_nymph(world, center_of(world, upper_stone(world)))
+  colony_of(edit world).add_nymph(1000, Body { ..nymph, until_beat: 0.1 })
+  for _ in 0..10 * steps_a_second { world.step(1 / F32(steps_a_second)) }
+  expect world.mayflies.insects[0].life.burned == 40 * life.upkeep
+}
