@@ -17,36 +17,46 @@ fn is_clear_of_trout(stream: World, at: Vec2) -> Bool {
   stream.habitat.shoal.fish.all(fish => (flank_of(fish) - at).length() > 12)
 }
 
-// Places down the middle of the stream that have no stone or trout.
+fn is_in_plain_sight(stream: World, at: Vec2) -> Bool {
+  is_clear_of_trout(stream, at)
+    and (stream.habitat.dipper.at - at).length() > 9
+    and stream.mayflies.insects.all(mayfly => (mayfly.body.at - at).length() > 1)
+}
+
+// Places in the deep part of the stream that have no stone, and nothing else in the way.
 fn open_water(stream: World) -> List<Vec2> {
   List
-    .filled_by(24, k => channel.place(F32(k) * 5 + 20, 0))
+    .filled_by(240, k => channel.place(F32(k) * 0.5 + 20, F32(k % 7 - 3) * 0.18))
     .filter(
       at => stream.habitat.bed.stones.all(stone => stone.outwardness(at) > 1.2)
-        and is_clear_of_trout(stream, at)
+        and is_in_plain_sight(stream, at)
     )
 }
 
-// A place on each stone that has one, where the film is within this range and no nymph is in the
+// A place on each stone that has one, where the film is within this range and nothing is in the
 // way.
 fn film_patches(stream: World, low: F32, high: F32) -> List<Vec2> {
   bed = stream.habitat.bed
   var patches = List<Vec2>()
   for index, stone in bed.stones {
-    spots = List.filled_by(49, k => stone.center + vec2(F32(k % 7 - 3), F32(k / 7 - 3)) * 0.6)
-    found = spots.first_where(at => {
+    spots = List.filled_by(361, k => stone.center + vec2(F32(k % 19 - 9), F32(k / 19 - 9)) * 0.5)
+    found = spots.sorted_by(at => (at - stone.center).length()).first_where(at => {
       around = [vec2(0, 0), vec2(0.4, 0), vec2(-0.4, 0), vec2(0, 0.4), vec2(0, -0.4)]
-      stone.outwardness(at) < 0.6
-        and 20 < at.x < 140
+      stone.outwardness(at) < 0.7
+        and 15 < at.x < 145
         and around.all(step => low <= bed.film_at(index, at + step) <= high)
-        and is_clear_of_trout(stream, at)
-        and stream.mayflies.insects.all(mayfly => (mayfly.body.at - at).length() > 1)
+        and is_in_plain_sight(stream, at)
     })
 
     if found is some(at) { patches.push(at) }
   }
 
   patches
+}
+
+// The world doesn't say where the bubbles and the glitter are, and one may hide any single pixel.
+fn nearly_all(places: [Vec2], is_right: fn(Vec2) -> Bool) -> Bool {
+  places.count(is_right) * 10 >= places.size * 9
 }
 
 test "a browser with no GPU is told so" {
@@ -61,11 +71,17 @@ test "the first picture has green stones with bright grazed patches, in blue wat
   visit.look()
   expect not visit.tab.is_visible("This page needs WebGPU.")
   (thick, bare) = (film_patches(visit.twin, 0.8, 1), film_patches(visit.twin, 0, 0.2))
-  expect thick.size > 10 and thick.all(at => is_green(visit.color_of(at)))
-  expect bare.size > 3 and bare.all(at => brightness(visit.color_of(at)) > 150)
-
   gaps = open_water(visit.twin)
-  expect gaps.size > 3 and gaps.all(at => is_blue(visit.color_of(at)))
+
+  // Twelve runs had at least 7 bare patches, and there were over 35 of each of the others.
+  expect thick.size > 20 and bare.size > 3 and gaps.size > 20
+  expect nearly_all(thick, at => is_green(visit.color_of(at)))
+  expect nearly_all(gaps, at => is_blue(visit.color_of(at)))
+
+  // Thick film has a brightness of about 90. Bare rock has from 146 to 224, by its stone and shade.
+  expect nearly_all(thick, at => brightness(visit.color_of(at)) < 125)
+  expect bare.all(at => brightness(visit.color_of(at)) > 125)
+  expect bare.sum(at => brightness(visit.color_of(at))) > bare.size * 150
   expect is_green(visit.color_of(vec2(80, 40)))
   expect visit.tab.browser_messages() == []
 }
@@ -128,10 +144,7 @@ test "a tap calls the dipper to that place" {
   set_time_limit(5m)
   var visit = Visit()
   goal = channel.place(50, 0)
-  visit.point_at(goal)
-  visit.tab.pointer_down()
-  visit.tab.pointer_up()
-  visit.twin.tap(goal)
+  visit.tap(goal)
   visit.skip(4)
   visit.look()
   expect (visit.twin.habitat.dipper.at - goal).length() < 1 and visit.shows_dipper()
@@ -200,10 +213,7 @@ test "a tap sends a ring out over the water" {
   set_time_limit(5m)
   var visit = Visit()
   at = open_water(visit.twin).last() else panic("no gap")
-  visit.point_at(at)
-  visit.tab.pointer_down()
-  visit.tab.pointer_up()
-  visit.twin.tap(at)
+  visit.tap(at)
   for _ in 0..3 { visit.look() }
 
   ring = visit.twin.habitat.splashes.last() else panic("no splash")

@@ -54,6 +54,13 @@ pub fn Visit.point_at(self, place: Vec2) {
   @tab.point_at(css("canvas"), x, y)
 }
 
+pub fn Visit.tap(edit self, place: Vec2) {
+  @point_at(place)
+  @tab.pointer_down()
+  @tab.pointer_up()
+  @twin.tap(place)
+}
+
 pub fn Visit.color_of(self, place: Vec2) -> TestColor {
   (x, y) = @in_window(place)
   @tab.color_at(css("canvas"), x, y)

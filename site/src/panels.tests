@@ -3,10 +3,19 @@ import shading
 import test_tabs { BrowserTab, css, open_tab }
 import ./looking { Visit, brightness }
 import ./rules/life
+import ./stream/body { Mayflies }
 
 with test_tabs
 
 fn figures(tab: BrowserTab) -> List<Text> { tab.texts(css("dd")) }
+
+fn expected_figures(colony: Mayflies) -> List<Int> {
+  stages = [life.Stage.egg, :clinging, :drifting, :winged].map(
+    stage => colony.insects.count(one => one.life.stage == stage)
+  )
+  fates = [colony.insects.size, colony.eaten, colony.washed_out, colony.finished]
+  stages + fates + [fates.sum()]
+}
 
 test "the ledger counts every mayfly under the right name, and the heading follows the day" {
   set_time_limit(5m)
@@ -18,12 +27,12 @@ test "the ledger counts every mayfly under the right name, and the heading follo
   visit.skip(8)
   expect visit.tab.is_visible("The adults are spending what they gathered on eggs.")
 
-  colony = visit.twin.mayflies
-  stages = [life.Stage.egg, :clinging, :drifting, :winged].map(
-    stage => colony.insects.count(one => one.life.stage == stage)
-  )
-  fates = [colony.insects.size, colony.eaten, colony.washed_out, colony.finished]
-  expected = stages + fates + [fates.sum()]
+  // Two figures that were equal could be swapped unnoticed, so this waits until they all differ.
+  for _ in 0..8 {
+    if Set.of(expected_figures(visit.twin.mayflies)).size < 9 { visit.skip(1) }
+  }
+
+  expected = expected_figures(visit.twin.mayflies)
   expect Set.of(expected).size == 9
   expect figures(visit.tab) == expected.map(count => count.with_commas())
   expect visit.tab.texts(css("dt")).join(", ")
@@ -92,6 +101,15 @@ test "following a nymph brings it to the middle of the window, and shows what it
 test "the chart has a bar for each hour from noon, and the present one shows the dipper's scare" {
   set_time_limit(5m)
   var visit = Visit()
+
+  // Left to itself the dipper may not find a crowd in time, so it's called to the thickest one.
+  (insects, bird) = (visit.twin.mayflies.insects, visit.twin.habitat.dipper.at)
+  crowd = insects
+      .map(one => one.body.at)
+      .filter(at => (at - bird).length() < 36)
+      .max_by(at => insects.count(other => (other.body.at - at).length() < 5))
+    else panic("no crowd")
+  visit.tap(crowd)
   visit.skip(3)
   counts = visit.twin.habitat.drift_log.counts
   expect counts[14] > 10 and visit.tab.count(css(".bar")) == 24
