@@ -12,6 +12,7 @@ import ./stream/world { World }
 // Whatever the viewer does, nothing befalls a mayfly outside its own step, whose claims say what
 // may.
 claim never uses Colony.undergo except [World.step_mayfly]
+claim never uses Colony.add_nymph except [World.add_crowd]
 
 view Page() {
   <main class="dark" on.keydown={controls.press_key(event)}>

@@ -11,7 +11,7 @@ pub type Fate = eaten | washed_out | finished
 pub data Insect<Body> { id: Size, life: Life, body: Body }
 
 // `arrived` counts the nymphs that didn't hatch from an egg that was laid here. `gathered` is all
-// the energy that nymphs have ever had.
+// the energy that nymphs have ever had, and `brought` is the part that those came with.
 pub type Colony<Body: Plain> {
   pub readonly insects: List<Insect<Body>> = [],
   pub readonly arrived: Size = 0,
@@ -20,6 +20,7 @@ pub type Colony<Body: Plain> {
   pub readonly washed_out: Size = 0,
   pub readonly finished: Size = 0,
   pub readonly gathered: Size = 0,
+  pub readonly brought: Size = 0,
 }
   // Every insect is living, eaten, washed out or finished with its life.
   claim @arrived + @laid == @insects.size + @eaten + @washed_out + @finished
@@ -35,11 +36,13 @@ pub fn Colony.total<Body: Plain>(self) -> Size { @arrived + @laid }
 pub fn Colony.add_nymph<Body: Plain>(edit self, energy: Size, body: Body) {
   claim @insects.size == min(old @insects.size + 1, capacity)
   claim @laid == old @laid
+  claim @brought == old @brought + (if old @insects.size < capacity { energy } else { 0 })
 
   if @insects.size == capacity { return }
   @insects.push(Insect { id: @total(), life: Life.nymph(energy), body })
   @arrived += 1
   @gathered += energy
+  @brought += energy
 }
 
 pub fn Colony.set_body<Body: Plain>(edit self, index: Size, body: Body) {

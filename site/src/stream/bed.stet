@@ -12,10 +12,11 @@ const stone_count = 64
 const cell_energy: F32 = 200
 
 // Each cell of film runs from 0, which is bare rock, to 1. The film belongs to its stone, and goes
-// wherever that's moved.
+// wherever that's moved. `scraped` is all the energy that has been grazed from it.
 pub type Bed {
   pub readonly stones: List<Stone>,
   pub readonly film: List<F32>,
+  pub readonly scraped: Size = 0,
   pub readonly held: Held? = none,
   jostling_seconds: F32 = 0,
 }
@@ -75,8 +76,26 @@ pub fn Bed.film_at(self, index: Size, at: Vec2) -> F32 {
 
 // Scrapes up a mouthful. Thin film is harder to get at, and so gives less.
 pub fn Bed.graze(edit self, index: Size, at: Vec2) -> Meal {
+  claim @scraped == old @scraped + result
+
   on = @stones[index]
-  edit thickness = @film[on.cell(on.on_film(at))]
+  meal = scrape(edit @film[on.cell(on.on_film(at))])
+  @scraped += meal
+  meal
+}
+
+fn scrape(edit thickness: F32) -> Meal {
+  // A meal is the film that's taken away, to a thousandth of a unit, and is never more than was
+  // there.
+  claim if 0 <= old thickness <= 1 {
+    thickness >= 0
+      and ((F64(old thickness) - F64(thickness)) * F64(cell_energy) - F64(result)).abs() <= 0.001
+  }
+
+  // Thick film gives a full meal, and bare rock gives none.
+  claim if 0.5 <= old thickness <= 1 { result == full_meal }
+  claim if old thickness == 0 { result == 0 }
+
   meal = (thickness * cell_energy * 0.3).to_int_clamped(0, full_meal)
   thickness -= F32(meal) / cell_energy
   meal

@@ -34,3 +34,18 @@ test "bare rock grows back in about two days of light, and never past full" {
   for _ in 0..100 { bed.grow(1) }
   expect bed.film_at(0, at) > 0.9 and bed.film.all(thickness => thickness <= 1)
 }
+
+test "no two stones share any film, even for a nymph that has strayed over the edge" {
+  bed = new_bed(each(1..6))
+  var first = 0
+  for one in bed.stones {
+    size = Int(one.side) * Int(one.side)
+    for corner in [vec2(-9, -9), vec2(9, -9), vec2(-9, 9), vec2(9, 9)] {
+      expect first <= Int(one.cell(one.on_film(one.center + corner * 2))) < first + size
+    }
+
+    first += size
+  }
+
+  expect first == bed.film.size
+}

@@ -1,8 +1,8 @@
 // Tests of single nymphs, which take the whole world's steps.
 import ./dipper { Dipper }
 import ./world {
-  World, bold_nymph, center_of, colony_of, empty_world, habitat_of, run_for, upper_stone,
-  world_with_trout,
+  World, add_nymphs, bold_nymph, center_of, colony_of, empty_world, habitat_of, on_gravel, run_for,
+  upper_stone, world_with_trout,
 }
 
 // ## What it weighs
@@ -102,4 +102,39 @@ test "a nymph has four beats in a second, at any pace" {
   colony_of(edit world).add_nymph(1000, Body { ..nymph, until_beat: 0.1 })
   for _ in 0..10 * steps_a_second { world.step(1 / F32(steps_a_second)) }
   expect world.mayflies.insects[0].life.burned == 40 * life.upkeep
+}
+
+// ## What it eats
+
+fn film_lost(before: [F32], after: [F32]) -> F64 {
+  List.filled_by(before.size, k => F64(before[k]) - F64(after[k])).sum()
+}
+
+test "all the energy that a crowd gathers is film that has gone from the stones" {
+  var world = empty_world(9)
+  habitat_of(edit world).until_growth = 1e6
+  before = copy world.habitat.bed.film
+  add_nymphs(edit world, 150, 1000, center_of(world, upper_stone(world)))
+  run_for(edit world, 30)
+
+  // A cell of the thickest film holds 200. By now some have gone hungry, crawled off or drifted.
+  grazed = world.mayflies.gathered - 150 * 1000
+  expect grazed > 50_000 and world.mayflies.insects.any(one => one.body.drifted > 5)
+  expect (film_lost(before, world.habitat.bed.film) * 200.0).is_near(F64(grazed), 0.5)
+}
+
+test "a nymph eats the film that's under it, and gets nothing from bare rock or gravel" {
+  var world = empty_world(9)
+  habitat_of(edit world).until_growth = 1e6
+  (green, bare) = (center_of(world, 0) + vec2(2, -1), center_of(world, 1))
+  for _ in 0..50 { _ = habitat_of(edit world).bed.graze(1, bare) }
+  for at in [green, bare, on_gravel(world)] {
+    colony_of(edit world).add_nymph(1000, bold_nymph(world, at))
+  }
+
+  before = copy world.habitat.bed
+  world.step(0.001)
+  expect world.mayflies.insects.map(one => one.life.gathered) == [1020, 1000, 1000]
+  expect (before.film_at(0, green) - world.habitat.bed.film_at(0, green)).is_near(0.1, 0.0001)
+  expect film_lost(before.film, world.habitat.bed.film).is_near(0.1, 0.0001)
 }

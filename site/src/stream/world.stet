@@ -23,6 +23,8 @@ pub type World {
   // With fewer insects than this, young nymphs climb out of the gravel to start the stream again.
   fewest: Int = 0,
 }
+  // Apart from what newcomers brought, the nymphs have gathered just what the stones have lost.
+  claim @mayflies.gathered == @mayflies.brought + @habitat.bed.scraped
 
 // The mayfly that the viewer is watching, as it was last seen, and what became of it.
 pub data Followed { mayfly: Mayfly, fate: Fate? = none }

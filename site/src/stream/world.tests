@@ -48,6 +48,14 @@ pub fn upper_stone(world: World) -> Size {
 
 pub fn center_of(world: World, stone: Size) -> Vec2 { world.habitat.bed.stones[stone].center }
 
+// A place in midstream that's well clear of every stone.
+pub fn on_gravel(world: World) -> Vec2 {
+  List
+      .filled_by(100, k => channel.place(F32(k + 30), 0))
+      .first_where(at => world.habitat.bed.stones.all(stone => stone.outwardness(at) > 1.4))
+    else panic("no gravel")
+}
+
 test "a lone nymph on a green stone stays there, and grows" {
   var world = empty_world(9)
   home = upper_stone(world)
