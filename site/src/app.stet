@@ -7,12 +7,17 @@ import ./panels/ledger { Ledger }
 import ./panels/portrait { Portrait }
 import ./rules/colony { Colony }
 import ./session
+import ./stream/dipper { Dipper }
+import ./stream/trout { Shoal }
 import ./stream/world { World }
 
 // Whatever the viewer does, nothing befalls a mayfly outside its own step, whose claims say what
 // may.
 claim never uses Colony.undergo except [World.step_mayfly]
 claim never uses Colony.add_nymph except [World.add_crowd]
+
+// Each of these three claims that it counts a death under the right fate.
+claim never uses Colony.remove except [Shoal.step, Dipper.step, World.end_life]
 
 view Page() {
   <main class="dark" on.keydown={controls.press_key(event)}>

@@ -1,7 +1,8 @@
 // The dipper, a small bird that walks along the bottom and picks nymphs off the stones.
 import random { Rng }
 import shading { Vec2, mix, smoothstep, vec2 }
-import ./body { Mayflies }
+import /site/src/rules/colony { Colony }
+import ./body { Body, Mayflies }
 import ./channel
 import ./daylight { Time }
 
@@ -46,6 +47,11 @@ pub fn Dipper.menace(self, at: Vec2) -> F32 {
 }
 
 pub fn Dipper.step(edit self, edit colony: Mayflies, time: Time, edit rng: Rng, seconds: F32) {
+  // It takes only nymphs that are holding on, and each counts as eaten.
+  claim before Colony<Body>.remove(taken_from, index, fate) {
+    fate == :eaten and taken_from.insects.get(index) is some(prey) and prey.life.stage == :clinging
+  }
+
   @obeying = max(@obeying - seconds, 0)
   @pecking = max(@pecking - seconds, 0)
   if @obeying == 0 { @please_itself(colony, time, edit rng) }

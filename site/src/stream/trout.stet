@@ -2,7 +2,8 @@
 import math
 import random { Rng }
 import shading { Vec2, direction, mix, saturate, sin, smoothstep, vec2 }
-import ./body { Mayflies, Mayfly }
+import /site/src/rules/colony { Colony }
+import ./body { Body, Mayflies, Mayfly }
 import ./chance
 import ./channel
 
@@ -58,6 +59,15 @@ pub fn Shoal.step(
   edit rng: Rng,
   seconds: F32,
 ) -> List<Vec2> {
+  // Trout take only drifting nymphs, and adults that are down at the water. Each counts as eaten.
+  claim before Colony<Body>.remove(taken_from, index, fate) {
+    fate == :eaten
+      and taken_from.insects.get(index) is some(prey)
+      and (prey.life.stage == :drifting or (prey.life.stage == :winged and prey.body.height < 0.2))
+  }
+
+  claim colony.eaten == old colony.eaten + result.size
+
   @come_and_go(edit rng)
   var bites = List<Vec2>()
   for index in 0..@fish.size {

@@ -1,7 +1,7 @@
 // The whole stream, and one step of its time. Nothing in this folder needs a GPU.
 import shading { Vec2 }
-import /site/src/rules/colony { Fate }
-import /site/src/rules/life { energy_for_wings }
+import /site/src/rules/colony { Colony, Fate }
+import /site/src/rules/life { egg_cost, energy_for_wings, lifespan }
 import ./adult
 import ./body { Body, Mayflies, Mayfly }
 import ./chance
@@ -57,6 +57,11 @@ fn World.add_crowd(edit self, count: Int, most_energy: Int) {
 }
 
 pub fn World.step(edit self, seconds: F32) {
+  // None is counted as living once its life has ended.
+  claim every one in @mayflies.insects {
+    not has_ended(one, :washed_out) and not has_ended(one, :finished)
+  }
+
   @seconds += seconds
   @habitat.step(edit @mayflies, seconds)
   @notice_if_eaten()
@@ -65,6 +70,12 @@ pub fn World.step(edit self, seconds: F32) {
 
   // Removing an insect moves the last one into its place, so this goes from last to first.
   for index in reverse 0..@mayflies.insects.size {
+    invariant index <= @mayflies.insects.size
+    invariant every k in index..@mayflies.insects.size {
+      not has_ended(@mayflies.insects[k], :washed_out)
+        and not has_ended(@mayflies.insects[k], :finished)
+    }
+
     @step_mayfly(index, seconds)
     fate = @fate_of(index)
     if edit @followed is some(watched) and watched.mayfly.id == @mayflies.insects[index].id {
@@ -75,7 +86,24 @@ pub fn World.step(edit self, seconds: F32) {
   }
 }
 
+// The ways that a life can end when nothing eats it.
+spec fn has_ended(mayfly: Mayfly, fate: Fate) -> Bool {
+  (life, body) = (mayfly.life, mayfly.body)
+  match fate {
+    :eaten => false
+    :washed_out => life.stage == :drifting and body.at.x > channel.length
+    :finished => match life.stage {
+      :egg => false
+      :clinging | :drifting => (life.energy == 0 and life.hunger == 100) or life.age > lifespan
+      :winged => life.energy < egg_cost or body.seconds_in_stage > adult.longest_flight
+    }
+  }
+}
+
 fn World.end_life(edit self, index: Size, fate: Fate) {
+  proved require index < @mayflies.insects.size and has_ended(@mayflies.insects[index], fate)
+  claim before Colony<Body>.remove(_, removed, counted) { removed == index and counted == fate }
+
   mayfly = @mayflies.insects[index]
   if mayfly.life.stage == :winged {
     @habitat.spent.push(Spent { at: mayfly.body.at, heading: mayfly.body.heading })
@@ -115,6 +143,16 @@ fn World.step_mayfly(edit self, index: Size, seconds: F32) {
     nymph.has_weighed(@mayflies.insects[index].life, @mayflies.insects[index].body, @habitat)
   }
 
+  // It leaves all the others as they were, and any that it adds are eggs.
+  claim @mayflies.insects.size >= old @mayflies.insects.size
+  claim every k in 0..old @mayflies.insects.size {
+    k == index or identical(@mayflies.insects[k], (old @mayflies).insects[k])
+  }
+
+  claim every k in old @mayflies.insects.size..@mayflies.insects.size {
+    @mayflies.insects[k].life.stage == :egg
+  }
+
   var moved = copy @mayflies.insects[index].body
   is_beat = moved.keep_time(seconds)
   if is_beat { @mayflies.undergo(index, :beat) }
@@ -149,6 +187,11 @@ fn World.step_mayfly(edit self, index: Size, seconds: F32) {
 }
 
 fn World.fate_of(self, index: Size) -> Fate? {
+  require index < @mayflies.insects.size
+  claim every fate: Fate {
+    if has_ended(@mayflies.insects[index], fate) { result is not none }
+  }
+
   mayfly = @mayflies.insects[index]
   if mayfly.life.stage == :drifting and mayfly.body.at.x > channel.length { return :washed_out }
   is_worn_out = mayfly.life.stage == :winged and mayfly.body.seconds_in_stage > adult.longest_flight
