@@ -16,6 +16,9 @@ import ./stream/world { World }
 claim never uses Colony.undergo except [World.step_mayfly]
 claim never uses Colony.add_nymph except [World.add_crowd]
 
+// Each of these three claims how it may move a mayfly.
+claim never uses Colony.set_body except [World.step_mayfly, World.shift_stones, World.disturb]
+
 // Each of these three claims that it counts a death under the right fate.
 claim never uses Colony.remove except [Shoal.step, Dipper.step, World.end_life]
 

@@ -129,6 +129,11 @@ pub fn Bed.is_moving(self) -> Bool { @held is not none or @jostling_seconds > 0 
 // Moves the held stone toward the hand, and pushes apart any others that overlap. Returns how far
 // each stone has moved.
 pub fn Bed.shift(edit self, seconds: F32) -> List<Vec2> {
+  claim result.size == @stones.size == old @stones.size
+  claim every k in 0..result.size {
+    identical(result[k], @stones[k].center - (old @stones)[k].center)
+  }
+
   @jostling_seconds = max(@jostling_seconds - seconds, 0)
   pulls = List.filled_by(@stones.size, index => @pull_on(index))
   var shifts = List<Vec2>()

@@ -5,6 +5,7 @@ import ./bed { Bed }
 import ./body { Body, Mayflies, beat_seconds }
 import ./chance
 import ./channel
+import ./current { Current }
 import ./habitat { Habitat, level }
 
 const grazing_speed: F32 = 0.22
@@ -15,13 +16,30 @@ const elbowing_speed: F32 = 0.7
 // A nymph tumbles for at least this long before it can grip anything.
 const tumbling_seconds: F32 = 1.3
 
+// It has gone just where its own legs took it, and has drifted no farther.
+pub spec fn has_crawled(before: Body, after: Body, seconds: F32) -> Bool {
+  identical(after.at, channel.off_banks(before.at + before.velocity * seconds, 0))
+    and identical(after.drifted, before.drifted)
+}
+
+// However far it has gone down the valley, it remembers just that much more.
+pub spec fn has_drifted(before: Body, after: Body) -> Bool {
+  any way: F32 {
+    identical(after.at.x, before.at.x + way) and identical(after.drifted, before.drifted + way)
+  }
+}
+
 pub fn crawl(edit nymph: Body, seconds: F32) {
+  claim has_crawled(old nymph, nymph, seconds)
+
   nymph.at = channel.off_banks(nymph.at + nymph.velocity * seconds, 0)
   nymph.turn_toward(nymph.velocity, seconds * 4)
 }
 
 // The current carries a drifting nymph, which twists about but can't make any way against it.
 pub fn drift(edit nymph: Body, around: Habitat, seconds: F32) {
+  claim has_drifted(old nymph, nymph)
+
   wriggle = direction(nymph.timidity * 90 + nymph.seconds_in_stage * 2.2)
   nymph.velocity = nymph.velocity.mix(around.current.at(nymph.at) + wriggle * 1.6, seconds * 5)
   nymph.at = channel.off_banks(nymph.at + nymph.velocity * seconds, 1)
@@ -93,6 +111,8 @@ fn next_alarm(alarm: F32, menace: F32) -> F32 {
 }
 
 fn choose_way(nymph: Body, meal: Meal, edit around: Habitat) -> Vec2 {
+  claim never uses Current.at
+
   // One that's frightened, but not enough to let go, can only scuttle away.
   if around.dipper.menace(nymph.at) > 0.3 {
     away = (nymph.at - around.dipper.at).normalize_or_zero()

@@ -138,3 +138,56 @@ test "a nymph eats the film that's under it, and gets nothing from bare rock or 
   expect (before.film_at(0, green) - world.habitat.bed.film_at(0, green)).is_near(0.1, 0.0001)
   expect film_lost(before.film, world.habitat.bed.film).is_near(0.1, 0.0001)
 }
+
+// ## How it travels
+
+// How far the first nymph goes in the fifth of a second after its first beat.
+fn first_crawl(edit world: World) -> Vec2 {
+  world.step(0.001)
+  start = world.mayflies.insects[0].body.at
+  for _ in 0..4 { world.step(0.05) }
+  world.mayflies.insects[0].body.at - start
+}
+
+test "between stones a nymph crawls straight to one, and as fast upstream as down" {
+  empty = empty_world(9)
+  var ways = List<Vec2>()
+  for k in 0..100 {
+    at = channel.place(F32(k + 30), F32(k % 7 - 3) * 0.25)
+    stones = empty.habitat.bed.stones
+    if stones.any(stone => stone.covers(at)) { continue }
+
+    var world = copy empty
+    colony_of(edit world)
+      .add_nymph(1000, Body { ..bold_nymph(world, at), heading: shading.direction(F32(k)) })
+    way = first_crawl(edit world) / 0.2
+    expect stones.any(
+      stone => (way - (stone.center - at).normalize_or_zero() * 0.8).length() < 0.002
+    )
+    ways.push(way)
+  }
+
+  expect ways.any(way => way.x < -0.7) and ways.any(way => way.x > 0.7)
+}
+
+test "on thick film a nymph only ambles, whichever way it faces" {
+  var world = empty_world(9)
+  nymph = bold_nymph(world, center_of(world, upper_stone(world)))
+  colony_of(edit world)
+    .add_nymph(1000, Body { ..nymph, heading: shading.direction(F32(each(0..6))) })
+  expect (first_crawl(edit world).length() / 0.2).is_near(0.22, 0.002)
+}
+
+test "a nymph remembers the whole of every drift, and none of its crawling" {
+  var world = empty_world(9), carried: F32 = 0
+  colony_of(edit world).add_nymph(1000, bold_nymph(world, channel.place(12, 0)))
+  for _ in 0..2 {
+    start = world.mayflies.insects[0].body.at.x
+    colony_of(edit world).undergo(0, :weigh(alarm: 100, risk: 50))
+    while world.mayflies.insects[0].life.stage == :drifting { world.step(0.0625) }
+    carried += world.mayflies.insects[0].body.at.x - start
+    run_for(edit world, 2)
+  }
+
+  expect carried > 5 and world.mayflies.insects[0].body.drifted.is_near(carried, 0.01)
+}

@@ -119,8 +119,30 @@ fn World.notice_if_eaten(edit self) {
   }
 }
 
+// It has moved just as its stone has, or not at all if it has none.
+spec fn has_ridden(before: Body, after: Body, stones: [Stone], moved: [Stone]) -> Bool {
+  on = before.stone else return identical(after, before)
+  on < stones.size
+    and on < moved.size
+    and identical(after, Body { ..before, at: before.at + (moved[on].center - stones[on].center) })
+}
+
 // This is all that moves while the world is paused. Whatever is on a stone goes with it.
 pub fn World.shift_stones(edit self, seconds: F32) {
+  claim @mayflies.insects.size == old @mayflies.insects.size
+  claim if old @habitat.bed.is_moving() {
+    every k in 0..@mayflies.insects.size {
+      has_ridden(
+        (old @mayflies).insects[k].body,
+        @mayflies.insects[k].body,
+        (old @habitat).bed.stones,
+        @habitat.bed.stones,
+      )
+    }
+  } else {
+    identical(@mayflies, old @mayflies) and identical(@habitat.bed, old @habitat.bed)
+  }
+
   @habitat.current.settle()
   if not @habitat.bed.is_moving() { return }
 
@@ -134,6 +156,15 @@ pub fn World.shift_stones(edit self, seconds: F32) {
   }
 }
 
+spec fn has_moved_fairly(before: Mayfly, after: Mayfly, seconds: F32) -> Bool {
+  match before.life.stage {
+    :egg => after.life.stage != :egg or identical(after.body.at, before.body.at)
+    :clinging => nymph.has_crawled(before.body, after.body, seconds)
+    :drifting => nymph.has_drifted(before.body, after.body)
+    :winged => true
+  }
+}
+
 fn World.step_mayfly(edit self, index: Size, seconds: F32) {
   require index < @mayflies.insects.size
 
@@ -142,6 +173,10 @@ fn World.step_mayfly(edit self, index: Size, seconds: F32) {
       and @mayflies.insects[index].life.stage == :drifting {
     nymph.has_weighed(@mayflies.insects[index].life, @mayflies.insects[index].body, @habitat)
   }
+
+  // An egg lies still, a nymph that's holding on only crawls, and a drifter remembers how far it
+  // goes.
+  claim has_moved_fairly((old @mayflies).insects[index], @mayflies.insects[index], seconds)
 
   // It leaves all the others as they were, and any that it adds are eggs.
   claim @mayflies.insects.size >= old @mayflies.insects.size
@@ -243,6 +278,11 @@ pub fn World.end_drag(edit self) {
 
 // A jolt never shakes a nymph loose. It only alarms those nearby, and each then makes its choice.
 fn World.disturb(edit self, moved: Stone, alarm: F32) {
+  claim @mayflies.insects.size == old @mayflies.insects.size
+  claim every k, one in @mayflies.insects {
+    identical(one.body, Body { ..(old @mayflies).insects[k].body, alarm: one.body.alarm })
+  }
+
   @habitat.splash(moved.center, moved.radius + 7)
   for index in 0..@mayflies.insects.size {
     nearby = @mayflies.insects[index].body

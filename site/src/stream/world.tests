@@ -226,6 +226,29 @@ test "a stone takes its nymphs and its grazed patch with it, and shoulders other
   }
 }
 
+test "eggs go with their stone, even in a pause, and a nymph on the gravel is left behind" {
+  is_paused = each(false, true)
+  var world = empty_world(10)
+  moved = upper_stone(world)
+  spot = vec2(1, -2)
+  world.mayflies.add_nymph(7000, bold_nymph(world, center_of(world, moved) + spot))
+  world.mayflies.undergo(0, :emerge)
+  expect world.mayflies.lay_egg(0, world.mayflies.insects[0].body)
+  world.mayflies.remove(0, :finished)
+  world.mayflies.add_nymph(1000, Body { ..bold_nymph(world, on_gravel(world)), until_beat: 1e6 })
+  bystander = world.mayflies.insects[1].body.at
+
+  world.begin_drag(center_of(world, moved))
+  world.drag(channel.place(110, 0.1))
+  for k in 0..64 {
+    if k == 16 { world.end_drag() }
+    if is_paused { world.shift_stones(0.0625) } else { world.step(0.0625) }
+    expect (world.mayflies.insects[0].body.at - center_of(world, moved) - spot).length() < 0.001
+  }
+
+  expect center_of(world, moved).x > 100 and world.mayflies.insects[1].body.at == bystander
+}
+
 test "lifting a stone at night frightens its nymphs off it" {
   var world = empty_world(23)
   moved = upper_stone(world)
