@@ -24,7 +24,7 @@ These are proved, in site/src/rules and site/src/stream/census.stet. Other modul
 
 These are only tested:
 
-- Adults lay upstream of where they took wing, by more than they drifted, if the valley goes that far.
+- Adults lay upstream of where they took wing, by more than they drifted, whenever a whole stone lies that far up. If none does, because the valley ends or the viewer has cleared it, they lay within 20 units of the highest stone. An adult follows its stone if that's moved, and chooses another if it no longer meets this rule.
 - Left alone for eight days with none, three or six trout, the mayflies last and hatch every evening. With trout, over ten times as many are adrift by night as by day.
 - The same amount of water passes every part of the stream, to within 6%. Stones and nymphs stay in the water, however the viewer meddles.
 - The picture has the film, nymphs, eggs, adults, trout, dipper and splashes where the world has them. Nothing tests the bubbles, foam or glitter, and it has only been drawn by a software GPU.

@@ -7,6 +7,7 @@ import ./panels/ledger { Ledger }
 import ./panels/portrait { Portrait }
 import ./rules/colony { Colony }
 import ./session
+import ./stream/adult
 import ./stream/dipper { Dipper }
 import ./stream/trout { Shoal }
 import ./stream/world { World }
@@ -15,6 +16,7 @@ import ./stream/world { World }
 // may.
 claim never uses Colony.undergo except [World.step_mayfly]
 claim never uses Colony.add_nymph except [World.add_crowd]
+claim never uses Colony.lay_egg except [adult.try_to_lay]
 
 // Each of these three claims how it may move a mayfly.
 claim never uses Colony.set_body except [World.step_mayfly, World.shift_stones, World.disturb]

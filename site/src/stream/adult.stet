@@ -1,14 +1,22 @@
 // What a winged adult does: it flies back up the valley, dances for a while, and lays its eggs.
 import shading { Vec2, direction, saturate, sin, smoothstep, vec2 }
+import /site/src/rules/colony { Colony }
 import ./body { Body, Mayflies }
 import ./chance
 import ./channel
 import ./habitat { Habitat }
+import ./stone { Stone, widest }
 
 const flying_speed: F32 = 11
 
 // An adult flies this much farther than it drifted, since its young will drift too.
 const extra_distance: F32 = 14
+
+// When no stone is far enough upstream, any that's this near the highest will do.
+const top_reach: F32 = 20
+
+// An egg lands within this distance of its mother.
+const scatter: F32 = 0.45
 
 // It won't come down to lay until it has flown and danced for this long.
 const dancing_seconds: F32 = 9
@@ -16,24 +24,42 @@ const dancing_seconds: F32 = 9
 // One that hasn't laid its eggs by this time dies with them.
 pub const longest_flight: F32 = 40
 
+pub spec fn owes_its_drift(adult: Body) -> Bool {
+  identical(adult.home, adult.at.x - max(adult.drifted, 0))
+}
+
 // One beat of a nymph that's fully grown. Over an evening, nearly all of them take wing.
 pub fn try_to_emerge(edit colony: Mayflies, index: Size, edit insect: Body, edit around: Habitat) {
   if not around.time.is_evening() or not chance.happens(edit around.rng, 0.07) { return }
 
   colony.undergo(index, :emerge)
   around.splash(insect.at, 2.2)
-  nursery = choose_nursery(insect.at.x - insect.drifted - extra_distance, edit around)
-  insect = Body { ..insect, nursery, stone: none, seconds_in_stage: 0 }
+  home = insect.at.x - max(insect.drifted, 0)
+  nursery = choose_nursery(home, edit around)
+  insect = Body { ..insect, home, nursery, stone: none, seconds_in_stage: 0 }
 }
 
-// A stone at `x` or a little above it, and a large one if possible. If the valley doesn't go that
-// far, it's one of those at the top.
-fn choose_nursery(x: F32, edit around: Habitat) -> Size {
+// True if any egg that's laid on this stone will be upstream of `x`.
+fn is_above(stone: Stone, x: F32) -> Bool { stone.center.x + stone.radius * widest + scatter < x }
+
+fn is_nursery(stone: Stone, home: F32, stones: [Stone]) -> Bool {
+  is_above(stone, home)
+    or stones.all(
+      other => not is_above(other, home) and stone.center.x <= other.center.x + top_reach
+    )
+}
+
+// Of the stones that will do, it prefers a large one that's a little past the extra distance. If
+// none is that far, it prefers the highest.
+fn choose_nursery(home: F32, edit around: Habitat) -> Size {
+  x = home - extra_distance
   var best: Size = 0, lowest_cost = F32.max_value()
   for index, stone in around.bed.stones {
     distance = if stone.center.x <= x { x - stone.center.x } else { 200 + stone.center.x - x }
     cost = distance - stone.radius * 3 + chance.between(edit around.rng, 0, 30)
-    if cost < lowest_cost { (best, lowest_cost) = (index, cost) }
+    if cost < lowest_cost and is_nursery(stone, home, around.bed.stones) {
+      (best, lowest_cost) = (index, cost)
+    }
   }
 
   best
@@ -78,10 +104,32 @@ fn dance(adult: Body, over: Vec2) -> Vec2 {
 }
 
 // One beat of an adult. Once it has come down on its stone, it lays an egg on each.
-pub fn try_to_lay(edit colony: Mayflies, index: Size, adult: Body, edit around: Habitat) {
+pub fn try_to_lay(edit colony: Mayflies, index: Size, edit adult: Body, edit around: Habitat) {
+  spec stones = (old around).bed.stones
+
+  // It lays on the stone that's under it. That repays its drift, unless no stone would, and then
+  // it's one of the highest.
+  claim before Colony<Body>.lay_egg(_, mother, egg) {
+    mother == index
+      and egg.stone is some(on)
+      and stones.get(on) is some(stone)
+      and stone.covers(old adult.at)
+      and if stones.any(other => is_above(other, old adult.home)) {
+        is_above(stone, old adult.home)
+      } else {
+        every other in stones { stone.center.x <= other.center.x + 20 }
+      }
+  }
+
+  // The viewer may have moved its stone, or put a better one upstream.
+  if not is_nursery(around.bed.stones[adult.nursery], adult.home, around.bed.stones) {
+    adult.nursery = choose_nursery(adult.home, edit around)
+    return
+  }
+
   has_landed = adult.seconds_in_stage > dancing_seconds and adult.height < 0.2
   if not has_landed or not around.bed.stones[adult.nursery].covers(adult.at) { return }
 
-  at = adult.at + chance.offset(edit around.rng, 0.45)
+  at = adult.at + chance.offset(edit around.rng, scatter)
   _ = colony.lay_egg(index, Body.new(edit around.rng, at, adult.nursery))
 }

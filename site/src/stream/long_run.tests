@@ -29,8 +29,8 @@ fn watch_a_day(edit stream: World) -> Diary {
   diary
 }
 
-// Any change to the stream deals this test a different run, so each limit lies well outside what 72
-// runs gave, with 24 seeds. Their figures are in the comments.
+// Any change to the stream deals this test a different run, so each limit lies well outside what
+// 144 runs gave, with 24 seeds. Their figures are in the comments.
 test "left alone, the mayflies keep their place in the valley, and hatch every evening" {
   set_time_limit(3m)
   trout = TroutCount(each(0, 3, 6))
@@ -43,16 +43,16 @@ test "left alone, the mayflies keep their place in the valley, and hatch every e
   expect days.all(day => day.most_winged >= 10)
   expect days.sum(day => day.most_winged) > 8 * 75
 
-  // There were 301 to 1,438, and 552 or more at the end. None came from the gravel.
-  expect days.all(day => 150 < day.living < 2000)
+  // There were 223 to 1,438, and 552 or more at the end. None came from the gravel.
+  expect days.all(day => 100 < day.living < 2000)
   expect stream.mayflies.insects.size > 400 and stream.mayflies.arrived == 600
 
-  // The upper half of the valley had 57% of them or more.
+  // The upper half of the valley had 53% of them or more.
   upper = stream.mayflies.insects.count(one => one.body.at.x < channel.length / 2)
   expect upper * 100 > stream.mayflies.insects.size * 40
 
   // Nights are hungrier even without trout, since the film hardly grows then. That made the drift
-  // 1.9 to 2.9 times the day's, and trout made it 17 times or more.
+  // 1.9 to 2.9 times the day's, and trout made it 15 times or more.
   (by_day, by_night) = (days.sum(day => day.adrift_by_day), days.sum(day => day.adrift_by_night))
   expect if trout == 0 { by_night < 5 * by_day } else { by_night > 10 * by_day }
 }

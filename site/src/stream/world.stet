@@ -161,7 +161,7 @@ spec fn has_moved_fairly(before: Mayfly, after: Mayfly, seconds: F32) -> Bool {
     :egg => after.life.stage != :egg or identical(after.body.at, before.body.at)
     :clinging => nymph.has_crawled(before.body, after.body, seconds)
     :drifting => nymph.has_drifted(before.body, after.body)
-    :winged => true
+    :winged => identical(after.body.home, before.body.home)
   }
 }
 
@@ -174,9 +174,15 @@ fn World.step_mayfly(edit self, index: Size, seconds: F32) {
     nymph.has_weighed(@mayflies.insects[index].life, @mayflies.insects[index].body, @habitat)
   }
 
-  // An egg lies still, a nymph that's holding on only crawls, and a drifter remembers how far it
-  // goes.
+  // An egg lies still, a nymph that's holding on only crawls, a drifter remembers how far it
+  // goes, and an adult remembers its home.
   claim has_moved_fairly((old @mayflies).insects[index], @mayflies.insects[index], seconds)
+
+  // One that takes wing owes the valley all that it has drifted.
+  claim if (old @mayflies).insects[index].life.stage != :winged
+      and @mayflies.insects[index].life.stage == :winged {
+    adult.owes_its_drift(@mayflies.insects[index].body)
+  }
 
   // It leaves all the others as they were, and any that it adds are eggs.
   claim @mayflies.insects.size >= old @mayflies.insects.size
@@ -197,7 +203,7 @@ fn World.step_mayfly(edit self, index: Size, seconds: F32) {
     :winged => {
       adult.fly(edit moved, @habitat, seconds)
       if is_beat {
-        adult.try_to_lay(edit @mayflies, index, moved, edit @habitat)
+        adult.try_to_lay(edit @mayflies, index, edit moved, edit @habitat)
       }
     }
     :clinging => {

@@ -1,0 +1,105 @@
+// Tests of where an adult lays.
+import ./body { Mayfly }
+import ./world {
+  World, bold_nymph, center_of, colony_of, count, drag_stone, empty_world, habitat_of, run_for,
+}
+
+fn add_grown_nymph(edit world: World, x: F32, drifted: F32) {
+  colony_of(edit world).add_nymph(7300, Body { ..bold_nymph(world, channel.place(x, 0)), drifted })
+}
+
+// The only nymph takes wing just where it is, with no time to crawl or drift first.
+fn take_wing(edit world: World) -> Mayfly {
+  var habitat = copy world.habitat, body = copy world.mayflies.insects[0].body
+  habitat.time.hour = 17
+  while count(world, :winged) == 0 {
+    try_to_emerge(edit colony_of(edit world), 0, edit body, edit habitat)
+  }
+
+  colony_of(edit world).set_body(0, body)
+  world.mayflies.insects[0]
+}
+
+// Waits for the mother's life to end, and returns her eggs, which are all that she could afford.
+fn clutch(edit world: World, mother: Mayfly) -> List<Body> {
+  while count(world, :winged) > 0 { world.step(0.0625) }
+  expect count(world, :egg) == mother.life.energy / 1750 >= 3
+  world.mayflies.insects.map(egg => egg.body)
+}
+
+fn highest_stone(world: World) -> F32 {
+  world.habitat.bed.stones.map(stone => stone.center.x).min_by(x => x) else panic("no stone")
+}
+
+test "a nymph that has really drifted lays above the place where it first let go" {
+  var world = empty_world(9)
+  add_grown_nymph(edit world, 35, 0)
+  while world.mayflies.insects[0].body.at.x < 135 {
+    colony_of(edit world).undergo(0, :weigh(alarm: 100, risk: 50))
+    world.step(0.0625)
+  }
+
+  colony_of(edit world).undergo(0, :settle)
+  mother = take_wing(edit world)
+  expect clutch(edit world, mother).all(egg => egg.at.x < 35)
+}
+
+// These once laid short, since only stones 14 units past the drift were preferred.
+test "an adult repays its whole drift even when only the highest stones are far enough" {
+  var world = empty_world(17)
+  for _ in 0..each(0..12) { _ = habitat_of(edit world).rng.float() }
+  add_grown_nymph(edit world, 80, 80 - highest_stone(world) - 5)
+  mother = take_wing(edit world)
+  expect clutch(edit world, mother).all(egg => mother.body.at.x - egg.at.x > mother.body.drifted)
+}
+
+test "an adult that has drifted farther than the valley goes lays on one of the highest stones" {
+  var world = empty_world(17)
+  for _ in 0..each(0..4) { _ = habitat_of(edit world).rng.float() }
+  add_grown_nymph(edit world, F32(each(10, 150)), 200)
+  mother = take_wing(edit world)
+  for egg in clutch(edit world, mother) {
+    expect egg.stone is some(on) and center_of(world, on).x <= highest_stone(world) + 20
+  }
+}
+
+test "when the upper stream has been cleared, an adult lays on the highest stones that are left" {
+  var world = empty_world(0)
+  for stone in 0..world.habitat.bed.stones.size {
+    if center_of(world, stone).x < 50 {
+      drag_stone(
+        edit world,
+        stone,
+        channel.place(F32(90 + stone * 7 % 50), F32(stone % 5 - 2) * 0.3),
+      )
+    }
+  }
+
+  expect highest_stone(world) > 45
+  add_grown_nymph(edit world, 140, 110)
+  mother = take_wing(edit world)
+  for egg in clutch(edit world, mother) {
+    expect egg.stone is some(on) and center_of(world, on).x <= highest_stone(world) + 20
+    expect world.habitat.bed.stone_at(egg.at) == egg.stone
+  }
+}
+
+test "an adult follows its stone if that's moved upstream" {
+  var world = empty_world(17)
+  add_grown_nymph(edit world, 140, 30)
+  mother = take_wing(edit world)
+  drag_stone(edit world, mother.body.nursery, channel.place(40, 0))
+  expect clutch(edit world, mother).all(egg => egg.stone == mother.body.nursery and egg.at.x < 55)
+}
+
+test "an adult gives up its stone if that's moved too far downstream, however late" {
+  (drifted, delay) = (F32(each(60, 200)), F32(each(0, 9)))
+  var world = empty_world(17)
+  add_grown_nymph(edit world, 120, drifted)
+  mother = take_wing(edit world)
+  run_for(edit world, delay)
+  drag_stone(edit world, mother.body.nursery, channel.place(100, 0))
+  for egg in clutch(edit world, mother) {
+    expect egg.stone != mother.body.nursery and egg.at.x < max(mother.body.at.x - drifted, 45)
+  }
+}
