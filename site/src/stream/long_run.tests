@@ -83,12 +83,13 @@ test "however the viewer meddles, stones and nymphs stay in the water" (meddling
     meddle(edit stream, meddling)
     run_for(edit stream, 0.25)
     for one in stream.mayflies.insects {
-      expect one.body.at.is_finite()
+      expect one.body.at.is_finite() and 0 <= one.body.alarm <= 1
       if one.life.is_nymph() {
         expect channel.from_bank(one.body.at) > -1 and 0 < one.body.at.x <= channel.length
       }
     }
 
+    expect stream.habitat.bed.film.all(thickness => 0 <= thickness <= 1)
     expect stream.habitat.bed.stones.all(stone => channel.from_bank(stone.center) > 2)
     expect stream.habitat.current.velocities.all(velocity => velocity.length() < 100)
   }
