@@ -91,11 +91,19 @@ test "nymphs that let go at the foot of the stream are counted as washed out" {
 
 test "grown nymphs wait for the evening to take wing" {
   var world = empty_world(13)
-  add_nymphs(edit world, 10, 8000, center_of(world, upper_stone(world)))
+  for k in 0..100 { add_nymphs(edit world, 1, 8000, center_of(world, k % 40)) }
   run_for(edit world, 15.5)
   expect count(world, :winged) == 0
   run_for(edit world, 9)
-  expect count(world, :winged) >= 8
+  expect count(world, :winged) >= 80
+}
+
+// One nymph in eighteen misses an evening, so this one lasts until the only nymph has taken wing.
+fn wait_for_wings(edit world: World) {
+  while world.mayflies.insects[0].life.stage != :winged {
+    world.habitat.time.hour = 17
+    world.step(0.0625)
+  }
 }
 
 test "an adult flies back as far as it drifted, and spends its energy on eggs there" {
@@ -106,7 +114,7 @@ test "an adult flies back as far as it drifted, and spends its energy on eggs th
     drifted,
   })
 
-  while count(world, :winged) == 0 { world.step(0.0625) }
+  wait_for_wings(edit world)
   mother = world.mayflies.insects[0]
   run_for(edit world, 22)
 
@@ -293,6 +301,7 @@ test "a followed nymph's ending is the one that was counted" {
   var grown = empty_world(17)
   add_nymphs(edit grown, 1, 9000, center_of(grown, upper_stone(grown)))
   grown.follow_one_near(vec2(0, 0))
+  wait_for_wings(edit grown)
   run_for(edit grown, 35)
   expect fate_of_followed(grown) == Fate.finished
   expect grown.followed?.mayfly.life.eggs_laid == grown.mayflies.laid and grown.mayflies.laid > 0
@@ -300,6 +309,9 @@ test "a followed nymph's ending is the one that was counted" {
 
 test "an emptied stream is started again from the gravel, and the newcomers are counted" {
   var world = World.new(7)
+
+  // If the dipper ate a newcomer, ten more would come.
+  world.habitat.dipper = dipper.Dipper { ..dipper.Dipper.new(), obeying: 1e6 }
   while not world.mayflies.insects.is_empty() { world.mayflies.remove(0, :eaten) }
   run_for(edit world, 1)
   expect world.mayflies.insects.size == 30 and world.mayflies.arrived == founders + 30
