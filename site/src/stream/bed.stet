@@ -76,7 +76,17 @@ pub fn Bed.film_at(self, index: Size, at: Vec2) -> F32 {
 
 // Scrapes up a mouthful. Thin film is harder to get at, and so gives less.
 pub fn Bed.graze(edit self, index: Size, at: Vec2) -> Meal {
+  require index < @stones.size
+  spec under = (old @stones)[index].cell((old @stones)[index].on_film(at))
   claim @scraped == old @scraped + result
+  claim @film.size == old @film.size and 0 <= under < @film.size
+  claim every k, thickness in @film {
+    if k == under {
+      is_taken_from(result, (old @film)[k], thickness)
+    } else {
+      identical(thickness, (old @film)[k])
+    }
+  }
 
   on = @stones[index]
   meal = scrape(edit @film[on.cell(on.on_film(at))])
@@ -84,13 +94,15 @@ pub fn Bed.graze(edit self, index: Size, at: Vec2) -> Meal {
   meal
 }
 
+// A meal is the film that's taken away, to a thousandth of a unit, and is never more than was
+// there.
+spec fn is_taken_from(meal: Meal, before: F32, after: F32) -> Bool {
+  lost = (F64(before) - F64(after)) * F64(cell_energy)
+  if 0 <= before <= 1 { after >= 0 and (lost - F64(meal)).abs() <= 0.001 } else { true }
+}
+
 fn scrape(edit thickness: F32) -> Meal {
-  // A meal is the film that's taken away, to a thousandth of a unit, and is never more than was
-  // there.
-  claim if 0 <= old thickness <= 1 {
-    thickness >= 0
-      and ((F64(old thickness) - F64(thickness)) * F64(cell_energy) - F64(result)).abs() <= 0.001
-  }
+  claim is_taken_from(result, old thickness, thickness)
 
   // Thick film gives a full meal, and bare rock gives none.
   claim if 0.5 <= old thickness <= 1 { result == full_meal }

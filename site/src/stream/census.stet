@@ -17,6 +17,8 @@ pub fn Census.of(colony: Mayflies) -> Census {
   // The figures on the page add up.
   claim result.total == result.living + result.eaten + result.washed_out + result.finished
   claim result.living == result.eggs + result.clinging + result.drifting + result.winged
+  claim (result.living, result.eaten, result.washed_out, result.finished)
+    == (colony.insects.size, colony.eaten, colony.washed_out, colony.finished)
 
   Census {
     eggs: colony.insects.count(one => one.life.stage == :egg),

@@ -58,25 +58,26 @@ fn World.add_crowd(edit self, count: Int, most_energy: Int) {
 
 pub fn World.step(edit self, seconds: F32) {
   // None is counted as living once its life has ended.
-  claim every one in @mayflies.insects {
-    not has_ended(one, :washed_out) and not has_ended(one, :finished)
-  }
+  claim every one in @mayflies.insects { is_living(one) }
 
   @seconds += seconds
   @habitat.step(edit @mayflies, seconds)
   @notice_if_eaten()
   if @mayflies.insects.size < @fewest { @add_crowd(10, most_energy: 500) }
   @shift_stones(seconds)
+  @step_mayflies(seconds)
+}
+
+fn World.step_mayflies(edit self, seconds: F32) {
+  claim every one in @mayflies.insects { is_living(one) }
 
   // Removing an insect moves the last one into its place, so this goes from last to first.
   for index in reverse 0..@mayflies.insects.size {
     invariant index <= @mayflies.insects.size
-    invariant every k in index..@mayflies.insects.size {
-      not has_ended(@mayflies.insects[k], :washed_out)
-        and not has_ended(@mayflies.insects[k], :finished)
-    }
+    invariant every k in index..@mayflies.insects.size { is_living(@mayflies.insects[k]) }
 
     @step_mayfly(index, seconds)
+    prove every k in index + 1..@mayflies.insects.size { is_living(@mayflies.insects[k]) }
     fate = @fate_of(index)
     if edit @followed is some(watched) and watched.mayfly.id == @mayflies.insects[index].id {
       watched = Followed { mayfly: @mayflies.insects[index], fate }
@@ -100,9 +101,19 @@ spec fn has_ended(mayfly: Mayfly, fate: Fate) -> Bool {
   }
 }
 
+spec fn is_living(mayfly: Mayfly) -> Bool {
+  opaque
+
+  not has_ended(mayfly, :washed_out) and not has_ended(mayfly, :finished)
+}
+
 fn World.end_life(edit self, index: Size, fate: Fate) {
   proved require index < @mayflies.insects.size and has_ended(@mayflies.insects[index], fate)
   claim before Colony<Body>.remove(_, removed, counted) { removed == index and counted == fate }
+  claim @mayflies.insects.size == old @mayflies.insects.size - 1
+  claim every k, one in @mayflies.insects {
+    identical(one, (old @mayflies).insects[if k == index { @mayflies.insects.size } else { k }])
+  }
 
   mayfly = @mayflies.insects[index]
   if mayfly.life.stage == :winged {
@@ -229,8 +240,10 @@ fn World.step_mayfly(edit self, index: Size, seconds: F32) {
 
 fn World.fate_of(self, index: Size) -> Fate? {
   require index < @mayflies.insects.size
-  claim every fate: Fate {
-    if has_ended(@mayflies.insects[index], fate) { result is not none }
+  claim if result is some(fate) {
+    has_ended(@mayflies.insects[index], fate)
+  } else {
+    is_living(@mayflies.insects[index])
   }
 
   mayfly = @mayflies.insects[index]
