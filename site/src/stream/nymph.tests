@@ -79,6 +79,7 @@ test "the nearer the dipper, the greater the alarm" {
   colony_of(edit world).add_nymph(1000, bold_nymph(world, at + vec2(F32(ahead), 0)))
   world.step(0.001)
   expect scales_of(world, 0).alarm == alarm
+    and 0 <= world.habitat.dipper.menace(at + vec2(F32(ahead), 0)) <= 1
 }
 
 test "a nymph that has just landed is calm, and too tired to go again for some seconds" {
