@@ -1,7 +1,7 @@
 // What a winged adult does: it flies back up the valley, dances for a while, and lays its eggs.
 import shading { Vec2, direction, saturate, sin, smoothstep, vec2 }
 import /site/src/rules/colony { Colony }
-import ./body { Body, Mayflies }
+import ./body { Body, Mayflies, has_stayed, spares_the_others }
 import ./chance
 import ./channel
 import ./habitat { Habitat }
@@ -30,6 +30,11 @@ pub spec fn owes_its_drift(adult: Body) -> Bool {
 
 // One beat of a nymph that's fully grown. Over an evening, nearly all of them take wing.
 pub fn try_to_emerge(edit colony: Mayflies, index: Size, edit insect: Body, edit around: Habitat) {
+  proved require index < colony.insects.size and colony.insects[index].life.is_ready_for_wings()
+  claim spares_the_others(index, old colony, colony) and has_stayed(old insect, insect)
+  claim colony.insects[index].life.stage == :clinging
+    or (colony.insects[index].life.stage == :winged and owes_its_drift(insect))
+
   if not around.time.is_evening() or not chance.happens(edit around.rng, 0.07) { return }
 
   colony.undergo(index, :emerge)
@@ -105,7 +110,9 @@ fn dance(adult: Body, over: Vec2) -> Vec2 {
 
 // One beat of an adult. Once it has come down on its stone, it lays an egg on each.
 pub fn try_to_lay(edit colony: Mayflies, index: Size, edit adult: Body, edit around: Habitat) {
+  proved require index < colony.insects.size and colony.insects[index].life.stage == :winged
   spec stones = (old around).bed.stones
+  claim spares_the_others(index, old colony, colony) and colony.insects[index].life.stage == :winged
 
   // It lays on the stone that's under it. That repays its drift, unless no stone would, and then
   // it's one of the highest.

@@ -29,6 +29,21 @@ pub data Body {
 pub type Mayfly = Insect<Body>
 pub type Mayflies = Colony<Body>
 
+// All but the one at `index` are as they were, and any that have been added are eggs.
+pub spec fn spares_the_others(index: Size, before: Mayflies, after: Mayflies) -> Bool {
+  after.insects.size >= before.insects.size and every k in 0..after.insects.size {
+    if k >= before.insects.size {
+      after.insects[k].life.stage == :egg
+    } else {
+      k == index or identical(after.insects[k], before.insects[k])
+    }
+  }
+}
+
+pub spec fn has_stayed(before: Body, after: Body) -> Bool {
+  identical(after.at, before.at) and identical(after.drifted, before.drifted)
+}
+
 // Each insect keeps its own beat, so that they don't all move at once.
 pub fn Body.new(edit rng: Rng, at: Vec2, stone: Size?) -> Body {
   Body {

@@ -2,7 +2,7 @@
 import shading { Vec2, direction, mix, smoothstep, vec2 }
 import /site/src/rules/life { Life, Meal, Scales, full_meal }
 import ./bed { Bed }
-import ./body { Body, Mayflies, beat_seconds }
+import ./body { Body, Mayflies, beat_seconds, has_stayed, spares_the_others }
 import ./chance
 import ./channel
 import ./current { Current }
@@ -55,6 +55,8 @@ pub fn graze_and_choose(
   edit around: Habitat,
 ) {
   proved require index < colony.insects.size and colony.insects[index].life.stage == :clinging
+  claim spares_the_others(index, old colony, colony) and colony.insects[index].life.is_nymph()
+  claim has_stayed(old nymph, nymph)
   claim has_weighed(colony.insects[index].life, nymph, around)
 
   is_lifted = around.bed.is_held(nymph.stone)
@@ -150,6 +152,10 @@ fn toward_a_stone(nymph: Body, stones: Bed) -> Vec2 {
 
 // One beat of a drifting nymph. It has the best chance of a grip on a stone in slack water.
 pub fn try_to_land(edit colony: Mayflies, index: Size, edit nymph: Body, edit around: Habitat) {
+  proved require index < colony.insects.size and colony.insects[index].life.stage == :drifting
+  claim spares_the_others(index, old colony, colony) and colony.insects[index].life.is_nymph()
+  claim has_stayed(old nymph, nymph)
+
   if nymph.seconds_in_stage < tumbling_seconds or nymph.at.x > channel.tail { return }
 
   below = around.bed.stone_at(nymph.at)

@@ -3,7 +3,7 @@ import shading { Vec2 }
 import /site/src/rules/colony { Colony, Fate }
 import /site/src/rules/life { egg_cost, energy_for_wings, lifespan }
 import ./adult
-import ./body { Body, Mayflies, Mayfly }
+import ./body { Body, Mayflies, Mayfly, spares_the_others }
 import ./chance
 import ./channel
 import ./daylight { Time }
@@ -178,6 +178,7 @@ spec fn has_moved_fairly(before: Mayfly, after: Mayfly, seconds: F32) -> Bool {
 
 fn World.step_mayfly(edit self, index: Size, seconds: F32) {
   require index < @mayflies.insects.size
+  claim spares_the_others(index, old @mayflies, @mayflies)
 
   // A nymph that lets go has just weighed its own surroundings.
   claim if (old @mayflies).insects[index].life.stage != :drifting
@@ -193,16 +194,6 @@ fn World.step_mayfly(edit self, index: Size, seconds: F32) {
   claim if (old @mayflies).insects[index].life.stage != :winged
       and @mayflies.insects[index].life.stage == :winged {
     adult.owes_its_drift(@mayflies.insects[index].body)
-  }
-
-  // It leaves all the others as they were, and any that it adds are eggs.
-  claim @mayflies.insects.size >= old @mayflies.insects.size
-  claim every k in 0..old @mayflies.insects.size {
-    k == index or identical(@mayflies.insects[k], (old @mayflies).insects[k])
-  }
-
-  claim every k in old @mayflies.insects.size..@mayflies.insects.size {
-    @mayflies.insects[k].life.stage == :egg
   }
 
   var moved = copy @mayflies.insects[index].body
