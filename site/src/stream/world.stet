@@ -73,11 +73,10 @@ fn World.step_mayflies(edit self, seconds: F32) {
 
   // Removing an insect moves the last one into its place, so this goes from last to first.
   for index in reverse 0..@mayflies.insects.size {
-    invariant index <= @mayflies.insects.size
+    // All from `index` on have had their step, or are new eggs.
     invariant every k in index..@mayflies.insects.size { is_living(@mayflies.insects[k]) }
 
     @step_mayfly(index, seconds)
-    prove every k in index + 1..@mayflies.insects.size { is_living(@mayflies.insects[k]) }
     fate = @fate_of(index)
     if edit @followed is some(watched) and watched.mayfly.id == @mayflies.insects[index].id {
       watched = Followed { mayfly: @mayflies.insects[index], fate }
