@@ -143,6 +143,7 @@ test "the dipper starts on the bank, with a dark back and a white bib" {
 test "a tap calls the dipper to that place" {
   set_time_limit(5m)
   var visit = Visit()
+  visit.send_trout_away()
   goal = channel.place(50, 0)
   visit.tap(goal)
   visit.skip(4)
@@ -168,12 +169,16 @@ test "a dragged stone follows the pointer, even in a pause, and leaves open wate
 test "an arrow key walks the dipper" {
   set_time_limit(5m)
   var visit = Visit()
+  visit.send_trout_away()
+
+  // The slider now has the focus, and would keep the arrow keys for itself.
   for _ in 0..2 {
-    visit.tab.press("down")
+    visit.tab.press_in("Pause", "down")
     visit.twin.lead_dipper(visit.twin.habitat.dipper.at + vec2(0, 9))
     visit.skip(1)
   }
 
+  visit.skip(3)
   visit.look()
   expect visit.shows_dipper()
 }

@@ -61,6 +61,12 @@ pub fn Visit.tap(edit self, place: Vec2) {
   @twin.tap(place)
 }
 
+// Trout gather where the dipper scares nymphs, and can hide it. They're past it in four seconds.
+pub fn Visit.send_trout_away(edit self) {
+  @tab.type("Trout", "0")
+  @twin.set_trout(0)
+}
+
 pub fn Visit.color_of(self, place: Vec2) -> TestColor {
   (x, y) = @in_window(place)
   @tab.color_at(css("canvas"), x, y)
