@@ -71,6 +71,21 @@ test "a jolt alarms just the nymphs on that stone, and is forgotten in two secon
   expect alarms == [62, 53, 45, 37, 28, 20, 12, 3, 0, 0]
 }
 
+test "a nymph doesn't hatch in alarm at a jolt that came while it was an egg" {
+  var world = empty_world(10)
+  jolted = upper_stone(world)
+  body = bold_nymph(world, center_of(world, jolted))
+  colony_of(edit world).add_nymph(7000, body)
+  colony_of(edit world).undergo(0, :emerge)
+  expect colony_of(edit world).lay_egg(0, body)
+  colony_of(edit world).remove(0, :finished)
+  world.begin_drag(center_of(world, jolted))
+  world.end_drag()
+
+  while world.mayflies.insects[0].life.stage == :egg { world.step(0.0625) }
+  expect world.mayflies.insects[0].life.stage == :clinging and scales_of(world, 0).alarm == 0
+}
+
 test "the nearer the dipper, the greater the alarm" {
   (ahead, alarm) = each((-2, 100), (11, 50), (16, 0))
   var world = empty_world(12)
