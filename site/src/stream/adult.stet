@@ -128,6 +128,8 @@ pub fn try_to_lay(edit colony: Mayflies, index: Size, edit adult: Body, edit aro
       }
   }
 
+  claim before Colony<Body>.lay_egg(_, _, egg) { egg.alarm == 0 }
+
   // The viewer may have moved its stone, or put a better one upstream.
   if not is_nursery(around.bed.stones[adult.nursery], adult.home, around.bed.stones) {
     adult.nursery = choose_nursery(adult.home, edit around)

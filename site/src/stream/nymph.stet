@@ -155,6 +155,7 @@ pub fn try_to_land(edit colony: Mayflies, index: Size, edit nymph: Body, edit ar
   proved require index < colony.insects.size and colony.insects[index].life.stage == :drifting
   claim spares_the_others(index, old colony, colony) and colony.insects[index].life.is_nymph()
   claim has_stayed(old nymph, nymph)
+  claim if colony.insects[index].life.stage == :clinging { nymph.alarm == 0 }
 
   if nymph.seconds_in_stage < tumbling_seconds or nymph.at.x > channel.tail { return }
 

@@ -168,7 +168,9 @@ pub fn World.shift_stones(edit self, seconds: F32) {
 
 spec fn has_moved_fairly(before: Mayfly, after: Mayfly, seconds: F32) -> Bool {
   match before.life.stage {
-    :egg => after.life.stage != :egg or identical(after.body.at, before.body.at)
+    :egg => after.life.stage != :egg
+      or (identical(after.body.at, before.body.at)
+        and identical(after.body.alarm, before.body.alarm))
     :clinging => nymph.has_crawled(before.body, after.body, seconds)
     :drifting => nymph.has_drifted(before.body, after.body)
     :winged => identical(after.body.home, before.body.home)
@@ -185,8 +187,8 @@ fn World.step_mayfly(edit self, index: Size, seconds: F32) {
     nymph.has_weighed(@mayflies.insects[index].life, @mayflies.insects[index].body, @habitat)
   }
 
-  // An egg lies still, a nymph that's holding on only crawls, a drifter remembers how far it
-  // goes, and an adult remembers its home.
+  // An egg lies still and calm, a nymph that's holding on only crawls, a drifter remembers how far
+  // it goes, and an adult remembers its home.
   claim has_moved_fairly((old @mayflies).insects[index], @mayflies.insects[index], seconds)
 
   // One that takes wing owes the valley all that it has drifted.
@@ -290,6 +292,12 @@ fn World.disturb(edit self, moved: Stone, alarm: F32) {
   claim @mayflies.insects.size == old @mayflies.insects.size
   claim every k, one in @mayflies.insects {
     identical(one.body, Body { ..(old @mayflies).insects[k].body, alarm: one.body.alarm })
+  }
+
+  // Alarm fades only as it's weighed, so it would lie in wait in any other mayfly.
+  claim every k, one in @mayflies.insects {
+    identical(one.body.alarm, (old @mayflies).insects[k].body.alarm)
+      or (one.life.stage == :clinging and moved.outwardness(one.body.at) < 1.2)
   }
 
   @habitat.splash(moved.center, moved.radius + 7)
