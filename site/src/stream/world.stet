@@ -303,7 +303,7 @@ fn World.disturb(edit self, moved: Stone, alarm: F32) {
   @habitat.splash(moved.center, moved.radius + 7)
   for index in 0..@mayflies.insects.size {
     nearby = @mayflies.insects[index].body
-    if moved.outwardness(nearby.at) < 1.2 {
+    if @mayflies.insects[index].life.stage == :clinging and moved.outwardness(nearby.at) < 1.2 {
       @mayflies.set_body(index, Body { ..nearby, alarm: max(nearby.alarm, alarm) })
     }
   }
