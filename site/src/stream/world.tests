@@ -234,6 +234,29 @@ test "a stone takes its nymphs and its grazed patch with it, and shoulders other
   }
 }
 
+test "a stone that's put down on another keeps its riders, and takes none from the other" {
+  (moved, other) = each((30, 0), (0, 30))
+  var world = world_with_trout(6, 10)
+  for on in [moved, other] { add_nymphs(edit world, 12, 1000, center_of(world, on)) }
+  world.begin_drag(center_of(world, moved))
+  world.drag(center_of(world, other))
+  run_for(edit world, 1)
+  world.end_drag()
+  run_for(edit world, 0.5)
+  for on in [moved, other] {
+    expect world.mayflies.insects.count(one => one.body.stone == on) == 12
+  }
+}
+
+test "where two stones overlap, a drag takes the one that's drawn on top" {
+  var world = empty_world(10)
+  world.begin_drag(center_of(world, 30))
+  world.drag(center_of(world, 0))
+  run_for(edit world, 1)
+  world.end_drag()
+  expect world.stone_to_lift(center_of(world, 30)) == 30
+}
+
 test "eggs go with their stone, even in a pause, and a nymph on the gravel is left behind" {
   is_paused = each(false, true)
   var world = empty_world(10)
