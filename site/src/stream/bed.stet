@@ -61,6 +61,15 @@ pub fn Bed.is_held(self, index: Size?) -> Bool { @held is some(held) and index =
 
 // A stone that's been lifted is out of reach.
 pub fn Bed.stone_at(self, at: Vec2) -> Size? {
+  claim if result is some(on) {
+    on < @stones.size and @stones[on].covers(at) and not @is_held(on)
+  }
+
+  // Later stones are drawn over earlier ones, and it never finds one that's hidden.
+  claim every k, one in @stones {
+    if one.covers(at) and not @is_held(k) { result is some(on) and on >= k }
+  }
+
   for index, one in @stones {
     if one.covers(at) and not @is_held(index) { return index }
   }

@@ -58,6 +58,11 @@ pub fn graze_and_choose(
   claim spares_the_others(index, old colony, colony) and colony.insects[index].life.is_nymph()
   claim has_stayed(old nymph, nymph)
   claim has_weighed(colony.insects[index].life, nymph, around)
+  claim if colony.insects[index].life.stage == :clinging {
+    has_kept_its_footing(old nymph, nymph, old around.bed)
+  } else {
+    nymph.stone is none
+  }
 
   is_lifted = around.bed.is_held(nymph.stone)
   if not is_lifted { nymph.stone = around.bed.stone_at(nymph.at) }
@@ -75,6 +80,19 @@ pub fn graze_and_choose(
     elbow_room = around.footprints.step_on(colony.insects[index].id, nymph.at) * elbowing_speed
     nymph.velocity = choose_way(nymph, meal, edit around) + elbow_room
   }
+}
+
+// It keeps to its stone until it has crawled off, and can only take to one that's under it.
+spec fn has_kept_its_footing(before: Body, after: Body, bed: Bed) -> Bool {
+  if bed.is_held(before.stone) or is_over(before.at, before.stone, bed) {
+    after.stone == before.stone
+  } else {
+    after.stone is none or is_over(before.at, after.stone, bed)
+  }
+}
+
+spec fn is_over(at: Vec2, stone: Size?, bed: Bed) -> Bool {
+  stone is some(on) and on < bed.stones.size and bed.stones[on].covers(at)
 }
 
 // Its scales hold its own hunger and alarm, and the risk that it senses just where it is.
