@@ -70,7 +70,7 @@ pub fn Bed.stone_at(self, at: Vec2) -> Size? {
     if one.covers(at) and not @is_held(k) { result is some(on) and on >= k }
   }
 
-  for index, one in @stones {
+  for index, one in reverse @stones {
     if one.covers(at) and not @is_held(index) { return index }
   }
 

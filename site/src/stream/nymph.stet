@@ -65,7 +65,8 @@ pub fn graze_and_choose(
   }
 
   is_lifted = around.bed.is_held(nymph.stone)
-  if not is_lifted { nymph.stone = around.bed.stone_at(nymph.at) }
+  is_still_on = nymph.stone is some(own) and around.bed.stones[own].covers(nymph.at)
+  if not is_lifted and not is_still_on { nymph.stone = around.bed.stone_at(nymph.at) }
   meal: Meal = if nymph.stone is some(on) { around.bed.graze(on, nymph.at) } else { 0 }
   colony.undergo(index, :graze(meal))
 
