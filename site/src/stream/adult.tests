@@ -63,6 +63,14 @@ test "an adult that has drifted farther than the valley goes lays on one of the 
   }
 }
 
+test "an adult that can't repay all of its drift still flies upstream, if there's a stone there" {
+  var world = empty_world(17)
+  for _ in 0..each(0..12) { _ = habitat_of(edit world).rng.float() }
+  add_grown_nymph(edit world, highest_stone(world) + 5, 200)
+  mother = take_wing(edit world)
+  expect clutch(edit world, mother).all(egg => egg.at.x < mother.body.at.x)
+}
+
 test "when the upper stream has been cleared, an adult lays on the highest stones that are left" {
   var world = empty_world(0)
   for stone in 0..world.habitat.bed.stones.size {
