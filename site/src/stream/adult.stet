@@ -25,7 +25,7 @@ const dancing_seconds: F32 = 9
 pub const longest_flight: F32 = 40
 
 pub spec fn owes_its_drift(adult: Body) -> Bool {
-  identical(adult.home, adult.at.x - max(adult.drifted, 0))
+  identical(adult.takeoff, adult.at.x) and identical(adult.home, adult.at.x - max(adult.drifted, 0))
 }
 
 // One beat of a nymph that's fully grown. Over an evening, nearly all of them take wing.
@@ -41,7 +41,7 @@ pub fn try_to_emerge(edit colony: Mayflies, index: Size, edit insect: Body, edit
   around.splash(insect.at, 2.2)
   home = insect.at.x - max(insect.drifted, 0)
   nursery = choose_nursery(home, edit around)
-  insect = Body { ..insect, home, nursery, stone: none, seconds_in_stage: 0 }
+  insect = Body { ..insect, takeoff: insect.at.x, home, nursery, stone: none, seconds_in_stage: 0 }
 }
 
 // True if any egg that's laid on this stone will be upstream of `x`.
@@ -126,6 +126,13 @@ pub fn try_to_lay(edit colony: Mayflies, index: Size, edit adult: Body, edit aro
       } else {
         every other in stones { stone.center.x <= other.center.x + 20 }
       }
+  }
+
+  // Whatever it owes, it never flies downstream to lay while there's a stone upstream.
+  claim before Colony<Body>.lay_egg(_, _, egg) {
+    if stones.any(other => is_above(other, old adult.takeoff)) {
+      egg.stone is some(on) and stones.get(on) is some(stone) and is_above(stone, old adult.takeoff)
+    }
   }
 
   claim before Colony<Body>.lay_egg(_, _, egg) { egg.alarm == 0 }

@@ -11,8 +11,13 @@ const tick: F32 = 0.0625
 // How often each thing was seen, to show that the day was busy enough to test it.
 data Sightings { rides: Int = 0, drifts: Int = 0, repaid_eggs: Int = 0 }
 
-// `homes` has the x that each adult's eggs have to be upstream of.
-data Naturalist { homes: Map<Int, F32> = Map(), seen: Sightings = Sightings {} }
+// `homes` has the x that each adult's eggs have to be upstream of, and `takeoffs` the x where it
+// took wing.
+data Naturalist {
+  homes: Map<Int, F32> = Map(),
+  takeoffs: Map<Int, F32> = Map(),
+  seen: Sightings = Sightings {},
+}
 
 fn Naturalist.watch_a_step(edit self, edit stream: World) {
   earlier = Map.of(stream.mayflies.insects, one => (one.id, one))
@@ -34,6 +39,7 @@ fn Naturalist.watch_a_step(edit self, edit stream: World) {
     check_footing(after, moved)
     if after.life.stage == :winged and not @homes.has(after.id) {
       @homes[after.id] = after.body.at.x - after.body.drifted
+      @takeoffs[after.id] = after.body.at.x
     }
 
     if after.life.eggs_laid > before.life.eggs_laid { @check_egg(after, eggs, moved) }
@@ -64,13 +70,18 @@ fn check_footing(one: Mayfly, stones: [Stone]) {
 
 fn Naturalist.check_egg(edit self, mother: Mayfly, eggs: [Mayfly], stones: [Stone]) {
   egg = eggs.min_by(one => (one.body.at - mother.body.at).length()) else panic("no egg")
-  home = @homes[mother.id]
-  if stones.any(stone => stone.center.x + stone.radius * 1.25 + 0.5 < home) {
+  (home, takeoff) = (@homes[mother.id], @takeoffs[mother.id])
+  if has_stone_above(stones, takeoff) { expect egg.body.at.x < takeoff }
+  if has_stone_above(stones, home) {
     expect egg.body.at.x < home
     @seen.repaid_eggs += 1
   } else {
     expect stones.all(stone => egg.body.at.x < stone.center.x + 30)
   }
+}
+
+fn has_stone_above(stones: [Stone], x: F32) -> Bool {
+  stones.any(stone => stone.center.x + stone.radius * 1.25 + 0.5 < x)
 }
 
 test "through a day of moving stones, none travels without letting go, and adults repay their drift" {

@@ -17,8 +17,9 @@ pub data Body {
   timidity: F32,
   // How far the current has carried it down the valley in all.
   drifted: F32 = 0,
-  // For an adult, the x that its eggs have to be upstream of, the stone that it will lay on, and
-  // how high it's flying, from 0 to 1.
+  // For an adult, the x where it took wing, the x that its eggs have to be upstream of, the stone
+  // that it will lay on, and how high it's flying, from 0 to 1.
+  takeoff: F32 = 0,
   home: F32 = 0,
   nursery: Size = 0,
   height: F32 = 0,

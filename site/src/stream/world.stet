@@ -174,6 +174,7 @@ spec fn has_moved_fairly(before: Mayfly, after: Mayfly, seconds: F32) -> Bool {
     :clinging => nymph.has_crawled(before.body, after.body, seconds)
     :drifting => nymph.has_drifted(before.body, after.body)
     :winged => identical(after.body.home, before.body.home)
+      and identical(after.body.takeoff, before.body.takeoff)
   }
 }
 
