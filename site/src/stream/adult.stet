@@ -12,7 +12,7 @@ const flying_speed: F32 = 11
 // An adult flies this much farther than it drifted, since its young will drift too.
 const extra_distance: F32 = 14
 
-// When no stone is far enough upstream, any that's this near the highest will do.
+// When no stone is far enough upstream, it makes do with one that's this near the highest.
 const top_reach: F32 = 20
 
 // An egg lands within this distance of its mother.
@@ -40,29 +40,33 @@ pub fn try_to_emerge(edit colony: Mayflies, index: Size, edit insect: Body, edit
   colony.undergo(index, :emerge)
   around.splash(insect.at, 2.2)
   home = insect.at.x - max(insect.drifted, 0)
-  nursery = choose_nursery(home, edit around)
-  insect = Body { ..insect, takeoff: insect.at.x, home, nursery, stone: none, seconds_in_stage: 0 }
+  insect = Body { ..insect, takeoff: insect.at.x, home, stone: none, seconds_in_stage: 0 }
+  insect.nursery = choose_nursery(insect, edit around)
 }
 
 // True if any egg that's laid on this stone will be upstream of `x`.
 fn is_above(stone: Stone, x: F32) -> Bool { stone.center.x + stone.radius * widest + scatter < x }
 
-fn is_nursery(stone: Stone, home: F32, stones: [Stone]) -> Bool {
-  is_above(stone, home)
+fn is_nursery(stone: Stone, adult: Body, stones: [Stone]) -> Bool {
+  if not is_above(stone, adult.takeoff) and stones.any(other => is_above(other, adult.takeoff)) {
+    return false
+  }
+
+  is_above(stone, adult.home)
     or stones.all(
-      other => not is_above(other, home) and stone.center.x <= other.center.x + top_reach
+      other => not is_above(other, adult.home) and stone.center.x <= other.center.x + top_reach
     )
 }
 
 // Of the stones that will do, it prefers a large one that's a little past the extra distance. If
 // none is that far, it prefers the highest.
-fn choose_nursery(home: F32, edit around: Habitat) -> Size {
-  x = home - extra_distance
+fn choose_nursery(adult: Body, edit around: Habitat) -> Size {
+  x = adult.home - extra_distance
   var best: Size = 0, lowest_cost = F32.max_value()
   for index, stone in around.bed.stones {
     distance = if stone.center.x <= x { x - stone.center.x } else { 200 + stone.center.x - x }
     cost = distance - stone.radius * 3 + chance.between(edit around.rng, 0, 30)
-    if cost < lowest_cost and is_nursery(stone, home, around.bed.stones) {
+    if cost < lowest_cost and is_nursery(stone, adult, around.bed.stones) {
       (best, lowest_cost) = (index, cost)
     }
   }
@@ -138,8 +142,8 @@ pub fn try_to_lay(edit colony: Mayflies, index: Size, edit adult: Body, edit aro
   claim before Colony<Body>.lay_egg(_, _, egg) { egg.alarm == 0 }
 
   // The viewer may have moved its stone, or put a better one upstream.
-  if not is_nursery(around.bed.stones[adult.nursery], adult.home, around.bed.stones) {
-    adult.nursery = choose_nursery(adult.home, edit around)
+  if not is_nursery(around.bed.stones[adult.nursery], adult, around.bed.stones) {
+    adult.nursery = choose_nursery(adult, edit around)
     return
   }
 
