@@ -209,6 +209,15 @@ test "the dipper stays in the stream wherever it's led, and later goes back to i
   expect world.habitat.dipper.menace(channel.place(78, -0.95)) == 0
 }
 
+test "the dipper comes from one end of the stream to the other when it's called, and stays a while" {
+  var world = empty_world(22)
+  world.tap(channel.place(10, 0))
+  run_for(edit world, 6)
+  world.tap(channel.place(150, 0))
+  run_for(edit world, 14)
+  expect (world.habitat.dipper.at - channel.place(150, 0)).length() < 1
+}
+
 pub fn drag_stone(edit world: World, stone: Size, to: Vec2) {
   world.begin_drag(center_of(world, stone))
   world.drag(to)
