@@ -52,6 +52,11 @@ pub fn Dipper.step(edit self, edit colony: Mayflies, time: Time, edit rng: Rng, 
     fate == :eaten and taken_from.insects.get(index) is some(prey) and prey.life.stage == :clinging
   }
 
+  // Once it's been called, it never gives up or loses patience on the way.
+  claim if old @obeying > 0 and not old @has_arrived() {
+    identical(@goal, old @goal) and identical(@obeying, old @obeying)
+  }
+
   @obeying = max(@obeying - seconds, 0)
   @pecking = max(@pecking - seconds, 0)
   if @obeying == 0 { @please_itself(colony, time, edit rng) }
