@@ -57,7 +57,7 @@ pub fn Dipper.step(edit self, edit colony: Mayflies, time: Time, edit rng: Rng, 
     identical(@goal, old @goal) and identical(@obeying, old @obeying)
   }
 
-  @obeying = max(@obeying - seconds, 0)
+  if @has_arrived() { @obeying = max(@obeying - seconds, 0) }
   @pecking = max(@pecking - seconds, 0)
   if @obeying == 0 { @please_itself(colony, time, edit rng) }
   @walk(seconds)
