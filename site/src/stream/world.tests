@@ -339,6 +339,19 @@ test "a followed nymph's ending is the one that was counted" {
   expect grown.followed?.mayfly.life.eggs_laid == grown.mayflies.laid and grown.mayflies.laid > 0
 }
 
+test "a followed nymph is still followed when its stone is carried off in a pause" {
+  var world = empty_world(10)
+  start = center_of(world, upper_stone(world))
+  add_nymphs(edit world, 1, 1000, start)
+  world.follow_one_near(start)
+  world.begin_drag(start)
+  world.drag(channel.place(110, 0))
+  for _ in 0..16 { world.shift_stones(0.0625) }
+
+  rider = world.mayflies.insects[0].body.at
+  expect rider.x > 100 and world.followed?.mayfly.body.at == rider
+}
+
 test "an emptied stream is started again from the gravel, and the newcomers are counted" {
   var world = World.new(7)
 
