@@ -81,7 +81,7 @@ test "following a nymph brings it to the middle of the window, and shows what it
   visit.skip(2)
   visit.look()
 
-  mayfly = (visit.twin.followed else panic("none is followed")).mayfly
+  mayfly = (visit.twin.followed() else panic("none is followed")).mayfly
   scales = mayfly.life.scales
   expect visit.tab.is_visible("Mayfly no. {mayfly.id + 1}")
   expect visit.tab.texts(css(".level")) == ["{scales.hunger}", "{scales.alarm}", "{scales.risk}"]

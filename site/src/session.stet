@@ -30,7 +30,7 @@ pub live time = @stream.habitat.time
 pub live counts = Census.of(@stream.mayflies)
 pub live trout = @stream.habitat.shoal.wanted
 pub live drift_log = @stream.habitat.drift_log
-pub live followed = @stream.followed
+pub live followed = @stream.followed()
 
 pub fn show_on(canvas: HTMLCanvasElement) { @screen = canvas }
 
@@ -47,7 +47,7 @@ pub fn nudge_dipper(direction: Vec2) {
 
 pub fn follow_a_nymph() {
   @stream.follow_one_near(@view.middle())
-  if @stream.followed is not none { @wanted_zoom = max(@view.zoom, following_zoom) }
+  if @stream.followed() is not none { @wanted_zoom = max(@view.zoom, following_zoom) }
 }
 
 pub fn show_whole_stream() {
@@ -100,7 +100,7 @@ fn step() {
   if @wanted_zoom is some(zoom) { @view.ease_zoom(zoom, 0.07) }
 
   // The view holds still during a drag, or the stream would slide away under the pointer.
-  if @stream.followed is some(watched) and @touch == :idle {
+  if @stream.followed() is some(watched) and @touch == :idle {
     @view.focus = @view.focus.mix(watched.mayfly.body.at, 0.08)
   }
 }

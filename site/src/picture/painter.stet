@@ -110,7 +110,7 @@ fn Painter.draw_above_water(self, edit pass: RenderPass, stream: World, lighting
   adults.draw_spent(edit pass, stream.habitat.spent, lighting)
   @scenery.draw_plants(edit pass, lighting)
   adults.draw(edit pass, stream.mayflies.insects, lighting)
-  if stream.followed is some(watched) and watched.fate is none {
+  if stream.followed() is some(watched) and watched.fate is none {
     draw_ring(edit pass, watched.mayfly.body.at, lighting)
   }
 }

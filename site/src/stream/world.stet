@@ -19,14 +19,14 @@ pub type World {
   pub readonly habitat: Habitat,
   pub readonly mayflies: Mayflies = Mayflies.new(),
   pub readonly seconds: F64 = 0.0,
-  pub readonly followed: Followed? = none,
+  last_seen: Followed? = none,
   // With fewer insects than this, young nymphs climb out of the gravel to start the stream again.
   fewest: Int = 0,
 }
   // Apart from what newcomers brought, the nymphs have gathered just what the stones have lost.
   claim @mayflies.gathered == @mayflies.brought + @habitat.bed.scraped
 
-// The mayfly that the viewer is watching, as it was last seen, and what became of it.
+// The mayfly that the viewer is watching, and what became of it.
 pub data Followed { mayfly: Mayfly, fate: Fate? = none }
 
 // The world begins a few hours before anyone sees it, so that the stones are already grazed.
@@ -78,7 +78,7 @@ fn World.step_mayflies(edit self, seconds: F32) {
 
     @step_mayfly(index, seconds)
     fate = @fate_of(index)
-    if edit @followed is some(watched) and watched.mayfly.id == @mayflies.insects[index].id {
+    if edit @last_seen is some(watched) and watched.mayfly.id == @mayflies.insects[index].id {
       watched = Followed { mayfly: @mayflies.insects[index], fate }
     }
 
@@ -124,7 +124,7 @@ fn World.end_life(edit self, index: Size, fate: Fate) {
 
 // Only a trout or the dipper can take an insect during the habitat's step.
 fn World.notice_if_eaten(edit self) {
-  if edit @followed is some(watched) and watched.fate is none {
+  if edit @last_seen is some(watched) and watched.fate is none {
     if @mayflies.insects.all(one => one.id != watched.mayfly.id) { watched.fate = :eaten }
   }
 }
@@ -253,16 +253,27 @@ pub fn World.lead_dipper(edit self, to: Vec2) { @habitat.dipper.lead(to) }
 
 // It favors a nymph that's well grown and hungry, since more is about to happen to that one.
 pub fn World.follow_one_near(edit self, at: Vec2) {
-  last = @followed?.mayfly.id
+  last = @last_seen?.mayfly.id
   chosen = @mayflies.insects
     .filter(one => one.life.stage == :clinging and one.id != last)
     .min_by(
       one => (one.body.at - at).length() - F32(one.life.hunger) / 3 - F32(one.life.energy) / 150
     )
-  @followed = chosen.map(mayfly => Followed { mayfly })
+  @last_seen = chosen.map(mayfly => Followed { mayfly })
 }
 
-pub fn World.stop_following(edit self) { @followed = none }
+pub fn World.followed(self) -> Followed? {
+  claim result?.mayfly.id == @last_seen?.mayfly.id and result?.fate == @last_seen?.fate
+
+  // While it lives, the page shows the mayfly itself, whatever has moved it.
+  claim if result is some(shown) and @mayflies.insects.any(one => one.id == shown.mayfly.id) {
+    any one in @mayflies.insects { identical(one, shown.mayfly) }
+  }
+
+  @last_seen
+}
+
+pub fn World.stop_following(edit self) { @last_seen = none }
 
 pub fn World.tap(edit self, at: Vec2) {
   @lead_dipper(at)

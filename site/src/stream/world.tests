@@ -306,7 +306,9 @@ test "a stone can't be dragged out of the stream" {
   }
 }
 
-fn fate_of_followed(world: World) -> Fate? { (world.followed else panic("none is followed")).fate }
+fn fate_of_followed(world: World) -> Fate? {
+  (world.followed() else panic("none is followed")).fate
+}
 
 test "a followed nymph's ending is the one that was counted" {
   var swept = empty_world(9)
@@ -336,7 +338,7 @@ test "a followed nymph's ending is the one that was counted" {
   wait_for_wings(edit grown)
   run_for(edit grown, 35)
   expect fate_of_followed(grown) == Fate.finished
-  expect grown.followed?.mayfly.life.eggs_laid == grown.mayflies.laid and grown.mayflies.laid > 0
+  expect grown.followed()?.mayfly.life.eggs_laid == grown.mayflies.laid and grown.mayflies.laid > 0
 }
 
 test "a followed nymph is still followed when its stone is carried off in a pause" {
@@ -349,7 +351,7 @@ test "a followed nymph is still followed when its stone is carried off in a paus
   for _ in 0..16 { world.shift_stones(0.0625) }
 
   rider = world.mayflies.insects[0].body.at
-  expect rider.x > 100 and world.followed?.mayfly.body.at == rider
+  expect rider.x > 100 and world.followed()?.mayfly.body.at == rider
 }
 
 test "an emptied stream is started again from the gravel, and the newcomers are counted" {
