@@ -270,7 +270,9 @@ pub fn World.followed(self) -> Followed? {
     any one in @mayflies.insects { identical(one, shown.mayfly) }
   }
 
-  @last_seen
+  seen = try @last_seen
+  living = @mayflies.insects.first_where(one => one.id == seen.mayfly.id) else return seen
+  Followed { ..seen, mayfly: living }
 }
 
 pub fn World.stop_following(edit self) { @last_seen = none }
