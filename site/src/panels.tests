@@ -98,6 +98,18 @@ test "following a nymph brings it to the middle of the window, and shows what it
   expect not visit.tab.is_visible("Mayfly no. {mayfly.id + 1}")
 }
 
+test "following another nymph doesn't go back to one that has been followed" {
+  tab = open_tab("/")
+  tab.click("Follow a nymph")
+  var names = Set<Text>()
+  for _ in 0..6 {
+    names.add(tab.texts(css("h2"))[0])
+    tab.click("Follow another")
+  }
+
+  expect names.size == 6
+}
+
 test "the chart has a bar for each hour from noon, and the present one shows the dipper's scare" {
   set_time_limit(5m)
   var visit = Visit()
