@@ -354,6 +354,23 @@ test "a followed nymph is still followed when its stone is carried off in a paus
   expect rider.x > 100 and world.followed()?.mayfly.body.at == rider
 }
 
+test "every nymph is followed once before any is followed again" (energies: [u8; 6], xs: [u8; 6]) {
+  var world = empty_world(10)
+  for k, energy in energies {
+    add_nymphs(edit world, 1, Int(energy) * 18, channel.place(F32(20 + k * 20), 0))
+  }
+
+  var ids = List<Int>()
+  for x in xs {
+    world.follow_one_near(vec2(F32(x), 0))
+    ids.push((world.followed() else panic("none is followed")).mayfly.id)
+  }
+
+  expect ids.sorted() == [0, 1, 2, 3, 4, 5]
+  world.follow_one_near(vec2(0, 0))
+  expect world.followed() is some(again) and again.mayfly.id != ids[5]
+}
+
 test "an emptied stream is started again from the gravel, and the newcomers are counted" {
   var world = World.new(7)
 
