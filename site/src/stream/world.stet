@@ -20,6 +20,8 @@ pub type World {
   pub readonly mayflies: Mayflies = Mayflies.new(),
   pub readonly seconds: F64 = 0.0,
   last_seen: Followed? = none,
+  // The ids of those that have had their turn, since the viewer began following.
+  once_followed: Set<Size> = Set(),
   // With fewer insects than this, young nymphs climb out of the gravel to start the stream again.
   fewest: Int = 0,
 }
@@ -251,14 +253,18 @@ pub fn World.set_trout(edit self, count: TroutCount) { @habitat.shoal.wanted = c
 
 pub fn World.lead_dipper(edit self, to: Vec2) { @habitat.dipper.lead(to) }
 
-// It favors a nymph that's well grown and hungry, since more is about to happen to that one.
+// Of those that haven't had a turn, it favors a nymph that's well grown and hungry, since more is
+// about to happen to that one.
 pub fn World.follow_one_near(edit self, at: Vec2) {
   last = @last_seen?.mayfly.id
   chosen = @mayflies.insects
     .filter(one => one.life.stage == :clinging and one.id != last)
-    .min_by(
-      one => (one.body.at - at).length() - F32(one.life.hunger) / 3 - F32(one.life.energy) / 150
-    )
+    .min_by(one => {
+      appeal = F32(one.life.hunger) / 3 + F32(one.life.energy) / 150
+      (@once_followed.has(one.id), (one.body.at - at).length() - appeal)
+    })
+
+  if chosen is some(next) { @once_followed.add(next.id) }
   @last_seen = chosen.map(mayfly => Followed { mayfly })
 }
 
@@ -275,7 +281,7 @@ pub fn World.followed(self) -> Followed? {
   Followed { ..seen, mayfly: living }
 }
 
-pub fn World.stop_following(edit self) { @last_seen = none }
+pub fn World.stop_following(edit self) { (@last_seen, @once_followed) = (none, Set()) }
 
 pub fn World.tap(edit self, at: Vec2) {
   @lead_dipper(at)
