@@ -1,6 +1,6 @@
 // Tests of what the page says, and of its controls.
 import shading
-import test_tabs { BrowserTab, css, open_tab }
+import test_tabs { BoundingBox, BrowserTab, css, open_tab }
 import ./looking { Visit, brightness }
 import ./rules/life
 import ./stream/body { Mayflies }
@@ -145,4 +145,15 @@ test "on a phone the panels fit, and the stream runs down the window" {
   bird = visit.twin.habitat.dipper
   bib = (bird.at + shading.vec2(2, 1.55).rotate(bird.heading)) * 4.5
   expect brightness(visit.tab.color_at(css("canvas"), F64(bib.y) + 180, F64(bib.x))) > 180
+}
+
+fn are_apart(a: BoundingBox, b: BoundingBox) -> Bool {
+  a.x + a.width <= b.x or b.x + b.width <= a.x or a.y + a.height <= b.y or b.y + b.height <= a.y
+}
+
+test "on a phone that's on its side, the card doesn't cover the controls" {
+  tab = open_tab("/")
+  tab.resize(844, 390)
+  tab.click("Follow a nymph")
+  expect are_apart(tab.bounding_box(css("section")), tab.bounding_box(css(".controls")))
 }
