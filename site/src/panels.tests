@@ -157,3 +157,23 @@ test "on a phone that's on its side, the card doesn't cover the controls" {
   tab.click("Follow a nymph")
   expect are_apart(tab.bounding_box(css("section")), tab.bounding_box(css(".controls")))
 }
+
+test "in any window the panels fit without overlapping, and leave the followed nymph in sight" {
+  set_time_limit(5m)
+  tab = open_tab("/")
+  tab.click("Follow a nymph")
+  for width in [320, 375, 568, 667, 760, 761, 844, 1280] {
+    for height in [320, 390, 480, 481, 553, 640, 641, 900] {
+      // No phone is this small both ways.
+      if width < 568 and height < 480 { continue }
+      tab.resize(width, height)
+      nymph = BoundingBox { x: F64(width) / 2 - 15, y: F64(height) / 2 - 15, width: 30, height: 30 }
+      boxes = tab.bounding_boxes(css(".heading, .panel")).filter(box => box.width > 0) + [nymph]
+      for k, box in boxes {
+        expect box.x >= 0 and box.x + box.width <= F64(width)
+        expect box.y >= 0 and box.y + box.height <= F64(height)
+        expect boxes[..k].all(other => are_apart(box, other))
+      }
+    }
+  }
+}
