@@ -24,3 +24,8 @@ canvas { position: fixed; inset: 0; width: 100%; height: 100%; touch-action: non
 @media (max-width: 760px) {
   .top, .bottom { padding: 0.5rem; }
 }
+
+/* A short window has no room for both, so the followed nymph's card takes the figures' place. */
+@media (max-height: 480px), (max-width: 760px) and (max-height: 640px) {
+  section + .figures { display: none; }
+}
