@@ -183,6 +183,36 @@ test "an arrow key walks the dipper" {
   expect visit.shows_dipper()
 }
 
+test "the keys lift the stone that's nearest the dipper, carry it, and put it down" {
+  set_time_limit(5m)
+  var visit = Visit()
+  bird = visit.twin.habitat.dipper.at
+  stone = visit.twin.habitat.bed.stones.min_by(one => (one.center - bird).length() - one.radius)
+    else panic("no stone")
+  visit.tab.click("Pause")
+  visit.look()
+  expect not is_blue(visit.color_of(stone.center))
+
+  // Once the stone is down, the arrows can't bring it back.
+  for key in ["s", "down", "down", "down", "down", "s", "up", "up", "up", "up"] {
+    visit.tab.press(key)
+    wait(200ms)
+  }
+
+  visit.look()
+  expect visit.shows(stone.center, is_blue)
+}
+
+test "the keys zoom in on the dipper, and out again" {
+  set_time_limit(5m)
+  var visit = Visit()
+  visit.tab.click("Pause")
+  for key in ["+", "+", "+", "-"] { visit.tab.press(key) }
+  (visit.view.zoom, visit.view.focus) = (2.25, visit.twin.habitat.dipper.at)
+  visit.look()
+  expect visit.shows_dipper()
+}
+
 test "the world is kept while the GPU is lost, and is drawn again when it's back" {
   set_time_limit(5m)
   var visit = Visit()
