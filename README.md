@@ -3,8 +3,8 @@
 A mountain stream seen from above, drawn in the browser by WebGPU. Mayfly nymphs graze the green film from its stones, and leave bright rock behind them. A hungry or frightened one can crawl, or it can let go and drift, at the risk of trout and of being washed out of the valley. Each evening the grown ones take wing, fly back as far as they drifted, and lay their eggs. A day lasts 96 seconds.
 
 - **Tap or drag in the water** to walk the dipper, or use the arrow keys. Left alone, it feeds twice a day.
-- **Drag a stone** to move it, with its film and its riders. The current finds a new way round.
-- **Follow a nymph** to see its hunger, its alarm and the risk that it senses. Scroll or pinch to zoom.
+- **Drag a stone** to move it, with its film and its riders. The current finds a new way round. With the keys, S lifts the stone nearest the dipper, the arrows carry it, and S puts it down.
+- **Follow a nymph** to see its hunger, its alarm and the risk that it senses. Scroll, pinch, or press I and O to zoom in and out.
 - **Change the number of trout,** and watch the chart of when nymphs let go. You can also pause or hurry.
 
 To run it:

@@ -207,7 +207,7 @@ test "the keys zoom in on the dipper, and out again" {
   set_time_limit(5m)
   var visit = Visit()
   visit.tab.click("Pause")
-  for key in ["+", "+", "+", "-"] { visit.tab.press(key) }
+  for key in ["i", "i", "i", "o"] { visit.tab.press(key) }
   (visit.view.zoom, visit.view.focus) = (2.25, visit.twin.habitat.dipper.at)
   visit.look()
   expect visit.shows_dipper()

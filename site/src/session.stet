@@ -41,8 +41,17 @@ pub fn toggle_pace(chosen: Pace) {
 pub fn set_trout(count: TroutCount) { @stream.set_trout(count) }
 
 // `direction` is across and down the window.
-pub fn nudge_dipper(direction: Vec2) {
-  @stream.lead_dipper(@stream.habitat.dipper.at + @view.turn(direction) * 9)
+pub fn nudge(direction: Vec2) { @stream.nudge(@view.turn(direction)) }
+
+pub fn lift_or_put_down() {
+  if @stream.habitat.bed.held is none { @stream.lift_by_dipper() } else { @stream.end_drag() }
+}
+
+// It closes in on the dipper, unless the view is already on a mayfly.
+pub fn zoom_by(scale: F32) {
+  @view.zoom_by(scale)
+  if @followed is none { @view.focus = @stream.habitat.dipper.at }
+  @wanted_zoom = none
 }
 
 pub fn follow_a_nymph() {

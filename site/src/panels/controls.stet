@@ -7,13 +7,16 @@ import widgets/tooltips
 import /site/src/session
 import /site/src/stream/trout { TroutCount }
 
-type Deed = follow | pause | hurry | help | walk(right: F32, down: F32)
+type Deed = follow | pause | hurry | help | lift | nudge(right: F32, down: F32) | zoom(F32)
 
 const commands: List<Command<Deed>> = [
-  Command { id: :walk(-1, 0), label: "Walk the dipper left", keys: "left" },
-  Command { id: :walk(1, 0), label: "Walk it right", keys: "right" },
-  Command { id: :walk(0, -1), label: "Walk it up", keys: "up" },
-  Command { id: :walk(0, 1), label: "Walk it down", keys: "down" },
+  Command { id: :nudge(-1, 0), label: "Move the dipper, or a lifted stone, left", keys: "left" },
+  Command { id: :nudge(1, 0), label: "Move it right", keys: "right" },
+  Command { id: :nudge(0, -1), label: "Move it up", keys: "up" },
+  Command { id: :nudge(0, 1), label: "Move it down", keys: "down" },
+  Command { id: :lift, label: "Lift the stone nearest the dipper, or put it down", keys: "s" },
+  Command { id: :zoom(1.5), label: "Zoom in", keys: "i" },
+  Command { id: :zoom(1 / 1.5), label: "Zoom out", keys: "o" },
   Command { id: :follow, label: "Follow a nymph", keys: "f" },
   Command { id: :pause, label: "Pause", keys: "p" },
   Command { id: :hurry, label: "Hurry", keys: "h" },
@@ -34,7 +37,9 @@ fn perform(deed: Deed) {
     :pause => session.toggle_pace(:paused)
     :hurry => session.toggle_pace(:hurried)
     :help => @shows_help = true
-    :walk(right, down) => session.nudge_dipper(vec2(right, down))
+    :lift => session.lift_or_put_down()
+    :nudge(right, down) => session.nudge(vec2(right, down))
+    :zoom(scale) => session.zoom_by(scale)
   }
 }
 

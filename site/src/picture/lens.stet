@@ -37,10 +37,12 @@ pub fn Lens.place_under(self, uv: Vec2) -> Vec2 {
 
 pub fn Lens.middle(self) -> Vec2 { @place_under(vec2(0.5, 0.5)) }
 
+pub fn Lens.zoom_by(edit self, scale: F32) { @zoom = clamp(@zoom * scale, 1, closest_zoom) }
+
 // Zooms by `scale`, and brings the place that was under `from` to be under `to`.
 pub fn Lens.pinch(edit self, from: Vec2, to: Vec2, scale: F32) {
   held = @place_under(from)
-  @zoom = clamp(@zoom * scale, 1, closest_zoom)
+  @zoom_by(scale)
   @focus = held + (vec2(0.5, 0.5) - @turn(to)) * @camera().size
 }
 

@@ -294,9 +294,31 @@ pub fn World.stone_to_lift(self, at: Vec2) -> Size? {
 }
 
 pub fn World.begin_drag(edit self, at: Vec2) {
-  index = @stone_to_lift(at) else return
-  @habitat.bed.lift(index, at)
+  if @stone_to_lift(at) is some(index) { @lift(index, at) }
+}
+
+// The keys have no pointer, so the dipper stands in for one.
+pub fn World.lift_by_dipper(edit self) {
+  (stones, bird) = (@habitat.bed.stones, @habitat.dipper.at)
+  index = List
+      .filled_by(stones.size, k => k)
+      .min_by(k => (stones[k].center - bird).length() - stones[k].radius)
+    else return
+  @lift(index, stones[index].center)
+}
+
+fn World.lift(edit self, index: Size, hand: Vec2) {
+  @habitat.bed.lift(index, hand)
   @disturb(@habitat.bed.stones[index], 0.6)
+}
+
+// Carries the lifted stone a little way, or walks the dipper if there's none.
+pub fn World.nudge(edit self, direction: Vec2) {
+  if @habitat.bed.held is some(held) {
+    @habitat.bed.carry(@habitat.bed.stones[held.index].center + held.grip + direction * 3)
+  } else {
+    @lead_dipper(@habitat.dipper.at + direction * 9)
+  }
 }
 
 pub fn World.drag(edit self, to: Vec2) {

@@ -298,6 +298,22 @@ test "lifting a stone at night frightens its nymphs off it" {
   expect count(world, :drifting) > 10
 }
 
+test "the keys' stone comes straight back from the bank, and the dipper stays put meanwhile" {
+  var world = empty_world(10)
+  world.lift_by_dipper()
+  lifted = (world.habitat.bed.held else panic("none is lifted")).index
+  for _ in 0..20 {
+    world.nudge(vec2(0, -1))
+    run_for(edit world, 0.25)
+  }
+
+  by_bank = center_of(world, lifted)
+  world.nudge(vec2(0, 1))
+  run_for(edit world, 0.25)
+  expect (center_of(world, lifted) - by_bank - vec2(0, 3)).length() < 0.01
+  expect world.habitat.dipper.at == dipper.perch()
+}
+
 test "a stone can't be dragged out of the stream" {
   var world = empty_world(10)
   drag_stone(edit world, 0, each(vec2(-900, -900), vec2(80, 60), vec2(900, 0)))
