@@ -53,6 +53,16 @@ test "pausing stops the clock, and hurrying runs it four times as fast" {
   expect visit.tab.is_visible("Day 1, 16:30")
 }
 
+test "a key that's held down flips its switch just once" {
+  (key, button) = each(("p", "Pause"), ("h", "Hurry"), ("f", "Follow a nymph"))
+  tab = open_tab("/")
+  tab.key_down(key)
+  for _ in 0..2 {
+    tab.key_repeat(key)
+    expect tab.attribute(button, "aria-pressed") == "true"
+  }
+}
+
 test "the slider sends the trout away" {
   tab = open_tab("/")
   expect tab.texts(css("output")) == ["3"]
