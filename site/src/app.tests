@@ -207,7 +207,10 @@ test "the keys zoom in on the dipper, and out again" {
   set_time_limit(5m)
   var visit = Visit()
   visit.tab.click("Pause")
-  for key in ["i", "i", "i", "o"] { visit.tab.press(key) }
+  visit.tab.key_down("i")
+  for _ in 0..2 { visit.tab.key_repeat("i") }
+  visit.tab.key_up("i")
+  visit.tab.press("o")
   (visit.view.zoom, visit.view.focus) = (2.25, visit.twin.habitat.dipper.at)
   visit.look()
   expect visit.shows_dipper()

@@ -27,7 +27,10 @@ var listener = shortcuts.Listener()
 var shows_help = false
 
 pub fn press_key(key: KeyEvent) {
-  if @listener.press(key, commands) is some(deed) { perform(deed) }
+  deed = @listener.press(key, commands) else return
+
+  // A key that's held down keeps moving or zooming, and does anything else just once.
+  if not key.repeat or deed is :nudge(_, _) | :zoom(_) { perform(deed) }
 }
 
 fn perform(deed: Deed) {
