@@ -83,6 +83,14 @@ test "the help opens and closes, and the hint goes at the first touch" {
   expect not tab.is_visible("Tap to walk the dipper. Drag a stone to move it.")
 }
 
+test "the help opens at its beginning, even in a window that's too short for it" {
+  (width, height) = each((1280, 720), (375, 553), (844, 390))
+  tab = open_tab("/")
+  tab.resize(width, height)
+  tab.press("?")
+  expect tab.bounding_box(css("dialog h2")).y > 0
+}
+
 test "following a nymph brings it to the middle of the window, and shows what it's weighing" {
   set_time_limit(5m)
   var visit = Visit()
