@@ -2,6 +2,7 @@
 label { display: flex; align-items: center; gap: 0.5rem; font-size: 0.85rem; }
 input { width: 5.5rem; }
 output { width: 1.2rem; margin-right: 0.3rem; text-align: center; font-size: 0.85rem; }
+h2:focus { outline: none; }
 button[aria-pressed="true"] { color: #1a1404; background: var(--gold); }
 
 @media (max-width: 350px) {

@@ -87,7 +87,8 @@ view Tool(label: Str, children: view(), ...button) {
 
 view Help() {
   <dialog.Dialog aria-label="About this stream" on.close={@shows_help = false}>
-    <h2>"A stream is always carrying its insects away"</h2>
+    // The button would take the focus otherwise, and scroll a short window to the end.
+    <h2 tabindex="-1" autofocus>"A stream is always carrying its insects away"</h2>
     <p>
       "Mayfly nymphs graze the green film from the stones. One lets go only when its hunger or its "
       "alarm outweighs the risk that it senses, and the smell of trout makes daylight seem risky. "
