@@ -15,15 +15,16 @@ To run it:
 
 ## Its rules
 
-These are proved, each as far as it says. The claims at the top of site/src/app.stet show that nothing on the page can add, feed, move or remove a mayfly by another route.
+These are proved, each as far as it says. The claims at the top of site/src/app.stet say which code may use each of the colony's ways to add, feed, move or remove a mayfly. They wouldn't cover a new way that was added to rules/colony.stet, so that would need a line there too.
 
-- **A nymph lets go only when its hunger or its alarm outweighs the risk.** Offered the choice, it goes exactly when one of the two is greater, and nothing else can set it adrift. What it weighs is its own hunger and alarm, and the risk from the light, the smell and the current just where it is. At each choice its alarm is at least the dipper's menace, and otherwise fades. The strength of the light, the smell, the current, the menace, a jolt and its own caution are only tested, as is that it's offered the choice four times a second.
+- **A nymph lets go only when its hunger or its alarm outweighs the risk.** Offered the choice, it goes exactly when one of the two is greater, and nothing else can set it adrift. What it weighs is its own hunger and alarm, and the risk from the light, the smell and the current just where it is. At each choice its alarm is at least the dipper's menace, and otherwise fades. A jolt alarms only the nymphs that are holding on by that stone, eggs stay calm, and a drifter lands calm. The strength of the light, the smell, the current, the menace, a jolt and its own caution are only tested, as is that it's offered the choice four times a second.
 - **Darkness never seems riskier than light.** Where the smell of trout is 10 or more out of 100, night seems safer than any light from 50 up. With no smell, light makes no difference, and a stronger smell never seems safer.
-- **A nymph that's holding on moves only by crawling, or with its stone.** An egg moves only with its stone, and a drifter remembers all the way that it's carried. How fast and which way a nymph crawls, and that its stone is the one under it, are only tested.
+- **A nymph that's holding on moves only by crawling, or with its stone.** The one exception is that the bank pushes it back into the water. As it grazes it keeps to its stone until it has crawled off, even where stones overlap, and can only take to one that's under it. An egg moves only with its stone, and a drifter remembers all the way that the current carries it. How fast and which way a nymph crawls are only tested.
 - **Every insect is counted as living, eaten, washed out or finished.** Those four always add up to all that have arrived or been laid, and the living add up to the four stages. Showing the figures is only tested.
 - **Each death goes under its own fate.** Only trout and the dipper eat. Trout take only drifters, and adults that are down at the water, and the dipper takes only nymphs that are holding on. Only a drifter that's past the foot of the stream is washed out. Only a starved or old nymph, or a spent or worn-out adult, is finished, and after a step none of these is still counted as living. That a hunter has to reach its prey is only tested.
 - **Eggs are paid for from energy gathered as a nymph.** Only a nymph that's holding on can feed, only an adult can lay, and each egg takes a fixed cost from its mother. All that an insect has gathered is in its body, burned or in its eggs. Apart from what newcomers bring, the nymphs have gathered just what was scraped from the stones, and each meal is the film that one spot lost, to a thousandth of a unit. That the spot is under the nymph is only tested.
-- **An adult lays upstream of where it took wing, by more than it drifted,** on a stone that lies wholly that far up. If there's no such stone, because the valley ends or the viewer has cleared it, the stone is within 20 units of the highest one, and may be downstream of where the adult took wing. This holds when each egg is laid, however the stones have been moved. The proof is about the stone that's chosen. That the egg itself lands that far up, and that the adult gets there and lays at all, are only tested. So is that it follows a stone that's moved, and chooses another if that one no longer meets the rule.
+- **An adult repays its whole drift whenever a stone lies that far upstream.** If none does, because the valley ends or the viewer has cleared it, it lays within 20 units of the highest stone. It never lays downstream of where it took wing while a stone lies wholly upstream of there. This holds when each egg is laid, however the stones have been moved. The proof is about the stone that's chosen. That the egg itself lands that far up, and that the adult gets there and lays at all, are only tested. So is that it follows a stone that's moved, and chooses another if that one no longer meets the rule.
+- **A dipper that's been called never gives up on the way.** That it gets there, and stays a while, is only tested.
 
 The claims on fading and on meals take it that alarm, menace and film lie between 0 and 1, which is only tested.
 
@@ -32,13 +33,20 @@ These are only tested:
 - Left alone for eight days with none, three or six trout, the mayflies last and hatch every evening. With trout, over ten times as many are adrift by night as by day. The test's limits lie outside the spread of 144 runs, so that it doesn't hang on the luck of one.
 - The same amount of water passes every part of the stream, to within 6%. Stones and nymphs stay in the water, however the viewer meddles.
 - The picture has the film, nymphs, eggs, adults, trout, dipper and splashes where the world has them. Nothing tests the bubbles, foam or glitter, and it has only been drawn by a software GPU.
+- In windows from 320 by 480 and 568 by 320 up, the panels cover neither each other nor the middle of the view. In a short one, the followed nymph's card takes the place of the figures.
+
+## Questions for the owner
+
+- **Is it right that about a quarter of mothers can't repay their whole drift?** Left alone, that many have drifted farther than there are stones above them. About one mother in a hundred takes wing with no stone wholly upstream, and lays some way downstream. Sending them all to the highest stone would repay more, but pile the eggs there.
+- **Should a ride on a stone count as drifting?** It doesn't, so an adult doesn't repay the way that the viewer carried it.
+- **Should a lifted stone be out of the dipper's reach?** It's drawn above the bird, but the bird can still pick nymphs off it.
 
 ## What the brief left open
 
 - A tie between an urge and the risk means holding on. Hunger and alarm aren't added together.
 - Starving and growing old both count as finished, as does an adult's end.
-- An adult that hasn't laid within 40 seconds dies with its eggs. A ride on a stone that the viewer carries doesn't count as drifting.
-- The first 600 nymphs start with energy that they gathered before anyone was watching. If fewer than 30 insects are left, young ones climb out of the gravel in the same way, and are counted too.
+- An adult that hasn't laid within 40 seconds dies with its eggs.
+- The first 600 nymphs start with energy that they gathered, and a way that they drifted, before anyone was watching. If fewer than 30 insects are left, young ones climb out of the gravel in the same way, and are counted too.
 - The stream holds at most 4,000 insects. An egg that doesn't fit isn't laid or paid for.
 
 ## The code

@@ -12,7 +12,8 @@ import ./stream/dipper { Dipper }
 import ./stream/trout { Shoal }
 import ./stream/world { World }
 
-// Whatever the viewer does, a mayfly is added, fed or set adrift only by these routes.
+// Whatever the viewer does, a mayfly is added, fed or set adrift only by these routes. Any new
+// method that changes a Colony needs a line here too.
 claim never uses Colony.undergo except [World.step_mayfly]
 claim never uses Colony.add_nymph except [World.add_crowd]
 claim never uses Colony.lay_egg except [adult.try_to_lay]

@@ -139,6 +139,7 @@ pub fn try_to_lay(edit colony: Mayflies, index: Size, edit adult: Body, edit aro
     }
   }
 
+  // Nothing would make an egg's alarm fade before it hatched.
   claim before Colony<Body>.lay_egg(_, _, egg) { egg.alarm == 0 }
 
   // The viewer may have moved its stone, or put a better one upstream.
