@@ -28,6 +28,10 @@ pub spec fn owes_its_drift(adult: Body) -> Bool {
   identical(adult.takeoff, adult.at.x) and identical(adult.home, adult.at.x - max(adult.drifted, 0))
 }
 
+pub spec fn remembers_its_debt(before: Body, after: Body) -> Bool {
+  identical(after.takeoff, before.takeoff) and identical(after.home, before.home)
+}
+
 // One beat of a nymph that's fully grown. Over an evening, nearly all of them take wing.
 pub fn try_to_emerge(edit colony: Mayflies, index: Size, edit insect: Body, edit around: Habitat) {
   proved require index < colony.insects.size and colony.insects[index].life.is_ready_for_wings()
@@ -82,6 +86,8 @@ fn laying_place(adult: Body, around: Habitat) -> Vec2 {
 }
 
 pub fn fly(edit adult: Body, around: Habitat, seconds: F32) {
+  claim remembers_its_debt(old adult, adult)
+
   goal = laying_place(adult, around)
   is_done_dancing = adult.seconds_in_stage > dancing_seconds + adult.timidity * 4
   wanted = if adult.at.x > goal.x + 9 {
@@ -117,6 +123,7 @@ pub fn try_to_lay(edit colony: Mayflies, index: Size, edit adult: Body, edit aro
   proved require index < colony.insects.size and colony.insects[index].life.stage == :winged
   spec stones = (old around).bed.stones
   claim spares_the_others(index, old colony, colony) and colony.insects[index].life.stage == :winged
+  claim remembers_its_debt(old adult, adult)
 
   // It lays on the stone that's under it. That repays its drift, unless no stone would, and then
   // it's one of the highest.

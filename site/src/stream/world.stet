@@ -175,8 +175,7 @@ spec fn has_moved_fairly(before: Mayfly, after: Mayfly, seconds: F32) -> Bool {
         and identical(after.body.alarm, before.body.alarm))
     :clinging => nymph.has_crawled(before.body, after.body, seconds)
     :drifting => nymph.has_drifted(before.body, after.body)
-    :winged => identical(after.body.home, before.body.home)
-      and identical(after.body.takeoff, before.body.takeoff)
+    :winged => adult.remembers_its_debt(before.body, after.body)
   }
 }
 
