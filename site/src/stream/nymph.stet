@@ -58,6 +58,7 @@ pub fn graze_and_choose(
   claim spares_the_others(index, old colony, colony) and colony.insects[index].life.is_nymph()
   claim has_stayed(old nymph, nymph)
   claim has_weighed(colony.insects[index].life, nymph, around)
+  claim colony.gathered - old colony.gathered == around.bed.scraped - old around.bed.scraped
   claim if colony.insects[index].life.stage == :clinging {
     has_kept_its_footing(old nymph, nymph, old around.bed)
   } else {
