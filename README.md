@@ -35,11 +35,22 @@ These are only tested:
 - The picture has the film, nymphs, eggs, adults, trout, dipper and splashes where the world has them. Nothing tests the bubbles, foam or glitter, and it has only been drawn by a software GPU.
 - In windows from 320 by 480 and 568 by 320 up, the panels cover neither each other nor the middle of the view. In a short one, the followed nymph's card takes the place of the figures.
 
-## Questions for the owner
+## Spates
 
-- **Is it right that about a quarter of mothers can't repay their whole drift?** Left alone, that many have drifted farther than there are stones above them. About one mother in a hundred takes wing with no stone wholly upstream, and lays some way downstream. Sending them all to the highest stone would repay more, but pile the eggs there.
-- **Should a ride on a stone count as drifting?** It doesn't, so an adult doesn't repay the way that the viewer carried it.
-- **Should a lifted stone be out of the dipper's reach?** It's drawn above the bird, but the bird can still pick nymphs off it.
+- **When.** The Rain button or R starts a spate, unless one is running. Otherwise one comes four to seven days after the last one ended, or on day 3 or 4 if there's been none. It keeps the stream's time, in a pause and in a hurry.
+- **The water.** The flow rises smoothly to twice the usual in two hours, holds for two, and falls back in four. The current quickens by that factor everywhere, and is exactly the usual one afterward.
+- **Fast water** runs at more than 16 units a second during a spate. All other water is shelter, where a spate takes no film and causes no alarm.
+- **Scouring and alarm** both grow evenly from nothing at 16 to their most at 24. There full film is bare in about an hour, and a nymph's alarm is 100. Scoured film feeds nobody, film grows as before, and eggs stay calm and in place.
+- **No spate tears a nymph loose.** It weighs the water's alarm as it does the dipper's, whichever is greater. If it holds on it crawls toward slacker water, unless it's fleeing the dipper.
+- **Murk** grows in step with the flow, until trout and nymphs see by half of the hour's light.
+- **No nymph takes wing during a spate.** Adults that are already flying go on and lay, and a spate's drift is repaid like any other.
+- **The heading** says how the spate stands. For six hours afterward it says how much Washed out rose during it.
+
+## What the owner has settled
+
+- **A mother that can't repay her whole drift lays high in the valley,** but not always on the highest stone, which would pile the eggs there. Left alone, about a quarter have drifted farther than there are stones above them. About one in a hundred takes wing with no stone wholly upstream, and lays some way downstream.
+- **A ride on a carried stone isn't drift,** so an adult doesn't repay the way that the viewer carried it.
+- **A lifted stone is still under water.** It's drawn above the dipper, but the dipper can reach it, and so can a spate.
 
 ## What the brief left open
 
