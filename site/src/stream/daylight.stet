@@ -12,6 +12,9 @@ pub fn Time.pass(edit self, seconds: F32) {
 
 pub fn Time.whole_hour(self) -> Int { @hour.to_int_clamped(0, 23) }
 
+// The hours since the first day began, which make it easy to say how far apart two times are.
+pub fn Time.in_hours(self) -> F64 { F64(@day - 1) * 24 + F64(@hour) }
+
 // This runs from 0 at night to 1 by day.
 pub fn Time.light(self) -> F32 { smoothstep(4.5, 7, @hour) * smoothstep(21.5, 18.5, @hour) }
 
