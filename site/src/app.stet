@@ -8,7 +8,9 @@ import ./panels/portrait { Portrait }
 import ./rules/colony { Colony }
 import ./session
 import ./stream/adult
+import ./stream/current { Current }
 import ./stream/dipper { Dipper }
+import ./stream/habitat { Habitat }
 import ./stream/trout { Shoal }
 import ./stream/world { World }
 
@@ -23,6 +25,9 @@ claim never uses Colony.set_body except [World.step_mayfly, World.shift_stones, 
 
 // Each of these three claims that it counts a death under the right fate.
 claim never uses Colony.remove except [Shoal.step, Dipper.step, World.end_life]
+
+// Nothing in the stream feels the usual current in place of a spate's.
+claim never uses Current.at except [Habitat.current_at]
 
 view Page() {
   <main class="dark" on.keydown={controls.press_key(event)}>

@@ -109,6 +109,7 @@ fn Current.sweep(edit self) {
   }
 }
 
+// This is at the usual flow. `Habitat.current_at` allows for a spate.
 pub fn Current.at(self, place: Vec2) -> Vec2 {
   x = clamp((place.x - corner.x) / spacing, 0, F32(columns) - 1.001)
   y = clamp((place.y - corner.y) / spacing, 0, F32(rows) - 1.001)

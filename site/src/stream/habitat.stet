@@ -10,6 +10,7 @@ import ./dipper { Dipper }
 import ./drift_log { DriftLog }
 import ./footprints { Footprints }
 import ./trout { Shoal }
+import ./weather { Weather }
 
 // The film grows in jumps of this many seconds, which are too small to see.
 const growth_interval: F32 = 0.25
@@ -26,6 +27,7 @@ pub const floating_seconds: F32 = 6
 
 pub data Habitat {
   time: Time,
+  weather: Weather,
   bed: Bed,
   current: Current,
   shoal: Shoal = Shoal.new(0),
@@ -41,8 +43,17 @@ pub data Habitat {
 pub fn Habitat.new(seed: Int, time: Time) -> Habitat {
   var rng = random.new(seed)
   stones = Bed.new(edit rng)
-  Habitat { time, current: Current.new(stones.stones), bed: stones, rng }
+  Habitat {
+    time,
+    weather: Weather.new(seed, time),
+    current: Current.new(stones.stones),
+    bed: stones,
+    rng,
+  }
 }
+
+// The current as it's running now, which a spate quickens by the same factor everywhere.
+pub fn Habitat.current_at(self, at: Vec2) -> Vec2 { @current.at(at) * @weather.flow() }
 
 pub fn Habitat.step(edit self, edit colony: Mayflies, seconds: F32) {
   @time.pass(seconds)
@@ -63,18 +74,20 @@ fn Habitat.move_dipper(edit self, edit colony: Mayflies, seconds: F32) {
 pub fn Habitat.splash(edit self, at: Vec2, radius: F32) { @splashes.push(Splash { at, radius }) }
 
 fn Habitat.spread_splashes(edit self, seconds: F32) {
-  for edit ring in @splashes {
+  for index, velocity in @splashes.map(ring => @current_at(ring.at)) {
+    edit ring = @splashes[index]
     ring.age += seconds
-    ring.at += @current.at(ring.at) * (seconds * 0.35)
+    ring.at += velocity * (seconds * 0.35)
   }
 
   @splashes.retain(ring => ring.age < splash_seconds)
 }
 
 fn Habitat.float_spent(edit self, seconds: F32) {
-  for edit adult in @spent {
+  for index, velocity in @spent.map(adult => @current_at(adult.at)) {
+    edit adult = @spent[index]
     adult.age += seconds
-    adult.at += @current.at(adult.at) * (seconds * min(adult.age, 0.8))
+    adult.at += velocity * (seconds * min(adult.age, 0.8))
     adult.heading = adult.heading.rotate(shading.direction(seconds * 0.6))
   }
 
@@ -101,12 +114,12 @@ expect [0.004, 0.006, 0.37, 1, 1.4].map(amount => level(F32(amount))) == [0, 1, 
 // A current of 15 units a second is as fast as a nymph can tell.
 pub fn Habitat.senses(self, at: Vec2, caution: F32) -> Senses {
   claim result.light == level(@time.light()) and result.fish == level(@shoal.smell(at))
-  claim result.current == level(@current.at(at).length() / 15) and result.caution == level(caution)
+  claim result.current == level(@current_at(at).length() / 15) and result.caution == level(caution)
 
   Senses {
     light: level(@time.light()),
     fish: level(@shoal.smell(at)),
-    current: level(@current.at(at).length() / 15),
+    current: level(@current_at(at).length() / 15),
     caution: level(caution),
   }
 }

@@ -41,7 +41,7 @@ pub fn drift(edit nymph: Body, around: Habitat, seconds: F32) {
   claim has_drifted(old nymph, nymph)
 
   wriggle = direction(nymph.timidity * 90 + nymph.seconds_in_stage * 2.2)
-  nymph.velocity = nymph.velocity.mix(around.current.at(nymph.at) + wriggle * 1.6, seconds * 5)
+  nymph.velocity = nymph.velocity.mix(around.current_at(nymph.at) + wriggle * 1.6, seconds * 5)
   nymph.at = channel.off_banks(nymph.at + nymph.velocity * seconds, 1)
   nymph.drifted += nymph.velocity.x * seconds
   nymph.turn_toward(wriggle, seconds * 3)
@@ -180,7 +180,7 @@ pub fn try_to_land(edit colony: Mayflies, index: Size, edit nymph: Body, edit ar
   if nymph.seconds_in_stage < tumbling_seconds or nymph.at.x > channel.tail { return }
 
   below = around.bed.stone_at(nymph.at)
-  slackness = smoothstep(15, 3, around.current.at(nymph.at).length())
+  slackness = smoothstep(15, 3, around.current_at(nymph.at).length())
   if not chance.happens(edit around.rng, slackness * (if below is none { 0.05 } else { 0.4 })) {
     return
   }

@@ -68,6 +68,9 @@ pub fn World.step(edit self, seconds: F32) {
   if @mayflies.insects.size < @fewest { @add_crowd(10, most_energy: 500) }
   @shift_stones(seconds)
   @step_mayflies(seconds)
+
+  // The weather changes last, so that a spate's toll has all that its steps washed out.
+  @habitat.weather.move_to(@habitat.time, @mayflies.washed_out)
 }
 
 fn World.step_mayflies(edit self, seconds: F32) {
@@ -249,6 +252,8 @@ fn World.fate_of(self, index: Size) -> Fate? {
 // ## What the viewer can do
 
 pub fn World.set_trout(edit self, count: TroutCount) { @habitat.shoal.wanted = count }
+
+pub fn World.start_spate(edit self) { @habitat.weather.start_spate(@mayflies.washed_out) }
 
 pub fn World.lead_dipper(edit self, to: Vec2) { @habitat.dipper.lead(to) }
 
