@@ -55,10 +55,13 @@ pub fn Habitat.new(seed: Int, time: Time) -> Habitat {
 // The current as it's running now, which a spate quickens by the same factor everywhere.
 pub fn Habitat.current_at(self, at: Vec2) -> Vec2 { @current.at(at) * @weather.flow() }
 
+// The light that trout see by and nymphs sense. The film takes no notice of murk.
+pub fn Habitat.light_in_water(self) -> F32 { @time.light() * @weather.clarity() }
+
 pub fn Habitat.step(edit self, edit colony: Mayflies, seconds: F32) {
   @time.pass(seconds)
   @drift_log.move_to(@time.whole_hour())
-  for bite in @shoal.step(edit colony, @time.light(), edit @rng, seconds) { @splash(bite, 4) }
+  for bite in @shoal.step(edit colony, @light_in_water(), edit @rng, seconds) { @splash(bite, 4) }
   @move_dipper(edit colony, seconds)
   @spread_splashes(seconds)
   @float_spent(seconds)
@@ -113,11 +116,11 @@ expect [0.004, 0.006, 0.37, 1, 1.4].map(amount => level(F32(amount))) == [0, 1, 
 
 // A current of 15 units a second is as fast as a nymph can tell.
 pub fn Habitat.senses(self, at: Vec2, caution: F32) -> Senses {
-  claim result.light == level(@time.light()) and result.fish == level(@shoal.smell(at))
+  claim result.light == level(@light_in_water()) and result.fish == level(@shoal.smell(at))
   claim result.current == level(@current_at(at).length() / 15) and result.caution == level(caution)
 
   Senses {
-    light: level(@time.light()),
+    light: level(@light_in_water()),
     fish: level(@shoal.smell(at)),
     current: level(@current_at(at).length() / 15),
     caution: level(caution),

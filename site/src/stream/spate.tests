@@ -1,8 +1,10 @@
 // Tests of what a spate does to the stream.
 import shading { Vec2, vec2 }
+import ./body { Body }
 import ./channel
 import ./world {
   World, bold_nymph, center_of, colony_of, drag_stone, empty_world, run_for, upper_stone,
+  habitat_of, world_with_trout,
 }
 
 fn run_hours(edit world: World, hours: F32) { run_for(edit world, hours * 4) }
@@ -72,4 +74,47 @@ fn drift_in_a_second(take world: World) -> F32 {
 
 test "a spate carries a drifter about twice as far, and it remembers all the way" {
   expect 1.6 < drift_in_a_second(at_height(12)) / drift_in_a_second(empty_world(12)) < 2.4
+}
+
+// ## Murk
+
+test "at the height a nymph senses half of the hour's light" {
+  (hour, light) = each((12, 50), (20, 25), (0, 0))
+  expect at_height(F32(hour)).habitat.senses(vec2(80, 0), 0).light == light
+}
+
+test "the water clouds and clears in step with the flow" {
+  var world = empty_world(9), lights = List<Int>()
+  world.start_spate()
+  for _ in 0..=8 {
+    lights.push(world.habitat.senses(vec2(80, 0), 0).light)
+    run_hours(edit world, 1)
+  }
+
+  expect lights == [100, 75, 50, 50, 50, 58, 75, 92, 100]
+}
+
+// Whether a drifter that's this far in front of the only trout changes the way that it swims.
+fn is_spotted(world: World, distance: F32) -> Bool {
+  var baited = copy world, plain = copy world
+  at = world.habitat.shoal.fish[0].at - vec2(distance, 0)
+  colony_of(edit baited).add_nymph(1000, Body { ..bold_nymph(world, at), until_beat: 1e6 })
+  colony_of(edit baited).undergo(0, :weigh(alarm: 100, risk: 50))
+  baited.step(0.001)
+  plain.step(0.001)
+  baited.habitat.shoal.fish != plain.habitat.shoal.fish
+}
+
+test "at noon at the height, trout see as far as they do in a light of 50" {
+  var murky = world_with_trout(1, 10)
+  murky.step(0)
+  murky.start_spate()
+  run_hours(edit murky, 2)
+
+  // The light is 50 at 20:00.
+  for world in [murky, world_with_trout(1, 20)] {
+    expect is_spotted(world, 8) and not is_spotted(world, 8.2)
+  }
+
+  expect is_spotted(world_with_trout(1, 12), 13.9)
 }

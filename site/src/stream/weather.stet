@@ -55,6 +55,9 @@ pub fn Weather.swell(self) -> F32 {
 // How many times the usual water is passing.
 pub fn Weather.flow(self) -> F32 { 1 + @swell() }
 
+// The share of the light that gets through the murk.
+pub fn Weather.clarity(self) -> F32 { 1 - @swell() / 2 }
+
 // `washed_out` is the colony's count, here and below.
 pub fn Weather.start_spate(edit self, washed_out: Size) {
   if @is_in_spate() { return }
