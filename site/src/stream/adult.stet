@@ -32,14 +32,15 @@ pub spec fn remembers_its_debt(before: Body, after: Body) -> Bool {
   identical(after.takeoff, before.takeoff) and identical(after.home, before.home)
 }
 
-// One beat of a nymph that's fully grown. Over an evening, nearly all of them take wing.
+// One beat of a nymph that's fully grown. Over an evening with no spate, nearly all take wing.
 pub fn try_to_emerge(edit colony: Mayflies, index: Size, edit insect: Body, edit around: Habitat) {
   proved require index < colony.insects.size and colony.insects[index].life.is_ready_for_wings()
   claim spares_the_others(index, old colony, colony) and has_stayed(old insect, insect)
   claim colony.insects[index].life.stage == :clinging
     or (colony.insects[index].life.stage == :winged and owes_its_drift(insect))
 
-  if not around.time.is_evening() or not chance.happens(edit around.rng, 0.07) { return }
+  if around.weather.is_in_spate() or not around.time.is_evening() { return }
+  if not chance.happens(edit around.rng, 0.07) { return }
 
   colony.undergo(index, :emerge)
   around.splash(insect.at, 2.2)

@@ -11,6 +11,7 @@ data Diary {
   adrift_by_day: Int = 0,
   adrift_by_night: Int = 0,
   living: Int = 0,
+  had_evening_spate: Bool = false,
 }
 
 fn watch_a_day(edit stream: World) -> Diary {
@@ -20,6 +21,9 @@ fn watch_a_day(edit stream: World) -> Diary {
     (counts, hour) = (Census.of(stream.mayflies), stream.habitat.time.hour)
     diary.most_winged = max(diary.most_winged, counts.winged)
     diary.living = counts.living
+    if 16.5 < hour < 20.5 and stream.habitat.weather.is_in_spate() {
+      diary.had_evening_spate = true
+    }
 
     // These are six hours each, and the dipper is on its rock in both.
     if 10.5 < hour < 13.5 or 16.5 < hour < 19.5 { diary.adrift_by_day += counts.drifting }
@@ -31,7 +35,7 @@ fn watch_a_day(edit stream: World) -> Diary {
 
 // Any change to the stream deals this test a different run, so each limit lies well outside what
 // 144 runs gave, with 24 seeds. Their figures are in the comments.
-test "left alone, the mayflies keep their place in the valley, and hatch every evening" {
+test "left alone, the mayflies keep their place in the valley, and hatch on every evening with no spate" {
   set_time_limit(3m)
   trout = TroutCount(each(0, 3, 6))
   var stream = World.new(7)
@@ -40,7 +44,7 @@ test "left alone, the mayflies keep their place in the valley, and hatch every e
   for _ in 0..8 { days.push(watch_a_day(edit stream)) }
 
   // The third hatch falls between two generations, and was as small as 28. The mean was over 100.
-  expect days.all(day => day.most_winged >= 10)
+  expect days.all(day => day.most_winged >= 10 or day.had_evening_spate)
   expect days.sum(day => day.most_winged) > 8 * 75
 
   // There were 223 to 1,438, and 552 or more at the end. None came from the gravel.

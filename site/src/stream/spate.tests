@@ -3,8 +3,8 @@ import shading { Vec2, vec2 }
 import ./body { Body }
 import ./channel
 import ./world {
-  World, bold_nymph, center_of, colony_of, drag_stone, empty_world, run_for, upper_stone,
-  habitat_of, world_with_trout,
+  World, bold_nymph, center_of, colony_of, drag_stone, empty_world, run_for, add_nymphs, count,
+  upper_stone, habitat_of, world_with_trout,
 }
 
 fn run_hours(edit world: World, hours: F32) { run_for(edit world, hours * 4) }
@@ -106,8 +106,8 @@ fn is_spotted(world: World, distance: F32) -> Bool {
 }
 
 test "at noon at the height, trout see as far as they do in a light of 50" {
-  var murky = world_with_trout(1, 10)
-  murky.step(0)
+  var murky = world_with_trout(1, 9)
+  run_hours(edit murky, 1)
   murky.start_spate()
   run_hours(edit murky, 2)
 
@@ -117,4 +117,33 @@ test "at noon at the height, trout see as far as they do in a light of 50" {
   }
 
   expect is_spotted(world_with_trout(1, 12), 13.9)
+}
+
+// ## The hatch
+
+fn add_grown_nymphs(edit world: World) {
+  for k in 0..100 { add_nymphs(edit world, 1, 8000, center_of(world, k % 40)) }
+}
+
+test "grown nymphs wait out a spate, and take wing in what's left of the evening" {
+  var world = empty_world(10)
+  add_grown_nymphs(edit world)
+  world.start_spate()
+  run_hours(edit world, 8)
+  expect count(world, :winged) == 0
+  run_hours(edit world, 1.5)
+  expect count(world, :winged) >= 40
+}
+
+test "rain stops a hatch, but the adults that are flying go on and lay" {
+  var world = empty_world(17)
+  add_grown_nymphs(edit world)
+  run_hours(edit world, 0.5)
+  flying = world.mayflies.insects.filter(one => one.life.stage == :winged)
+  expect 20 < flying.size < 70
+  world.start_spate()
+  run_hours(edit world, 2)
+  expect count(world, :winged) == flying.size
+  run_hours(edit world, 5.5)
+  expect world.mayflies.laid == flying.sum(one => one.life.energy / 1750)
 }
