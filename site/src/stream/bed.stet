@@ -128,6 +128,27 @@ pub fn Bed.grow(edit self, seconds_of_light: F32) {
   for edit thickness in @film { thickness += (0.09 + thickness) * (1 - thickness) * rate }
 }
 
+// Where each cell of the film lies in the stream.
+pub fn Bed.spots(self) -> List<Vec2> {
+  var spots = List<Vec2>()
+  for one in @stones {
+    for row in 0..Int(one.side) {
+      for column in 0..Int(one.side) { spots.push(one.middle_of(column, row)) }
+    }
+  }
+
+  spots
+}
+
+// Takes this much off each cell, down to the rock. It's carried away, so it isn't `scraped`.
+pub fn Bed.scour(edit self, depths: [F32]) {
+  require depths.size == @film.size
+
+  for k, depth in depths {
+    if depth > 0 { @film[k] = max(@film[k] - depth, 0) }
+  }
+}
+
 // ## Moving stones
 
 pub fn Bed.lift(edit self, index: Size, hand: Vec2) {

@@ -49,3 +49,19 @@ test "no two stones share any film, even for a nymph that has strayed over the e
 
   expect first == bed.film.size
 }
+
+test "each cell of film lies where a nymph would find it, even on a stone that's been moved" {
+  var bed = new_bed(1)
+  bed.lift(3, bed.stones[3].center)
+  bed.carry(vec2(80, 0))
+  _ = bed.shift(1)
+  spots = bed.spots()
+  expect spots.size == bed.film.size
+  for one in bed.stones {
+    for k in Int(one.first_cell)..Int(one.first_cell + one.side * one.side) {
+      for nearby in [vec2(-0.24, -0.24), vec2(0.24, 0.24)] {
+        expect Int(one.cell(one.on_film(spots[k] + nearby))) == k
+      }
+    }
+  }
+}

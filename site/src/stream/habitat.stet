@@ -5,14 +5,14 @@ import /site/src/rules/risk { Level, Senses }
 import ./bed { Bed }
 import ./body { Mayflies }
 import ./current { Current }
-import ./daylight { Time }
+import ./daylight { Time, seconds_per_hour }
 import ./dipper { Dipper }
 import ./drift_log { DriftLog }
 import ./footprints { Footprints }
 import ./trout { Shoal }
 import ./weather { Weather }
 
-// The film grows in jumps of this many seconds, which are too small to see.
+// The film grows, and is scoured, in jumps of this many seconds, which are too small to see.
 const growth_interval: F32 = 0.25
 
 // A ring that spreads on the surface, where something has broken it.
@@ -54,6 +54,9 @@ pub fn Habitat.new(seed: Int, time: Time) -> Habitat {
 
 // The current as it's running now, which a spate quickens by the same factor everywhere.
 pub fn Habitat.current_at(self, at: Vec2) -> Vec2 { @current.at(at) * @weather.flow() }
+
+// This is 0 in shelter, which is everywhere when there's no spate, and up to 1 in fast water.
+pub fn Habitat.force_at(self, at: Vec2) -> F32 { @weather.force(@current_at(at).length()) }
 
 // The light that trout see by and nymphs sense. The film takes no notice of murk.
 pub fn Habitat.light_in_water(self) -> F32 { @time.light() * @weather.clarity() }
@@ -102,7 +105,14 @@ fn Habitat.grow_film(edit self, seconds: F32) {
   if @until_growth <= 0 {
     @until_growth += growth_interval
     @bed.grow(growth_interval * (0.15 + @time.light() * 0.85))
+    if @weather.is_in_spate() { @scour_film(growth_interval / seconds_per_hour) }
   }
+}
+
+// At its full force the water takes the thickest film in an hour.
+fn Habitat.scour_film(edit self, hours: F32) {
+  depths = @bed.spots().map(at => @force_at(at) * hours)
+  @bed.scour(depths)
 }
 
 // Turns an amount from 0 to 1 into the whole number that the rules weigh.

@@ -76,6 +76,115 @@ test "a spate carries a drifter about twice as far, and it remembers all the way
   expect 1.6 < drift_in_a_second(at_height(12)) / drift_in_a_second(empty_world(12)) < 2.4
 }
 
+// ## Scouring
+
+fn green_all_over(edit world: World) {
+  for _ in 0..100 { habitat_of(edit world).bed.grow(10) }
+}
+
+// The cells of film that are within a stone's outline.
+fn cells_of(world: World, stone: Size) -> List<Int> {
+  (one, spots) = (world.habitat.bed.stones[stone], world.habitat.bed.spots())
+  List
+    .filled_by(Int(one.side * one.side), k => Int(one.first_cell) + k)
+    .filter(cell => one.covers(spots[cell]))
+}
+
+fn speeds_over_film(world: World) -> List<F32> {
+  world.habitat.bed.spots().map(at => world.habitat.current_at(at).length())
+}
+
+test "fast water scours sooner the faster it runs, and from 24 up it bares full film in an hour" {
+  var world = at_height(F32(each(12, 0)))
+  green_all_over(edit world)
+  speeds = speeds_over_film(world)
+  expect speeds.any(speed => speed > 30)
+
+  // Film still grows, which slows the loss a little by day.
+  run_hours(edit world, 0.5)
+  for cell, speed in speeds {
+    expect world.habitat.bed.film[cell].is_near(1 - (speed - 16).clamp(0, 8) / 16, 0.02)
+  }
+
+  run_hours(edit world, 0.625)
+  for cell, speed in speeds {
+    if speed >= 24 { expect world.habitat.bed.film[cell] == 0 }
+  }
+}
+
+test "film in shelter ends a spate just as it would have without one, and scouring feeds nobody" {
+  var wet = empty_world(9), dry = empty_world(9)
+  wet.start_spate()
+  run_hours(edit wet, 8)
+  run_hours(edit dry, 8)
+  usual_speeds = speeds_over_film(dry)
+  expect usual_speeds.count(speed => speed <= 8) > 1000
+  for cell, speed in usual_speeds {
+    if speed <= 8 {
+      expect wet.habitat.bed.film[cell] == dry.habitat.bed.film[cell]
+    }
+
+    if speed > 8.1 {
+      expect wet.habitat.bed.film[cell] < dry.habitat.bed.film[cell]
+    }
+  }
+
+  expect wet.habitat.bed.scraped == 0 and wet.mayflies.gathered == 0
+}
+
+test "with no spate, even a jet takes no film" {
+  var world = empty_world(12)
+  for stone, across in [-0.8, -0.38, 0.38, 0.8] {
+    drag_stone(edit world, stone, channel.place(80, F32(across)))
+  }
+
+  before = copy world.habitat.bed.film
+  expect speeds_over_film(world).any(speed => speed > 18)
+  run_hours(edit world, 1)
+  for cell, thickness in world.habitat.bed.film { expect thickness >= before[cell] }
+}
+
+fn film_lost_to_a_spate(take world: World, stone: Size) -> F32 {
+  green_all_over(edit world)
+  world.start_spate()
+  run_hours(edit world, 8)
+  cells_of(world, stone).sum(cell => 1 - world.habitat.bed.film[cell])
+}
+
+// The stones in midstream that have nine tenths of their film in fast water at the height.
+fn exposed_stones() -> List<Size> {
+  world = at_height(12)
+  speeds = speeds_over_film(world)
+  List.filled_by(world.habitat.bed.stones.size, stone => Size(stone)).filter(stone => {
+    cells = cells_of(world, stone)
+    channel.from_bank(center_of(world, stone)) > 12
+      and cells.count(cell => speeds[cell] > 16) * 10 >= cells.size * 9
+  })
+}
+
+test "a stone that's dragged from fast water to the bank loses less than half as much film" {
+  set_time_limit(2m)
+  stones = exposed_stones()
+  expect stones.size >= 3
+  for stone in stones {
+    world = empty_world(14)
+    lost = film_lost_to_a_spate(world, stone)
+    expect lost > F32(cells_of(world, stone).size) / 4
+    for bank in [-1, 1] {
+      var sheltered = empty_world(13)
+      drag_stone(edit sheltered, stone, channel.place(center_of(world, stone).x, F32(bank)))
+      expect film_lost_to_a_spate(sheltered, stone) < lost / 2
+    }
+  }
+}
+
+test "a stone that's been lifted is scoured where it's held" {
+  var world = empty_world(12)
+  stone = exposed_stones()[0]
+  world.begin_drag(center_of(world, stone))
+  expect film_lost_to_a_spate(world, stone) > F32(cells_of(world, stone).size) / 4
+}
+
 // ## Murk
 
 test "at the height a nymph senses half of the hour's light" {

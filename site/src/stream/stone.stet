@@ -59,6 +59,11 @@ pub fn Stone.on_film(self, at: Vec2) -> Vec2 {
   (at - @center) / cell_size + vec2(0.5, 0.5) * F32(@side)
 }
 
+// The place in the stream that's at the middle of one cell of the film.
+pub fn Stone.middle_of(self, column: Int, row: Int) -> Vec2 {
+  @center + (vec2(F32(column), F32(row)) - vec2(0.5, 0.5) * (F32(@side) - 1)) * cell_size
+}
+
 // The index in the bed's film of the cell that holds a point from `on_film`.
 pub fn Stone.cell(self, point: Vec2) -> i32 {
   last = F32(@side -% 1)

@@ -1,6 +1,6 @@
 // When spates come, and how high the water stands in one. It goes by the stream's clock.
 import random { Rng }
-import shading { smoothstep }
+import shading { saturate, smoothstep }
 import ./daylight { Time }
 
 // These are hours from the start of a spate.
@@ -8,6 +8,10 @@ const risen = 2
 const held = 4
 const fallen = 8
 const forgotten = 14
+
+// In a spate, water is fast above the first of these speeds, and does its worst from the second.
+pub const fast_speed: F32 = 16
+pub const fiercest_speed: F32 = 24
 
 // In its `aftermath` a spate is over, but is still news.
 pub type Phase = calm | rising | at_height | falling | aftermath
@@ -54,6 +58,15 @@ pub fn Weather.swell(self) -> F32 {
 
 // How many times the usual water is passing.
 pub fn Weather.flow(self) -> F32 { 1 + @swell() }
+
+// How hard water at this speed scours film and alarms nymphs, from 0 in shelter to 1.
+pub fn Weather.force(self, speed: F32) -> F32 {
+  if @is_in_spate() {
+    saturate((speed - fast_speed) / (fiercest_speed - fast_speed))
+  } else {
+    0
+  }
+}
 
 // The share of the light that gets through the murk.
 pub fn Weather.clarity(self) -> F32 { 1 - @swell() / 2 }
