@@ -1,4 +1,5 @@
 // What a nymph does: it grazes, crawls toward thicker film, and sometimes lets go.
+import math
 import shading { Vec2, direction, mix, smoothstep, vec2 }
 import /site/src/rules/life { Life, Meal, Scales, full_meal }
 import ./bed { Bed }
@@ -109,7 +110,7 @@ pub spec fn has_weighed(life: Life, nymph: Body, around: Habitat) -> Bool {
 fn weigh(edit colony: Mayflies, index: Size, edit nymph: Body, around: Habitat) {
   proved require index < colony.insects.size and colony.insects[index].life.stage == :clinging
   spec hunger = (old colony).insects[index].life.hunger
-  spec menace = around.dipper.menace(old nymph.at)
+  spec menace = max(around.dipper.menace(old nymph.at), around.force_at(old nymph.at))
 
   claim has_weighed(colony.insects[index].life, nymph, around)
   claim identical(nymph.alarm, next_alarm(old nymph.alarm, menace))
@@ -119,21 +120,23 @@ fn weigh(edit colony: Mayflies, index: Size, edit nymph: Body, around: Habitat) 
     colony.insects[index].life.stage == :clinging
   }
 
-  nymph.alarm = next_alarm(nymph.alarm, around.dipper.menace(nymph.at))
+  threat = max(around.dipper.menace(nymph.at), around.force_at(nymph.at))
+  nymph.alarm = next_alarm(nymph.alarm, threat)
   nymph.tiredness = max(nymph.tiredness - beat_seconds / 9, 0)
   risk = around.senses(nymph.at, nymph.caution()).risk()
   colony.undergo(index, :weigh(alarm: level(nymph.alarm), risk: risk))
 }
 
 fn next_alarm(alarm: F32, menace: F32) -> F32 {
-  // The dipper alarms it at once, and any other alarm is less on each beat until it's gone.
+  // A menace alarms it at once, and any other alarm is less on each beat until it's gone.
   claim if 0 <= alarm <= 1 and 0 <= menace <= 1 { menace <= result <= max(menace, alarm - 0.05) }
 
   max(alarm - beat_seconds / 3, menace)
 }
 
 fn choose_way(nymph: Body, meal: Meal, edit around: Habitat) -> Vec2 {
-  claim never uses Current.at
+  // The current matters only in fast water, and even there it carries no crawler along.
+  claim never uses Current.at except [Habitat.force_at, toward_slacker_water]
 
   // One that's frightened, but not enough to let go, can only scuttle away.
   if around.dipper.menace(nymph.at) > 0.3 {
@@ -141,10 +144,25 @@ fn choose_way(nymph: Body, meal: Meal, edit around: Habitat) -> Vec2 {
     return (channel.confine(nymph.at + away, 1) - nymph.at).normalize_or_zero() * scuttling_speed
   }
 
+  if around.force_at(nymph.at) > 0 { return toward_slacker_water(nymph.at, around) * scuttling_speed }
+
   wandering = nymph.heading.rotate(direction(chance.between(edit around.rng, -0.35, 0.35)))
   on = nymph.stone else return toward_a_stone(nymph, around.bed) * searching_speed
   way = toward_thicker_film(nymph.at, wandering, on, around.bed)
   way * mix(searching_speed, grazing_speed, F32(meal) / F32(full_meal))
+}
+
+// It feels all round, as far as it can scuttle in a beat, and stays put if nowhere is slacker.
+fn toward_slacker_water(at: Vec2, around: Habitat) -> Vec2 {
+  var best = Vec2.zero(), slackest = around.current_at(at).length()
+  for eighth in 0..8 {
+    ahead = at + direction(F32(eighth) * math.tau / 8) * (scuttling_speed * beat_seconds)
+    way = (channel.confine(ahead, 0) - at).normalize_or_zero()
+    speed = around.current_at(at + way * (scuttling_speed * beat_seconds)).length()
+    if speed < slackest { (best, slackest) = (way, speed) }
+  }
+
+  best
 }
 
 // It feels ahead and to each side. If there's hardly any film in reach it goes straight on, even

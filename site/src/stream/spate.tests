@@ -1,7 +1,9 @@
 // Tests of what a spate does to the stream.
 import shading { Vec2, vec2 }
-import ./body { Body }
+import /site/src/rules/life { Scales }
+import ./body { Body, Mayfly }
 import ./channel
+import ./dipper { Dipper }
 import ./world {
   World, bold_nymph, center_of, colony_of, drag_stone, empty_world, run_for, add_nymphs, count,
   upper_stone, habitat_of, world_with_trout,
@@ -19,7 +21,7 @@ fn at_height(hour: F32) -> World {
 
 // Places all over the stream.
 fn everywhere() -> List<Vec2> {
-  List.filled_by(5000, k => channel.place(20 + F32(k) * 0.02, F32(k % 17 - 8) * 0.1))
+  List.filled_by(26_000, k => channel.place(20 + F32(k) * 0.005, F32(k % 97 - 48) * 0.02))
 }
 
 fn currents(world: World) -> List<Vec2> { everywhere().map(at => world.habitat.current_at(at)) }
@@ -132,12 +134,18 @@ test "film in shelter ends a spate just as it would have without one, and scouri
   expect wet.habitat.bed.scraped == 0 and wet.mayflies.gathered == 0
 }
 
-test "with no spate, even a jet takes no film" {
-  var world = empty_world(12)
+// There's no spate, but a jet runs through the dam's gap.
+fn dammed_world() -> World {
+  var world = empty_world(8)
   for stone, across in [-0.8, -0.38, 0.38, 0.8] {
     drag_stone(edit world, stone, channel.place(80, F32(across)))
   }
 
+  world
+}
+
+test "with no spate, even a jet takes no film" {
+  var world = dammed_world()
   before = copy world.habitat.bed.film
   expect speeds_over_film(world).any(speed => speed > 18)
   run_hours(edit world, 1)
@@ -183,6 +191,123 @@ test "a stone that's been lifted is scoured where it's held" {
   stone = exposed_stones()[0]
   world.begin_drag(center_of(world, stone))
   expect film_lost_to_a_spate(world, stone) > F32(cells_of(world, stone).size) / 4
+}
+
+// ## Alarm
+
+fn speed_at(world: World, at: Vec2) -> F32 { world.habitat.current_at(at).length() }
+
+fn place_where(is_right: fn(Vec2) -> Bool) -> Vec2 {
+  everywhere().first_where(is_right) else panic("no such place")
+}
+
+fn place_with_speed(world: World, speed: F32) -> Vec2 {
+  place_where(at => speed_at(world, at).is_near(speed, 0.03))
+}
+
+// Returns the nymph as it is after its first choice.
+fn first_choice(edit world: World, nymph: Body, hunger: Int = 1) -> Mayfly {
+  colony_of(edit world).add_nymph(1000, nymph)
+  for _ in 1..hunger { colony_of(edit world).undergo(0, :beat) }
+  world.step(0.001)
+  world.mayflies.insects[0]
+}
+
+test "at the height a calm nymph weighs no alarm up to 16, and all of it from 24" {
+  (speed, alarm) = each((10, 0), (16, 0), (18, 25), (20, 50), (24, 100), (30, 100))
+  var world = at_height(12)
+  nymph = bold_nymph(world, place_with_speed(world, F32(speed)))
+  expect first_choice(edit world, nymph).life.scales.alarm == alarm
+}
+
+test "a jet of 20 causes no alarm until a spate starts, or once it has ended" {
+  (hours, alarm) = each((none, 0), (some(0), 50), (some(8), 0))
+  var world = dammed_world()
+  if hours is some(passed) {
+    world.start_spate()
+    run_hours(edit world, F32(passed))
+  }
+
+  nymph = bold_nymph(world, place_with_speed(world, 20))
+  expect first_choice(edit world, nymph).life.scales.alarm == alarm
+}
+
+test "against a risk of 50, a nymph in water of 20 holds on unless its hunger is over 50" {
+  (hunger, stage) = each((50, life.Stage.clinging), (51, life.Stage.drifting))
+  var world = at_height(12)
+  at = place_where(
+    at => speed_at(world, at).is_near(20, 0.03) and world.habitat.bed.stone_at(at) is none
+  )
+  nymph = first_choice(edit world, Body { ..bold_nymph(world, at), timidity: 0.36 }, hunger: hunger)
+  expect nymph.life.scales == Scales { hunger, alarm: 50, risk: 50 } and nymph.life.stage == stage
+}
+
+fn put_dipper_at(edit world: World, at: Vec2) {
+  habitat_of(edit world).dipper = Dipper { at, goal: at, heading: vec2(0, 1), obeying: 9 }
+}
+
+test "its alarm is the greatest of the water's, the dipper's, and what's left of an old one" {
+  // The dipper's menace is 50 at this distance, and an old alarm fades by 8.
+  (speed, earlier, alarm) = each((18, 0.0, 50), (22, 0.0, 75), (22, 0.8, 75), (22, 1.0, 92))
+  var world = at_height(12)
+  at = place_where(
+    at => speed_at(world, at).is_near(F32(speed), 0.03) and channel.from_bank(at) > 15
+  )
+  put_dipper_at(edit world, at - vec2(0, 11))
+  nymph = Body { ..bold_nymph(world, at), alarm: F32(earlier) }
+  expect first_choice(edit world, nymph).life.scales.alarm == alarm
+}
+
+// It's too timid and tired to let go at less than 91.
+fn wary_nymph(world: World, at: Vec2) -> Body {
+  Body { ..bold_nymph(world, at), timidity: 1, tiredness: 1 }
+}
+
+test "a nymph that holds on in fast water crawls toward slacker, as fast as it flees the dipper" {
+  empty = at_height(12)
+  places = everywhere().filter(at => 16.5 < speed_at(empty, at) < 23)
+  expect places.size > 5000
+  for k in 0..places.size by 37 {
+    at = places[k]
+    var world = copy empty
+    nymph = first_choice(edit world, wary_nymph(world, at))
+    run_for(edit world, 0.1875)
+    expect nymph.life.stage == :clinging and nymph.body.velocity.length().is_near(1.6, 0.001)
+    expect speed_at(world, world.mayflies.insects[0].body.at) < speed_at(world, at)
+  }
+}
+
+test "it flees the dipper first, even into faster water" {
+  var world = at_height(12), undisturbed = at_height(12)
+  at = place_where(at => 19 < speed_at(world, at) < 21 and channel.from_bank(at) > 15)
+  slackward = first_choice(edit undisturbed, wary_nymph(world, at)).body.velocity / 1.6
+  put_dipper_at(edit world, at + slackward * 9 - vec2(0, 2))
+  expect (first_choice(edit world, wary_nymph(world, at)).body.velocity + slackward * 1.6).length()
+    < 0.7
+}
+
+test "a spate alarms the riders of a lifted stone, which keep still as they do for the dipper" {
+  var world = at_height(12)
+  at = place_where(
+    at => speed_at(world, at).is_near(20, 0.03) and world.habitat.bed.stone_at(at) is not none
+  )
+  nymph = wary_nymph(world, at)
+  world.begin_drag(at)
+  rider = first_choice(edit world, nymph)
+  expect world.habitat.bed.is_held(rider.body.stone) and rider.life.scales.alarm == 50
+  expect rider.body.velocity == Vec2.zero()
+}
+
+test "an egg lies calm and still in the fastest water" {
+  var world = at_height(12)
+  egg = bold_nymph(world, place_with_speed(world, 30))
+  colony_of(edit world).add_nymph(7000, egg)
+  colony_of(edit world).undergo(0, :emerge)
+  expect colony_of(edit world).lay_egg(0, egg)
+  colony_of(edit world).remove(0, :finished)
+  run_hours(edit world, 6)
+  after = world.mayflies.insects[0]
+  expect after.life.stage == :egg and after.body.at == egg.at and after.body.alarm == 0
 }
 
 // ## Murk
