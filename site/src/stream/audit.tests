@@ -4,7 +4,7 @@ import shading { Vec2 }
 import ./body { Mayfly }
 import ./channel
 import ./stone { Stone }
-import ./world { World }
+import ./world { World, run_for }
 
 const tick: F32 = 0.0625
 
@@ -87,6 +87,14 @@ fn has_stone_above(stones: [Stone], x: F32) -> Bool {
 test "through a day of moving stones, none travels without letting go, and adults repay their drift" {
   set_time_limit(3m)
   var stream = World.new(7), naturalist = Naturalist {}
+
+  // The day is either dry, or has a spate that ends in time for half of the hatch.
+  is_wet = each(false, true)
+  if is_wet {
+    run_for(edit stream, 20 * 4)
+    stream.start_spate()
+  }
+
   for turn in 0..48 {
     // The viewer takes stones of every size, and carries them both up and down the valley.
     stream.begin_drag(stream.habitat.bed.stones[turn].center)

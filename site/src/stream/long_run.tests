@@ -61,7 +61,69 @@ test "left alone, the mayflies keep their place in the valley, and hatch on ever
   expect if trout == 0 { by_night < 5 * by_day } else { by_night > 10 * by_day }
 }
 
-type Meddling = tap(Spot) | grab(Spot) | drag(Spot) | drop | trout(TroutCount) | follow(Spot) | wait
+// Returns how many were washed out in the eight hours, and how many took wing.
+fn watch_eight_hours(edit stream: World) -> (Int, Int) {
+  washed_out = stream.mayflies.washed_out
+  var fliers = Set<Int>()
+  for _ in 0..32 {
+    run_for(edit stream, 1)
+    fliers.extend(winged_ids(stream))
+  }
+
+  (stream.mayflies.washed_out - washed_out, fliers.size)
+}
+
+fn winged_ids(stream: World) -> List<Int> {
+  stream.mayflies.insects.filter(one => one.life.stage == :winged).map(one => Int(one.id))
+}
+
+// With 31 seeds, a spate washed out 69 to 201 of the 600, which was over four times the usual.
+test "rain as the page opens washes out many but not half, and puts the hatch off for a day" {
+  var wet = World.new(7), dry = World.new(7)
+  nymphs = wet.mayflies.insects.size
+  wet.start_spate()
+  (washed_out, fliers) = watch_eight_hours(edit wet)
+  (usual_washed_out, usual_fliers) = watch_eight_hours(edit dry)
+  expect 3 * usual_washed_out <= washed_out < nymphs / 2
+  expect wet.habitat.weather.toll == washed_out
+  expect fliers == 0 and usual_fliers >= 10
+
+  run_for(edit wet, 16 * 4)
+  expect watch_eight_hours(edit wet).1 >= 10
+}
+
+// With 13 seeds, the fewest living were 103, and the smallest hatch was 12.
+test "left alone for twenty days, the mayflies outlast three to five spates" {
+  set_time_limit(5m)
+  var stream = World.new(7), spate_days = List<Int>()
+  stream.set_trout(TroutCount(each(0, 3, 6)))
+  for _ in 0..20 {
+    var had_evening_spate = false, fliers = Set<Int>()
+    for _ in 0..96 {
+      was_in_spate = stream.habitat.weather.is_in_spate()
+      run_for(edit stream, 1)
+      (time, is_in_spate) = (stream.habitat.time, stream.habitat.weather.is_in_spate())
+      if is_in_spate and not was_in_spate { spate_days.push(time.day) }
+      if is_in_spate and time.is_evening() { had_evening_spate = true }
+      if time.is_evening() { fliers.extend(winged_ids(stream)) }
+    }
+
+    expect fliers.size >= 5 or had_evening_spate
+  }
+
+  expect 3 <= spate_days.size <= 5 and 3 <= spate_days[0] <= 4
+  expect stream.mayflies.arrived == 600
+}
+
+type Meddling =
+  | tap(Spot)
+  | grab(Spot)
+  | drag(Spot)
+  | drop
+  | trout(TroutCount)
+  | follow(Spot)
+  | rain
+  | wait
 
 // This reaches well past both banks and both ends.
 data Spot { x: u8, y: u8 }
@@ -76,6 +138,7 @@ fn meddle(edit stream: World, meddling: Meddling) {
     :drop => stream.end_drag()
     :trout(count) => stream.set_trout(count)
     :follow(spot) => stream.follow_one_near(spot.place())
+    :rain => stream.start_spate()
     :wait => run_for(edit stream, 2)
   }
 }
