@@ -43,7 +43,12 @@ view Page() {
       on.wheel={session.turn_wheel(event)}
     ></canvas>
     <header class="top">
-      <Heading time={session.time} counts={session.counts} trout={session.trout}/>
+      <Heading
+        time={session.time}
+        weather={session.weather}
+        counts={session.counts}
+        trout={session.trout}
+      />
       <Controls/>
     </header>
     <footer class="bottom">

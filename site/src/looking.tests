@@ -67,6 +67,11 @@ pub fn Visit.send_trout_away(edit self) {
   @twin.set_trout(0)
 }
 
+pub fn Visit.press_rain(edit self) {
+  @tab.press("r")
+  @twin.start_spate()
+}
+
 pub fn Visit.color_of(self, place: Vec2) -> TestColor {
   (x, y) = @in_window(place)
   @tab.color_at(css("canvas"), x, y)

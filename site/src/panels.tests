@@ -1,6 +1,6 @@
 // Tests of what the page says, and of its controls.
 import shading
-import test_tabs { BoundingBox, BrowserTab, css, open_tab }
+import test_tabs { BoundingBox, BrowserTab, css, open_blank_tab, open_tab, wait }
 import ./looking { Visit, brightness }
 import ./rules/life
 import ./stream/body { Mayflies }
@@ -53,6 +53,58 @@ test "pausing stops the clock, and hurrying runs it four times as fast" {
   expect visit.tab.is_visible("Day 1, 16:30")
 }
 
+fn news(tab: BrowserTab) -> Text { tab.texts(css(".news"))[0] }
+
+fn washed_out(tab: BrowserTab) -> Int { figures(tab)[6].to_int() else panic("not a number") }
+
+test "the heading and the Rain button follow a spate, and its toll is what Washed out rose by" {
+  set_time_limit(5m)
+  var visit = Visit()
+  before = washed_out(visit.tab)
+  expect visit.tab.attribute("Rain", "aria-pressed") == "false"
+  visit.tab.press("r")
+  for hour in 14..22 {
+    stage = if hour < 16 { "rising" } else if hour < 18 { "at its height" } else { "falling" }
+    visit.skip(1)
+    expect news(visit.tab).starts_with("The spate is {stage},")
+    expect visit.tab.attribute("Rain", "aria-pressed") == "true"
+    visit.tab.click("Rain")
+    visit.skip(3)
+  }
+
+  // The page's steps don't fall just on the hour, so this goes on to the spate's last frame.
+  while visit.tab.attribute("Rain", "aria-pressed") == "true" { wait(16ms) }
+  toll = washed_out(visit.tab) - before
+  expect visit.tab.is_visible("Day 1, 22:00") and toll > 50
+  expect news(visit.tab) == "The spate washed {toll} out of the valley."
+  visit.skip(23)
+  expect washed_out(visit.tab) > before + toll
+  expect news(visit.tab) == "The spate washed {toll} out of the valley."
+  visit.skip(2)
+  expect news(visit.tab) == "The trout can't see now, and the hungry are letting go."
+}
+
+test "a spate stands still in a pause, and runs faster in a hurry" {
+  set_time_limit(5m)
+  var visit = Visit()
+  visit.tab.click("Rain")
+  visit.skip(4)
+  visit.tab.click("Pause")
+  heading = visit.tab.texts(css(".heading"))
+  visit.skip(60)
+  expect visit.tab.texts(css(".heading")) == heading
+
+  // The seven hours that remain take seven seconds now.
+  visit.tab.click("Hurry")
+  visit.skip(6)
+  wait(900ms)
+  expect news(visit.tab).starts_with("The spate is falling")
+  wait(200ms)
+  expect news(visit.tab).starts_with("The spate washed")
+  visit.tab.click("Rain")
+  expect news(visit.tab).starts_with("The spate is rising")
+}
+
 test "a key that's held down flips its switch just once" {
   (key, button) = each(("p", "Pause"), ("h", "Hurry"), ("f", "Follow a nymph"))
   tab = open_tab("/")
@@ -75,6 +127,7 @@ test "the help opens and closes, and the hint goes at the first touch" {
   tab = open_tab("/")
   tab.press("?")
   expect tab.is_visible("A stream is always carrying its insects away")
+  expect tab.has_text(css("dialog"), "Slack water is shelter")
   tab.click("Back to the stream")
   expect not tab.is_visible("A stream is always carrying its insects away")
 
@@ -176,12 +229,9 @@ test "on a phone that's on its side, the card doesn't cover the controls" {
   expect are_apart(tab.bounding_box(css("section")), tab.bounding_box(css(".controls")))
 }
 
-test "in any window the panels fit without overlapping, and leave the followed nymph in sight" {
-  set_time_limit(5m)
-  tab = open_tab("/")
-  tab.click("Follow a nymph")
-  for width in [320, 375, 568, 667, 760, 761, 844, 1280] {
-    for height in [320, 390, 480, 481, 553, 640, 641, 900] {
+fn expect_panels_to_fit(tab: BrowserTab) {
+  for width in [320, 360, 375, 568, 667, 760, 761, 844, 1280] {
+    for height in [320, 341, 390, 480, 481, 553, 640, 641, 900] {
       // No phone is this small both ways.
       if width < 568 and height < 480 { continue }
       tab.resize(width, height)
@@ -192,6 +242,36 @@ test "in any window the panels fit without overlapping, and leave the followed n
         expect box.y >= 0 and box.y + box.height <= F64(height)
         expect boxes[..k].all(other => are_apart(box, other))
       }
+
+      // No button is squeezed too small to press, or out of its panel.
+      panel = tab.bounding_box(css(".controls"))
+      for button in tab.bounding_boxes(css(".controls > button")) {
+        expect button.width >= 32 and button.x + button.width <= panel.x + panel.width
+      }
     }
   }
+}
+
+test "in any window the panels fit without overlapping, and leave the followed nymph in sight" {
+  set_time_limit(5m)
+  tab = open_blank_tab()
+
+  // Buttons are larger on a touch screen.
+  if each(false, true) { tab.add_touch_screen() }
+  tab.visit("/")
+  tab.click("Follow a nymph")
+  expect_panels_to_fit(tab)
+  tab.click("Rain")
+  expect_panels_to_fit(tab)
+}
+
+test "Rain can be pressed in the smallest windows" {
+  (width, height) = each((320, 480), (568, 320))
+  tab = open_blank_tab()
+  tab.add_touch_screen()
+  tab.visit("/")
+  tab.resize(width, height)
+  tab.click("Follow a nymph")
+  tab.tap("Rain")
+  expect tab.bounding_box("Rain").width >= 32 and news(tab).starts_with("The spate is rising")
 }

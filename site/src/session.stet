@@ -27,6 +27,7 @@ var wanted_zoom: F32? = none
 var screen: HTMLCanvasElement? = none
 
 pub live time = @stream.habitat.time
+pub live weather = @stream.habitat.weather
 pub live counts = Census.of(@stream.mayflies)
 pub live trout = @stream.habitat.shoal.wanted
 pub live drift_log = @stream.habitat.drift_log
@@ -39,6 +40,8 @@ pub fn toggle_pace(chosen: Pace) {
 }
 
 pub fn set_trout(count: TroutCount) { @stream.set_trout(count) }
+
+pub fn start_spate() { @stream.start_spate() }
 
 // `direction` is across and down the window.
 pub fn nudge(direction: Vec2) { @stream.nudge(@view.turn(direction)) }

@@ -7,7 +7,7 @@ import widgets/tooltips
 import /site/src/session
 import /site/src/stream/trout { TroutCount }
 
-type Deed = follow | pause | hurry | help | lift | nudge(right: F32, down: F32) | zoom(F32)
+type Deed = follow | rain | pause | hurry | help | lift | nudge(right: F32, down: F32) | zoom(F32)
 
 const commands: List<Command<Deed>> = [
   Command { id: :nudge(-1, 0), label: "Move the dipper, or a lifted stone, left", keys: "left" },
@@ -18,6 +18,7 @@ const commands: List<Command<Deed>> = [
   Command { id: :zoom(1.5), label: "Zoom in", keys: "i" },
   Command { id: :zoom(1 / 1.5), label: "Zoom out", keys: "o" },
   Command { id: :follow, label: "Follow a nymph", keys: "f" },
+  Command { id: :rain, label: "Rain, which starts a spate", keys: "r" },
   Command { id: :pause, label: "Pause", keys: "p" },
   Command { id: :hurry, label: "Hurry", keys: "h" },
   Command { id: :help, label: "About this stream", keys: "?" },
@@ -37,6 +38,7 @@ fn perform(deed: Deed) {
   match deed {
     :follow if session.followed is none => session.follow_a_nymph()
     :follow => session.show_whole_stream()
+    :rain => session.start_spate()
     :pause => session.toggle_pace(:paused)
     :hurry => session.toggle_pace(:hurried)
     :help => @shows_help = true
@@ -69,6 +71,9 @@ pub view Controls() {
       <Icon name={icons.scan_search}/>
       <span class="wide-only">"Follow a nymph"</span>
     </button>
+    <Tool label="Rain" aria-pressed={session.weather.is_in_spate()} on.click={perform(:rain)}>
+      <Icon name={icons.cloud_rain}/>
+    </Tool>
     <Tool label="Pause" aria-pressed={session.pace == :paused} on.click={perform(:pause)}>
       <Icon name={icons.pause}/>
     </Tool>
@@ -95,9 +100,16 @@ view Help() {
       "Each evening the grown ones take wing, fly back as far as they drifted, and spend what they "
       "gathered on eggs."
     </p>
+    <p>
+      "Every few days, rain brings a spate. For eight hours the stream runs high and brown, and no "
+      "nymph takes wing. Fast water, which is streaked white, scours the film and alarms the nymphs. "
+      "Slack water is shelter, where a spate does neither. Look for it by the banks, and behind "
+      "large stones."
+    </p>
     <ul>
       <li>"Tap the stream to walk the dipper there, or drag it along."</li>
       <li>"Drag a stone to move it. Try a dam, or bring a green stone to a hungry crowd."</li>
+      <li>"Press Rain to call up a spate. Drag stones into shelter before the next one."</li>
       <li>"Send the trout away, and see when the nymphs drift then."</li>
       <li>"Scroll or pinch to look closer, or follow one nymph and watch it choose."</li>
     </ul>

@@ -2,7 +2,8 @@ section.panel { flex-direction: column; align-items: stretch; align-self: start;
 h2 { margin: 0; font: italic 1.15rem var(--font-heading); }
 p { margin: 0 0 0.2rem; color: var(--gold); }
 small { color: var(--faint); }
-.row { margin-top: 0.3rem; gap: 0.3rem; }
+.row { flex-wrap: nowrap; margin-top: 0.3rem; gap: 0.3rem; }
+button { flex: auto; padding-inline: 0; }
 
 .gauge { display: grid; grid-template-columns: 3.2rem 1fr 1.9rem; align-items: center; }
 .level { text-align: end; font-variant-numeric: tabular-nums; }
@@ -12,3 +13,7 @@ small { color: var(--faint); }
 .hunger i { background: #e8a765; }
 .alarm i { background: #ff7a66; }
 .risk i { background: var(--silver); }
+
+@media (max-height: 340px) {
+  button { min-height: 1.625rem; }
+}

@@ -144,7 +144,9 @@ fn choose_way(nymph: Body, meal: Meal, edit around: Habitat) -> Vec2 {
     return (channel.confine(nymph.at + away, 1) - nymph.at).normalize_or_zero() * scuttling_speed
   }
 
-  if around.force_at(nymph.at) > 0 { return toward_slacker_water(nymph.at, around) * scuttling_speed }
+  if around.force_at(nymph.at) > 0 {
+    return toward_slacker_water(nymph.at, around) * scuttling_speed
+  }
 
   wandering = nymph.heading.rotate(direction(chance.between(edit around.rng, -0.35, 0.35)))
   on = nymph.stone else return toward_a_stone(nymph, around.bed) * searching_speed

@@ -53,6 +53,15 @@ test "a spate lasts eight hours by the clock, at any pace" {
   expect not world.habitat.weather.is_in_spate()
 }
 
+test "a pause leaves a spate's flow and film as they were" {
+  var world = empty_world(14)
+  world.start_spate()
+  run_hours(edit world, 1)
+  before = copy world
+  for _ in 0..60 * 16 { world.shift_stones(0.0625) }
+  expect currents(world) == currents(before) and world.habitat.bed.film == before.habitat.bed.film
+}
+
 test "a spate finds its way round a stone that's moved, and moves none itself" {
   var wet = at_height(12), dry = empty_world(12)
   expect wet.habitat.bed.stones == dry.habitat.bed.stones
