@@ -9,7 +9,8 @@ pub const shadow_fall = vec2(0.62, 0.7)
 // in the stream's units, and `seconds` drives whatever ripples or sways.
 pub data Light { sun: Rgb, sky: Rgb, night: F32, glow: F32, seconds: F32, pixel: F32 }
 
-pub fn Light.new(time: Time, seconds: F64, pixel: F32) -> Light {
+// `cloud` runs from 0 for a clear sky to 1 for a dull one.
+pub fn Light.new(time: Time, cloud: F32, seconds: F64, pixel: F32) -> Light {
   night = 1 - time.light()
   dusk = smoothstep(15.5, 18.2, time.hour) * smoothstep(21, 19.2, time.hour)
   dawn = smoothstep(4.5, 6, time.hour) * smoothstep(8.5, 6.3, time.hour)
@@ -17,13 +18,17 @@ pub fn Light.new(time: Time, seconds: F64, pixel: F32) -> Light {
     .mix(rgb(0.12, 0.22, 0.42), night)
     .mix(rgb(1.05, 0.56, 0.2), dusk * 0.9)
     .mix(rgb(0.85, 0.5, 0.5), dawn * 0.7)
+    .mix(rgb(0.36, 0.36, 0.35).mix(rgb(0.1, 0.11, 0.13), night), cloud * 0.9)
   sky = rgb(0.36, 0.46, 0.54)
     .mix(rgb(0.075, 0.13, 0.29), night)
     .mix(rgb(0.11, 0.17, 0.31), max(dusk, dawn) * 0.8)
+    .mix(rgb(0.42, 0.44, 0.47).mix(rgb(0.2, 0.21, 0.26), night), cloud * 0.9)
 
-  // An F32 is too coarse to animate by after some hours, so the seconds start again now and then.
-  Light { sun, sky, night, glow: max(dusk, dawn), seconds: F32(seconds.floor_mod(3600.0)), pixel }
+  Light { sun, sky, night, glow: max(dusk, dawn), seconds: for_animation(seconds), pixel }
 }
+
+// An F32 is too coarse to animate by after some hours, so the seconds start again now and then.
+pub fn for_animation(seconds: F64) -> F32 { F32(seconds.floor_mod(3600.0)) }
 
 // The light that reaches a place through the trees, which are thickest far from the water.
 pub fn Light.at(self, place: Vec2) -> Rgb { @sky + @sun * @sunshine(place) }

@@ -15,6 +15,7 @@ import ./ground
 import ./lens { Lens }
 import ./light { Light }
 import ./nymphs
+import ./spate { Spate }
 import ./stones
 import ./water
 
@@ -28,6 +29,8 @@ pub type Painter {
   flow: Texture,
   flow_revision: Int? = none,
   last_seconds: F64 = 0.0,
+  // How many seconds ahead spates have put the water.
+  seconds_gained: F64 = 0.0,
 }
 
 pub fn Painter.new() -> Painter {
@@ -53,10 +56,13 @@ pub fn Painter.draw(edit self, canvas: HTMLCanvasElement, stream: World, view: L
   }
 
   camera = view.camera()
-  lighting = Light.new(stream.habitat.time, stream.seconds, camera.size.x / F32(width))
+  weather = stream.habitat.weather
+  lighting =
+    Light.new(stream.habitat.time, weather.swell(), stream.seconds, camera.size.x / F32(width))
   @refresh_ground(width, height, camera, lighting)
   @follow_current(stream)
-  ripples = water.surface(edit frame, (width, height), camera, @flow, lighting)
+  spate = Spate.new(weather, light.for_animation(stream.seconds + @seconds_gained))
+  ripples = water.surface(edit frame, (width, height), camera, @flow, lighting, spate)
 
   bed = frame.render_to_texture(width, height, transparent, (edit pass) => {
     pass.camera = camera
@@ -66,7 +72,7 @@ pub fn Painter.draw(edit self, canvas: HTMLCanvasElement, stream: World, view: L
 
   scene = frame.render_to_texture(width, height, transparent, (edit pass) => {
     pass.camera = camera
-    water.draw(edit pass, bed, ripples, lighting)
+    water.draw(edit pass, bed, ripples, lighting, spate)
     @draw_above_water(edit pass, stream, lighting)
   })
 
@@ -99,7 +105,9 @@ fn Painter.follow_current(edit self, stream: World) {
     water.draw_flow_map(@flow, stream.habitat.current)
   }
 
-  bubbles.step(edit @bubbles, @flow, F32(min(stream.seconds - @last_seconds, 0.25)))
+  (seconds, flow) = (min(stream.seconds - @last_seconds, 0.25), stream.habitat.weather.flow())
+  bubbles.step(edit @bubbles, @flow, F32(seconds) * flow)
+  @seconds_gained += seconds * F64(flow - 1)
   @last_seconds = stream.seconds
 }
 

@@ -7,9 +7,11 @@ import /site/src/stream/current { Current, columns, rows }
 import /site/src/stream/habitat { Splash, splash_seconds }
 import ./ground
 import ./light { Light }
+import ./spate { Spate }
 
-// In a map of the current, red and green are its velocity. Blue is how far the water at each place
-// has been pushed across the valley, so that a pattern can follow the lines that it flows along.
+// In a map of the usual current, red and green are its velocity. Blue is how far the water at each
+// place has been pushed across the valley, so that a pattern can follow the lines that it flows
+// along.
 pub fn draw_flow_map(map: Texture, flow: Current) {
   nodes = gpu.Buffer.of(List.filled_by(columns * rows, node => {
     (velocity, lane) = (flow.velocities[node], flow.passed[node] * 0.1 - 24)
@@ -37,6 +39,7 @@ pub fn surface(
   camera: Camera2d,
   map: Texture,
   light: Light,
+  spate: Spate,
 ) -> Texture {
   frame.render_to_texture(
     size.0.ceil_div(2),
@@ -44,17 +47,21 @@ pub fn surface(
     shading.transparent,
     (edit pass) => {
       pass.camera = camera
-      pass.fill_with_alpha(:replace, pixel => surface_at(pixel.position_2d(), map, light.seconds))
+      pass.fill_with_alpha(
+        :replace,
+        pixel => surface_at(pixel.position_2d(), map, light.seconds, spate),
+      )
     },
   )
 }
 
-fn surface_at(at: Vec2, map: Texture, seconds: F32) -> Rgba {
+fn surface_at(at: Vec2, map: Texture, seconds: F32, spate: Spate) -> Rgba {
   if channel.from_bank(at) < -2.5 { return shading.transparent }
 
   flow = flow_at(map, at)
-  (speed, lane) = (flow.rg().length(), at.y + flow.b)
-  carried = vec2(at.x - seconds * 5.5, (lane + at.y) / 2)
+  (usual_speed, lane) = (flow.rg().length(), at.y + flow.b)
+  speed = usual_speed * spate.flow
+  carried = vec2(at.x - spate.travel * 5.5, (lane + at.y) / 2)
   slope = vec2(
     noise(carried * vec2(0.36, 0.42) + vec2(0, seconds * 0.5)) - 0.5,
     noise(carried * vec2(0.27, 0.5) + vec2(40, -seconds * 0.6)) - 0.5,
@@ -64,11 +71,12 @@ fn surface_at(at: Vec2, map: Texture, seconds: F32) -> Rgba {
   crossing =
     noise(warped + vec2(seconds * 0.5, 0)) - noise(warped.rotate(vec2(0.7, 1)) + vec2(7, 3))
   rough = slope * (0.4 + speed * 0.06)
+  wavering = lane + slope.y * 0.7
   rgba(
     rough.x,
     rough.y,
-    (1 - crossing.abs()).powi(14),
-    foam(at, lane + slope.y * 0.7, speed, seconds),
+    (1 - crossing.abs()).powi(14) * (1 - spate.swell * 0.8),
+    max(foam(at, wavering, usual_speed, spate.travel), spate.streaks(at, wavering, speed)),
   )
 }
 
@@ -87,13 +95,13 @@ fn foam(at: Vec2, lane: F32, speed: F32, seconds: F32) -> F32 {
 }
 
 // Lights the bed, and shows it through the surface.
-pub fn draw(edit pass: RenderPass, bed: Texture, ripples: Texture, light: Light) {
+pub fn draw(edit pass: RenderPass, bed: Texture, ripples: Texture, light: Light, spate: Spate) {
   span = pass.camera.size
   pass.fill(pixel => {
     (at, ripple) = (pixel.position_2d(), ripples.sample(pixel.uv))
     wet = ground.from_shore(at)
     depth = smoothstep(0, 3, wet)
-    below = bed.sample(pixel.uv + ripple.rg() * (0.3 * depth) / span).rgb()
+    below = spate.stained(bed.sample(pixel.uv + ripple.rg() * (0.3 * depth) / span).rgb(), depth)
     sun = light.sun * light.sunshine(at)
     lit = below * (light.sky + sun * (1 + (ripple.b * 0.95 - 0.2) * depth))
       + sun * rgb(0.012, 0.036, 0.045) * (ripple.b * depth)
@@ -102,11 +110,17 @@ pub fn draw(edit pass: RenderPass, bed: Texture, ripples: Texture, light: Light)
     tilt = -ripple.r * 0.8 - ripple.g * 0.6
     glitter = noise(vec2(at.x * 2.2 - light.seconds * 11, at.y * 3.6 + ripple.g * 6))
     sparkle = smoothstep(0.12, 0.45, tilt) * smoothstep(0.8, 0.97, glitter)
-      * (0.3 + light.glow * 0.5 + light.night.powi(4) * 2.4)
+      * (0.3 + light.glow * 0.5 + light.night.powi(4) * 2.4) * (1 - spate.swell)
     mirrored = light.sky * rgb(0.5, 0.8, 1) * (smoothstep(-0.2, 0.6, tilt) * 0.05) + sun * sparkle
     lapping = smoothstep(0.4, 0, (wet - 0.3 - tilt).abs()) * saturate(tilt + 0.1) * 0.5
-    white = (light.sky + sun * 0.75) * rgb(0.85, 0.95, 1)
-    (lit + mirrored * depth).mix(white, max(ripple.a * depth * 0.9, lapping))
+
+    // A spate's streaks have to show under a dull sky, even at night.
+    white = ((light.sky + sun * 0.75) * rgb(0.85, 0.95, 1)).mix(
+      shading.gray(1 - light.night * 0.55),
+      spate.swell,
+    )
+    broken = max(ripple.a * depth * 0.9, spate.rings(at, light) * depth * 0.4)
+    (lit + mirrored * depth).mix(white, max(broken, lapping))
   })
 }
 
