@@ -8,6 +8,7 @@ import ./panels/portrait { Portrait }
 import ./rules/colony { Colony }
 import ./session
 import ./stream/adult
+import ./stream/bed { Bed }
 import ./stream/current { Current }
 import ./stream/dipper { Dipper }
 import ./stream/habitat { Habitat }
@@ -28,6 +29,9 @@ claim never uses Colony.remove except [Shoal.step, Dipper.step, World.end_life]
 
 // Nothing in the stream feels the usual current in place of a spate's.
 claim never uses Current.at except [Habitat.current_at]
+
+// This one claims that it spares the film in shelter.
+claim never uses Bed.scour except [Habitat.scour_film]
 
 view Page() {
   <main class="dark" on.keydown={controls.press_key(event)}>

@@ -38,6 +38,7 @@ pub fn try_to_emerge(edit colony: Mayflies, index: Size, edit insect: Body, edit
   claim spares_the_others(index, old colony, colony) and has_stayed(old insect, insect)
   claim colony.insects[index].life.stage == :clinging
     or (colony.insects[index].life.stage == :winged and owes_its_drift(insect))
+  claim if (old around).weather.is_in_spate() { colony.insects[index].life.stage == :clinging }
 
   if around.weather.is_in_spate() or not around.time.is_evening() { return }
   if not chance.happens(edit around.rng, 0.07) { return }

@@ -143,6 +143,8 @@ pub fn Bed.spots(self) -> List<Vec2> {
 // Takes this much off each cell, down to the rock. It's carried away, so it isn't `scraped`.
 pub fn Bed.scour(edit self, depths: [F32]) {
   require depths.size == @film.size
+  claim identical(self, Bed { ..old self, film: @film }) and @film.size == old @film.size
+  claim every k, thickness in @film { depths[k] > 0 or identical(thickness, (old @film)[k]) }
 
   for k, depth in depths {
     if depth > 0 { @film[k] = max(@film[k] - depth, 0) }

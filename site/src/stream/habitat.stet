@@ -55,8 +55,16 @@ pub fn Habitat.new(seed: Int, time: Time) -> Habitat {
 // The current as it's running now, which a spate quickens by the same factor everywhere.
 pub fn Habitat.current_at(self, at: Vec2) -> Vec2 { @current.at(at) * @weather.flow() }
 
-// This is 0 in shelter, which is everywhere when there's no spate, and up to 1 in fast water.
-pub fn Habitat.force_at(self, at: Vec2) -> F32 { @weather.force(@current_at(at).length()) }
+pub spec fn is_shelter(at: Vec2, around: Habitat) -> Bool {
+  not around.weather.is_in_spate() or around.current_at(at).length() <= 16
+}
+
+// How hard the water here scours film and alarms nymphs, from 0 to 1.
+pub fn Habitat.force_at(self, at: Vec2) -> F32 {
+  claim if is_shelter(at, self) { result == 0 }
+
+  @weather.force(@current_at(at).length())
+}
 
 // The light that trout see by and nymphs sense. The film takes no notice of murk.
 pub fn Habitat.light_in_water(self) -> F32 { @time.light() * @weather.clarity() }
@@ -111,6 +119,13 @@ fn Habitat.grow_film(edit self, seconds: F32) {
 
 // At its full force the water takes the thickest film in an hour.
 fn Habitat.scour_film(edit self, hours: F32) {
+  // It takes no film from shelter, and none of what it takes counts as food.
+  claim every k, at in old @bed.spots() {
+    if is_shelter(at, old self) { identical(@bed.film[k], (old @bed.film)[k]) }
+  }
+
+  claim @bed.scraped == old @bed.scraped
+
   depths = @bed.spots().map(at => @force_at(at) * hours)
   @bed.scour(depths)
 }

@@ -7,7 +7,7 @@ import ./body { Body, Mayflies, beat_seconds, has_stayed, spares_the_others }
 import ./chance
 import ./channel
 import ./current { Current }
-import ./habitat { Habitat, level }
+import ./habitat { Habitat, is_shelter, level }
 
 const grazing_speed: F32 = 0.22
 const searching_speed: F32 = 0.8
@@ -110,13 +110,19 @@ pub spec fn has_weighed(life: Life, nymph: Body, around: Habitat) -> Bool {
 fn weigh(edit colony: Mayflies, index: Size, edit nymph: Body, around: Habitat) {
   proved require index < colony.insects.size and colony.insects[index].life.stage == :clinging
   spec hunger = (old colony).insects[index].life.hunger
-  spec menace = max(around.dipper.menace(old nymph.at), around.force_at(old nymph.at))
+  spec menace = around.dipper.menace(old nymph.at)
+  spec force = around.force_at(old nymph.at)
 
   claim has_weighed(colony.insects[index].life, nymph, around)
-  claim identical(nymph.alarm, next_alarm(old nymph.alarm, menace))
+  claim identical(nymph.alarm, next_alarm(old nymph.alarm, max(menace, force)))
 
-  // Nothing sweeps away a nymph that's fed, and that nothing has frightened.
-  claim if hunger <= 25 and old nymph.alarm == 0 and menace == 0 {
+  // In shelter it's as alarmed as the dipper alone would leave it.
+  claim if is_shelter(nymph.at, around) and 0 <= old nymph.alarm <= 1 and 0 <= menace <= 1 {
+    nymph.alarm == next_alarm(old nymph.alarm, menace)
+  }
+
+  // Nothing sweeps away a nymph that's fed and sheltered, and that nothing has frightened.
+  claim if hunger <= 25 and old nymph.alarm == 0 and menace == 0 and is_shelter(nymph.at, around) {
     colony.insects[index].life.stage == :clinging
   }
 

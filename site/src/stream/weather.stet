@@ -57,10 +57,19 @@ pub fn Weather.swell(self) -> F32 {
 }
 
 // How many times the usual water is passing.
-pub fn Weather.flow(self) -> F32 { 1 + @swell() }
+pub fn Weather.flow(self) -> F32 {
+  claim if not @is_in_spate() { result == 1 }
+  claim if @phase() == :at_height { result == 2 }
+
+  1 + @swell()
+}
 
 // How hard water at this speed scours film and alarms nymphs, from 0 in shelter to 1.
 pub fn Weather.force(self, speed: F32) -> F32 {
+  claim if speed <= 16 or not @is_in_spate() { result == 0 }
+  claim if @is_in_spate() and 16 <= speed <= 24 { (16 + result * 8 - speed).abs() <= 0.001 }
+  claim if @is_in_spate() and speed >= 24 { result == 1 }
+
   if @is_in_spate() {
     saturate((speed - fast_speed) / (fiercest_speed - fast_speed))
   } else {
@@ -69,10 +78,18 @@ pub fn Weather.force(self, speed: F32) -> F32 {
 }
 
 // The share of the light that gets through the murk.
-pub fn Weather.clarity(self) -> F32 { 1 - @swell() / 2 }
+pub fn Weather.clarity(self) -> F32 {
+  claim if not @is_in_spate() { result == 1 }
+  claim if @phase() == :at_height { result == 0.5 }
+
+  1 - @swell() / 2
+}
 
 // `washed_out` is the colony's count, here and below.
 pub fn Weather.start_spate(edit self, washed_out: Size) {
+  claim if old @is_in_spate() { identical(self, old self) }
+  claim if not old @is_in_spate() and @now.is_finite() { @phase() == :rising }
+
   if @is_in_spate() { return }
   (@began, @washed_out_before, @toll) = (@now, washed_out, 0)
 }

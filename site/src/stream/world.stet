@@ -196,10 +196,10 @@ fn World.step_mayfly(edit self, index: Size, seconds: F32) {
   // it goes, and an adult remembers its home.
   claim has_moved_fairly((old @mayflies).insects[index], @mayflies.insects[index], seconds)
 
-  // One that takes wing owes the valley all that it has drifted.
+  // One that takes wing owes the valley all that it has drifted, and none does so in a spate.
   claim if (old @mayflies).insects[index].life.stage != :winged
       and @mayflies.insects[index].life.stage == :winged {
-    adult.owes_its_drift(@mayflies.insects[index].body)
+    adult.owes_its_drift(@mayflies.insects[index].body) and not (old @habitat).weather.is_in_spate()
   }
 
   var moved = copy @mayflies.insects[index].body
