@@ -4,6 +4,7 @@ A mountain stream seen from above, drawn in the browser by WebGPU. Mayfly nymphs
 
 - **Tap or drag in the water** to walk the dipper, or use the arrow keys. Left alone, it feeds twice a day.
 - **Drag a stone** to move it, with its film and its riders. The current finds a new way round. With the keys, S lifts the stone nearest the dipper, the arrows carry it, and S puts it down.
+- **Press Rain, or R,** to call up a spate. Watch where the water runs white, and move stones into shelter before the next one.
 - **Follow a nymph** to see its hunger, its alarm and the risk that it senses. Scroll, pinch, or press I and O to zoom in and out.
 - **Change the number of trout,** and watch the chart of when nymphs let go. You can also pause or hurry.
 
@@ -17,23 +18,27 @@ To run it:
 
 These are proved, each as far as it says. The claims at the top of site/src/app.stet say which code may use each of the colony's ways to add, feed, move or remove a mayfly. They wouldn't cover a new way that was added to rules/colony.stet, so that would need a line there too.
 
-- **A nymph lets go only when its hunger or its alarm outweighs the risk.** Offered the choice, it goes exactly when one of the two is greater, and nothing else can set it adrift. What it weighs is its own hunger and alarm, and the risk from the light, the smell and the current just where it is. At each choice its alarm is at least the dipper's menace, and otherwise fades. A jolt alarms only the nymphs that are holding on by that stone, eggs stay calm, and a drifter lands calm. The strength of the light, the smell, the current, the menace, a jolt and its own caution are only tested, as is that it's offered the choice four times a second.
+- **A nymph lets go only when its hunger or its alarm outweighs the risk.** Offered the choice, it goes exactly when one of the two is greater, and nothing else can set it adrift. What it weighs is its own hunger and alarm, and the risk from the light, the smell and the current just where it is. At each choice its alarm is at least the dipper's menace and the force of any fast water, and otherwise fades. So no spate tears it loose. A jolt alarms only the nymphs that are holding on by that stone, eggs stay calm, and a drifter lands calm. The strength of the light, the smell, the current, the menace, a jolt and its own caution are only tested, as is that it's offered the choice four times a second.
 - **Darkness never seems riskier than light.** Where the smell of trout is 10 or more out of 100, night seems safer than any light from 50 up. With no smell, light makes no difference, and a stronger smell never seems safer.
 - **A nymph that's holding on moves only by crawling, or with its stone.** The one exception is that the bank pushes it back into the water. As it grazes it keeps to its stone until it has crawled off, even where stones overlap, and can only take to one that's under it. An egg moves only with its stone, and a drifter remembers all the way that the current carries it. How fast and which way a nymph crawls are only tested.
 - **Every insect is counted as living, eaten, washed out or finished.** Those four always add up to all that have arrived or been laid, and the living add up to the four stages. Showing the figures is only tested.
 - **Each death goes under its own fate.** Only trout and the dipper eat. Trout take only drifters, and adults that are down at the water, and the dipper takes only nymphs that are holding on. Only a drifter that's past the foot of the stream is washed out. Only a starved or old nymph, or a spent or worn-out adult, is finished, and after a step none of these is still counted as living. That a hunter has to reach its prey is only tested.
 - **Eggs are paid for from energy gathered as a nymph.** Only a nymph that's holding on can feed, only an adult can lay, and each egg takes a fixed cost from its mother. All that an insect has gathered is in its body, burned or in its eggs. Apart from what newcomers bring, the nymphs have gathered just what was scraped from the stones, and each meal is the film that one spot lost, to a thousandth of a unit. That the spot is under the nymph is only tested.
 - **An adult repays its whole drift whenever a stone lies that far upstream.** If none does, because the valley ends or the viewer has cleared it, it lays within 20 units of the highest stone. It never lays downstream of where it took wing while a stone lies wholly upstream of there. This holds when each egg is laid, however the stones have been moved. The proof is about the stone that's chosen. That the egg itself lands that far up, and that the adult gets there and lays at all, are only tested. So is that it follows a stone that's moved, and chooses another if that one no longer meets the rule.
+- **Shelter is safe.** Where the water runs at 16 or less, or there's no spate, scouring takes no film, and a nymph is only as alarmed as it would be anyway. In a spate the water's force rises evenly from 16 to 24, and what it scours feeds nobody. Where each spot of film lies, and how quickly it's scoured, are only tested.
+- **No nymph takes wing during a spate.** That the grown ones do so afterward is only tested.
+- **The flow is twice the usual at a spate's height, and exactly the usual with no spate.** The murk lets through half of the light then, and all of it with no spate. Asking for a spate during one changes nothing. When spates come, how they rise and fall, how far trout see, and the heading's number are only tested.
 - **A dipper that's been called never gives up on the way.** That it gets there, and stays a while, is only tested.
 
-The claims on fading and on meals take it that alarm, menace and film lie between 0 and 1, which is only tested.
+The claims on fading, on alarm in shelter and on meals take it that alarm, menace and film lie between 0 and 1, which is only tested.
 
 These are only tested:
 
-- Left alone for eight days with none, three or six trout, the mayflies last and hatch every evening. With trout, over ten times as many are adrift by night as by day. The test's limits lie outside the spread of 144 runs, so that it doesn't hang on the luck of one.
+- Left alone for eight days with none, three or six trout, the mayflies last and hatch on every evening with no spate. With trout, over ten times as many are adrift by night as by day. The test's limits lie outside the spread of 144 runs from before there were spates, so that it doesn't hang on the luck of one.
+- In twenty days they outlast three to five spates, with no newcomers. Rain as the page opens washes out at least three times the usual number, but fewer than half. A stone that's dragged from fast water to the bank loses less than half as much film.
 - The same amount of water passes every part of the stream, to within 6%. Stones and nymphs stay in the water, however the viewer meddles.
-- The picture has the film, nymphs, eggs, adults, trout, dipper and splashes where the world has them. Nothing tests the bubbles, foam or glitter, and it has only been drawn by a software GPU.
-- In windows from 320 by 480 and 568 by 320 up, the panels cover neither each other nor the middle of the view. In a short one, the followed nymph's card takes the place of the figures.
+- The picture has the film, nymphs, eggs, adults, trout, dipper and splashes where the world has them, and a spate's rain, brown water and white streaks by day and by night. Nothing tests the bubbles, foam or glitter, and it has only been drawn by a software GPU.
+- In windows from 320 by 480 and 568 by 320 up, with a mouse or a touch screen, the panels cover neither each other nor the middle of the view. In a short one, the followed nymph's card takes the place of the figures.
 
 ## Spates
 
@@ -52,13 +57,17 @@ These are only tested:
 - **A ride on a carried stone isn't drift,** so an adult doesn't repay the way that the viewer carried it.
 - **A lifted stone is still under water.** It's drawn above the dipper, but the dipper can reach it, and so can a spate.
 
-## What the brief left open
+## What the brief and the ticket left open
 
 - A tie between an urge and the risk means holding on. Hunger and alarm aren't added together.
 - Starving and growing old both count as finished, as does an adult's end.
 - An adult that hasn't laid within 40 seconds dies with its eggs.
 - The first 600 nymphs start with energy that they gathered, and a way that they drifted, before anyone was watching. If fewer than 30 insects are left, young ones climb out of the gravel in the same way, and are counted too.
 - The stream holds at most 4,000 insects. An egg that doesn't fit isn't laid or paid for.
+- Water that's faster than 24 scours no sooner, so full film always lasts about an hour or more. A spot of film is half a unit across, and goes by the speed at its middle.
+- A nymph in fast water feels only as far as it can crawl in a quarter of a second, and stays put if nowhere is slacker. So crowds can gather at the slackest spot of a stone that has no real shelter.
+- The riders of a lifted stone keep still in fast water, as they do when the dipper comes. They're alarmed all the same, and may let go.
+- Rain can be pressed in a pause, and the spate then waits at its start.
 
 ## The code
 
