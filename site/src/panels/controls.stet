@@ -100,7 +100,7 @@ view Help() {
       "Each evening the grown ones take wing, fly back as far as they drifted, and spend what they "
       "gathered on eggs."
     </p>
-    <p>
+    <p class="muted">
       "Every few days, rain brings a spate. For eight hours the stream runs high and brown, and no "
       "nymph takes wing. Fast water, which is streaked white, scours the film and alarms the nymphs. "
       "Slack water is shelter, where a spate does neither. Look for it by the banks, and behind "
