@@ -51,11 +51,23 @@ These are only tested:
 - **No nymph takes wing during a spate.** Adults that are already flying go on and lay, and a spate's drift is repaid like any other.
 - **The heading** says how the spate stands. For six hours afterward it says how much Washed out rose during it.
 
+## Yolk
+
+- **Each nymph that hatches from an egg starts with a yolk of 1,536 energy,** which is a day's upkeep. An egg uses none while it waits. The first 600 nymphs and the newcomers from the gravel have none.
+- **It lives on its yolk first,** at the usual rate, holding on or adrift. So no nymph starves in the day after it hatches. It still gets hungry, grazes, chooses and drifts, and can be eaten or washed out.
+- **Yolk only runs down.** Grazing never fills it again.
+- **Yolk pays for upkeep and nothing else.** It wasn't gathered, so it doesn't count toward wings or eggs.
+- **Zoomed in, it's a yellow spot** on the nymph's body, which shrinks as it's used and then is gone.
+
 ## What the owner has settled
 
 - **A mother that can't repay her whole drift lays high in the valley,** but not always on the highest stone, which would pile the eggs there. Left alone, about a quarter have drifted farther than there are stones above them. About one in a hundred takes wing with no stone wholly upstream, and lays some way downstream.
 - **A ride on a carried stone isn't drift,** so an adult doesn't repay the way that the viewer carried it.
 - **A lifted stone is still under water.** It's drawn above the dipper, but the dipper can reach it, and so can a spate.
+- Water that's faster than 24 scours no sooner, so full film always lasts about an hour or more. A spot of film is half a unit across, and goes by the speed at its middle.
+- A nymph in fast water feels only as far as it can crawl in a quarter of a second, and stays put if nowhere is slacker. So crowds can gather at the slackest spot of a stone that has no real shelter.
+- The riders of a lifted stone keep still in fast water, as they do when the dipper comes. They're alarmed all the same, and may let go.
+- Rain can be pressed in a pause, and the spate then waits at its start.
 
 ## What the brief and the ticket left open
 
@@ -64,10 +76,6 @@ These are only tested:
 - An adult that hasn't laid within 40 seconds dies with its eggs.
 - The first 600 nymphs start with energy that they gathered, and a way that they drifted, before anyone was watching. If fewer than 30 insects are left, young ones climb out of the gravel in the same way, and are counted too.
 - The stream holds at most 4,000 insects. An egg that doesn't fit isn't laid or paid for.
-- Water that's faster than 24 scours no sooner, so full film always lasts about an hour or more. A spot of film is half a unit across, and goes by the speed at its middle.
-- A nymph in fast water feels only as far as it can crawl in a quarter of a second, and stays put if nowhere is slacker. So crowds can gather at the slackest spot of a stone that has no real shelter.
-- The riders of a lifted stone keep still in fast water, as they do when the dipper comes. They're alarmed all the same, and may let go.
-- Rain can be pressed in a pause, and the spate then waits at its start.
 
 ## The code
 
