@@ -6,6 +6,7 @@ import ./risk { Level }
 // second.
 pub const full_meal = 20
 pub const upkeep = 4
+pub const full_yolk = 1536
 pub const egg_cost = 1750
 pub const energy_for_wings = 4800
 pub const beats_to_hatch = 280
@@ -17,11 +18,13 @@ pub type Stage = egg | clinging | drifting | winged
 // What a nymph weighed when it last chose between holding on and letting go.
 pub data Scales { hunger: Level = 0, alarm: Level = 0, risk: Level = 100 }
 
+// Yolk pays only for upkeep. It wasn't gathered, so it's no part of `energy` or `burned`.
 pub type Life {
   pub readonly stage: Stage,
   pub readonly age: Size = 0,
   pub readonly hunger: Level = 0,
   pub readonly scales: Scales = Scales {},
+  pub readonly yolk: Size = 0,
   pub readonly energy: Size = 0,
   pub readonly gathered: Size = 0,
   pub readonly burned: Size = 0,
@@ -39,7 +42,7 @@ pub type Life {
 // `weigh` offers the nymph the choice of letting go.
 pub type Event = beat | graze(Meal) | weigh(alarm: Level, risk: Level) | settle | emerge
 
-pub fn Life.egg() -> Life { Life { stage: :egg } }
+pub fn Life.egg() -> Life { Life { stage: :egg, yolk: full_yolk } }
 
 // A nymph that hatched before anyone was watching, and has already gathered some energy.
 pub fn Life.nymph(gathered: Size) -> Life {
@@ -56,7 +59,7 @@ pub fn Life.can_lay(self) -> Bool { @stage == :winged and @energy >= egg_cost }
 pub fn Life.is_over(self) -> Bool {
   match @stage {
     :egg => false
-    :clinging | :drifting => (@energy == 0 and @hunger == 100) or @age > lifespan
+    :clinging | :drifting => (@yolk == 0 and @energy == 0 and @hunger == 100) or @age > lifespan
     :winged => not @can_lay()
   }
 }
@@ -100,13 +103,19 @@ pub fn Life.undergo(edit self, event: Event) {
 
 fn Life.grow_older(edit self) {
   @age += 1
-  if @stage == :egg and @age >= beats_to_hatch { @stage = :clinging }
-  if not @is_nymph() { return }
 
-  cost = min(upkeep, @energy)
-  @energy -= cost
-  @burned += cost
-  @hunger = min(@hunger + 1, 100)
+  // Upkeep is for the beat that has passed, so a nymph hatches with a whole day's yolk.
+  if @is_nymph() { @pay_upkeep() }
+  if @stage == :egg and @age >= beats_to_hatch { @stage = :clinging }
+  if @is_nymph() { @hunger = min(@hunger + 1, 100) }
+}
+
+fn Life.pay_upkeep(edit self) {
+  from_yolk = min(upkeep, @yolk)
+  from_body = min(upkeep - from_yolk, @energy)
+  @yolk -= from_yolk
+  @energy -= from_body
+  @burned += from_body
 }
 
 // Hunger rises by one on each beat, and a meal takes off a share of it. So it settles near 25 on

@@ -99,7 +99,8 @@ spec fn has_ended(mayfly: Mayfly, fate: Fate) -> Bool {
     :washed_out => life.stage == :drifting and body.at.x > channel.length
     :finished => match life.stage {
       :egg => false
-      :clinging | :drifting => (life.energy == 0 and life.hunger == 100) or life.age > lifespan
+      :clinging | :drifting =>
+        (life.yolk == 0 and life.energy == 0 and life.hunger == 100) or life.age > lifespan
       :winged => life.energy < egg_cost or body.seconds_in_stage > adult.longest_flight
     }
   }
