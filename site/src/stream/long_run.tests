@@ -1,5 +1,7 @@
 // Tests of the whole stream, over days, and with a viewer who meddles at random.
 import shading { Vec2, vec2 }
+import /site/src/rules/colony { capacity }
+import ./body { Mayfly }
 import ./census { Census }
 import ./channel
 import ./trout { TroutCount }
@@ -56,7 +58,8 @@ test "left alone, the mayflies keep their place in the valley, and hatch on ever
   expect upper * 100 > stream.mayflies.insects.size * 40
 
   // Nights are hungrier even without trout, since the film hardly grows then. That made the drift
-  // 1.9 to 2.9 times the day's, and trout made it 15 times or more.
+  // 1.9 to 2.9 times the day's, and trout made it 15 times or more. With yolk, 12 seeds gave 1.4
+  // to 2.6 times, and 14 or more.
   (by_day, by_night) = (days.sum(day => day.adrift_by_day), days.sum(day => day.adrift_by_night))
   expect if trout == 0 { by_night < 5 * by_day } else { by_night > 10 * by_day }
 }
@@ -92,8 +95,29 @@ test "rain as the page opens washes out many but not half, and puts the hatch of
   expect watch_eight_hours(edit wet).1 >= 10
 }
 
-// With 13 seeds, the fewest living were 103, and the smallest hatch was 12.
-test "left alone for twenty days, the mayflies outlast three to five spates" {
+// It hatched here, less than 23¾ hours ago. An hour is 16 beats, and an egg takes 280.
+fn is_hatchling(one: Mayfly) -> Bool {
+  one.id >= 600 and one.life.is_nymph() and one.life.age < 280 + 380
+}
+
+// Whenever Finished rises, at least that many must have gone that weren't hatchlings.
+fn watch_hatchlings_for_a_second(edit stream: World) {
+  for _ in 0..16 {
+    others =
+      stream.mayflies.insects.filter_map(one => if is_hatchling(one) { none } else { one.id })
+    finished = stream.mayflies.finished
+    stream.step(0.0625)
+    expect stream.mayflies.insects.size < capacity
+    if stream.mayflies.finished == finished { continue }
+
+    living = Set.of(stream.mayflies.insects.map(one => one.id))
+    expect stream.mayflies.finished - finished <= others.count(id => not living.has(id))
+  }
+}
+
+// With 13 seeds and no yolk, the smallest hatch was 12. With 12 seeds and yolk, each day ended with
+// 100 to 1,438 living.
+test "left alone for twenty days, the mayflies outlast three to five spates, and no hatchling starves" {
   set_time_limit(5m)
   var stream = World.new(7), spate_days = List<Int>()
   stream.set_trout(TroutCount(each(0, 3, 6)))
@@ -101,7 +125,7 @@ test "left alone for twenty days, the mayflies outlast three to five spates" {
     var had_evening_spate = false, fliers = Set<Int>()
     for _ in 0..96 {
       was_in_spate = stream.habitat.weather.is_in_spate()
-      run_for(edit stream, 1)
+      watch_hatchlings_for_a_second(edit stream)
       (time, is_in_spate) = (stream.habitat.time, stream.habitat.weather.is_in_spate())
       if is_in_spate and not was_in_spate { spate_days.push(time.day) }
       if is_in_spate and time.is_evening() { had_evening_spate = true }
