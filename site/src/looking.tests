@@ -37,10 +37,31 @@ pub fn Visit.skip(edit self, seconds: Int) {
 }
 
 pub fn Visit.look(edit self) {
+  @draw_two_frames()
+  @step_twin(2)
+}
+
+fn Visit.draw_two_frames(self) {
   @tab.set_gpu_drawing(true)
   wait(34ms)
   @tab.set_gpu_drawing(false)
-  @step_twin(2)
+}
+
+// Pinches all the way in on a place. The page has to be paused, since the twin takes no step.
+pub fn Visit.look_closely_at(edit self, place: Vec2) {
+  for _ in 0..5 { @tab.press("o") }
+  @view.zoom = 1
+
+  // The first finger keeps still, and the other goes six times as far from it.
+  exact = @in_window(place)
+  (x, y) = (exact.0.round(), exact.1.round())
+  @tab.finger_down(css("canvas"), x, y)
+  @tab.finger_down(css("canvas"), x + 16, y, finger: 2)
+  @tab.finger_move(css("canvas"), x + 96, y, finger: 2)
+  for finger in [2, 1] { @tab.finger_up(finger: finger) }
+  uv = vec2(F32(x) / width, F32(y) / height)
+  @view.pinch(uv, uv, 6)
+  @draw_two_frames()
 }
 
 fn Visit.in_window(self, place: Vec2) -> (F64, F64) {
@@ -104,6 +125,11 @@ pub fn is_brown(color: TestColor) -> Bool {
 
 pub fn is_gold(color: TestColor) -> Bool {
   color.r > 215 and color.g > 170 and color.b < color.r - 25
+}
+
+// A nymph's sunlit back is amber, which has less green than this.
+pub fn is_yellow(color: TestColor) -> Bool {
+  color.r >= color.g > 150 and color.g * 100 > color.r * 85 and color.b * 2 < color.g
 }
 
 pub fn is_blue(color: TestColor) -> Bool { color.b > color.r + 15 and color.b > color.g - 15 }

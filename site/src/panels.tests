@@ -128,6 +128,7 @@ test "the help opens and closes, and the hint goes at the first touch" {
   tab.press("?")
   expect tab.is_visible("A stream is always carrying its insects away")
   expect tab.has_text(css("dialog"), "Slack water is shelter")
+  expect tab.has_text(css("dialog"), "The yellow spot on a young nymph is its yolk")
   tab.click("Back to the stream")
   expect not tab.is_visible("A stream is always carrying its insects away")
 

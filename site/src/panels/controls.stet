@@ -98,7 +98,8 @@ view Help() {
       "Mayfly nymphs graze the green film from the stones. One lets go only when its hunger or its "
       "alarm outweighs the risk that it senses, and the smell of trout makes daylight seem risky. "
       "Each evening the grown ones take wing, fly back as far as they drifted, and spend what they "
-      "gathered on eggs."
+      "gathered on eggs. The yellow spot on a young nymph is its yolk, which it lives on for its "
+      "first day."
     </p>
     <p class="muted">
       "Every few days, rain brings a spate. For eight hours the stream runs high and brown, and no "

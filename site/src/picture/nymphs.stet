@@ -3,13 +3,16 @@ import gpu
 import graphics { RenderPass }
 import math
 import shading { Quad, Rgba, Vec2, mix, rgb, saturate, sin, smoothstep, srgb, vec2 }
-import /site/src/rules/life { energy_for_wings }
+import /site/src/rules/life { energy_for_wings, full_yolk }
 import /site/src/stream/body { Mayfly }
 import ./light { Light }
 import ./patterns { limb, oval }
 
-// `growth` runs from 0 to 1, and `effort` is how hard it's moving its legs and tail.
-data Nymph { at: Vec2, heading: Vec2, growth: F32, effort: F32, phase: F32 }
+// A whole yolk is as wide as a hatchling's thorax.
+const yolk_radius: F32 = 0.13
+
+// `growth` and `yolk` run from 0 to 1, and `effort` is how hard it's moving its legs and tail.
+data Nymph { at: Vec2, heading: Vec2, growth: F32, yolk: F32, effort: F32, phase: F32 }
 
 fn Nymph.of(mayfly: Mayfly, seconds: F32) -> Nymph {
   (body, is_drifting) = (mayfly.body, mayfly.life.stage == :drifting)
@@ -17,6 +20,7 @@ fn Nymph.of(mayfly: Mayfly, seconds: F32) -> Nymph {
     at: body.at,
     heading: body.heading,
     growth: saturate(F32(mayfly.life.energy) / energy_for_wings),
+    yolk: F32(mayfly.life.yolk) / full_yolk,
     effort: if is_drifting { 2.5 } else { min(body.velocity.length() + 0.15, 1) },
     phase: (seconds * 11 + body.timidity * 90).floor_mod(math.tau),
   }
@@ -61,8 +65,19 @@ fn Nymph.color_at(self, at: Vec2, light: Light) -> Rgba {
   pads = smoothstep(0.03, -0.03, oval(half, vec2(0.12, 0.09), vec2(0.2, 0.08))) * @growth
   eyes = smoothstep(0.07, 0.04, (half - vec2(0.48, 0.13)).length())
   back = srgb(0xa06c2c).mix(srgb(0x301a0c), smoothstep(-0.14, -0.02, trunk))
-  color = back.mix(srgb(0x1c0e08), max(max(bands * 0.5, pads * 0.85), eyes))
+  color = back
+    .mix(srgb(0x1c0e08), max(max(bands * 0.5, pads * 0.85), eyes))
+    .mix(srgb(0xffd400), @yolk_cover(half, light))
   srgb(0x3c2412).mix(color, solid).with_alpha(max(solid, max(fine, gills)))
+}
+
+// The spot's area goes by the yolk that's left, and not by the nymph's size, so that it shrinks
+// even on one that grows quickly. It fades once it's smaller than a pixel, and so leaves no speck
+// behind.
+fn Nymph.yolk_cover(self, half: Vec2, light: Light) -> F32 {
+  radius = yolk_radius * @yolk.sqrt()
+  light.coverage((half - vec2(0.12, 0)).length() * @scale() - radius)
+    * saturate(radius * 2 / light.pixel)
 }
 
 // The distance outside its legs, its feelers and its three tails.
