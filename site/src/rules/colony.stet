@@ -56,7 +56,7 @@ pub fn Colony.set_body<Body: Plain>(edit self, index: Size, body: Body) {
 pub fn Colony.undergo<Body: Plain>(edit self, index: Size, event: Event) {
   require index < @insects.size
   claim @insects.size == old @insects.size
-  claim every k in 0..@insects.size { k == index or @insects[k].life == (old @insects)[k].life }
+  claim every k in 0..@insects.size { k == index or identical(@insects[k], (old @insects)[k]) }
   claim @gathered - old @gathered
     == @insects[index].life.gathered - (old @insects)[index].life.gathered
 

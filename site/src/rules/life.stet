@@ -10,7 +10,11 @@ pub const full_yolk = 1536
 pub const egg_cost = 1750
 pub const energy_for_wings = 4800
 pub const beats_to_hatch = 280
+pub const beats_in_a_day = 384
 pub const lifespan = 2000
+
+// An egg's price covers its yolk, so yolk is no energy from nowhere.
+expect full_yolk <= egg_cost
 
 pub type Meal = Int where 0 <= it <= full_meal
 pub type Stage = egg | clinging | drifting | winged
@@ -18,9 +22,10 @@ pub type Stage = egg | clinging | drifting | winged
 // What a nymph weighed when it last chose between holding on and letting go.
 pub data Scales { hunger: Level = 0, alarm: Level = 0, risk: Level = 100 }
 
-// Yolk pays only for upkeep. It wasn't gathered, so it's no part of `energy` or `burned`.
+// Yolk pays only for upkeep. The nymph didn't gather it, so it's no part of `energy` or `burned`.
 pub type Life {
   pub readonly stage: Stage,
+  pub readonly was_laid_here: Bool = false,
   pub readonly age: Size = 0,
   pub readonly hunger: Level = 0,
   pub readonly scales: Scales = Scales {},
@@ -38,18 +43,34 @@ pub type Life {
   claim @gathered == @energy + @burned + @eggs_laid * egg_cost
   claim if @stage == :egg { @gathered == 0 }
   claim if @stage != :winged { @eggs_laid == 0 }
+  // An egg keeps its whole yolk, and a nymph has used a beat's upkeep for each since it hatched.
+  claim if @stage == :egg {
+    @was_laid_here and @age < beats_to_hatch and @yolk == full_yolk
+  }
+  claim if @was_laid_here and @is_nymph() {
+    @age >= beats_to_hatch and @yolk == max(full_yolk - (@age - beats_to_hatch) * upkeep, 0)
+  }
+  claim if not @was_laid_here { @yolk == 0 }
+  // No nymph starves in the day after it hatches.
+  claim if @is_in_its_first_day() { not @is_over() }
 
 // `weigh` offers the nymph the choice of letting go.
 pub type Event = beat | graze(Meal) | weigh(alarm: Level, risk: Level) | settle | emerge
 
-pub fn Life.egg() -> Life { Life { stage: :egg, yolk: full_yolk } }
+pub fn Life.egg() -> Life { Life { stage: :egg, was_laid_here: true, yolk: full_yolk } }
 
 // A nymph that hatched before anyone was watching, and has already gathered some energy.
 pub fn Life.nymph(gathered: Size) -> Life {
+  claim result.yolk == 0
+
   Life { stage: :clinging, age: beats_to_hatch, energy: gathered, gathered }
 }
 
 pub fn Life.is_nymph(self) -> Bool { @stage is :clinging | :drifting }
+
+pub spec fn Life.is_in_its_first_day(self) -> Bool {
+  @was_laid_here and @is_nymph() and @age < beats_to_hatch + beats_in_a_day
+}
 
 pub fn Life.is_ready_for_wings(self) -> Bool { @stage == :clinging and @energy >= energy_for_wings }
 
@@ -87,6 +108,15 @@ pub fn Life.undergo(edit self, event: Event) {
     else => old @scales
   }
 
+  // Yolk only runs down, and the nymph burns nothing that it has gathered while any is left.
+  claim @yolk <= old @yolk
+  claim if old @yolk > 0 { @burned == old @burned }
+
+  // Its age is a count of its beats, and it hatches at a fixed one.
+  claim @age == old @age + (if event is :beat { 1 } else { 0 })
+  claim if old @stage == :egg { (@stage != :egg) == (@age == beats_to_hatch) }
+  claim @was_laid_here == old @was_laid_here
+
   claim @eggs_laid == old @eggs_laid
   claim if old @stage == :winged { @stage == :winged and @energy == old @energy }
   claim if old @stage != :winged and @stage == :winged { old @energy >= energy_for_wings }
@@ -102,20 +132,18 @@ pub fn Life.undergo(edit self, event: Event) {
 }
 
 fn Life.grow_older(edit self) {
-  @age += 1
-
   // Upkeep is for the beat that has passed, so a nymph hatches with a whole day's yolk.
-  if @is_nymph() { @pay_upkeep() }
+  if @is_nymph() {
+    from_yolk = min(upkeep, @yolk)
+    from_body = min(upkeep - from_yolk, @energy)
+    @yolk -= from_yolk
+    @energy -= from_body
+    @burned += from_body
+  }
+
+  @age += 1
   if @stage == :egg and @age >= beats_to_hatch { @stage = :clinging }
   if @is_nymph() { @hunger = min(@hunger + 1, 100) }
-}
-
-fn Life.pay_upkeep(edit self) {
-  from_yolk = min(upkeep, @yolk)
-  from_body = min(upkeep - from_yolk, @energy)
-  @yolk -= from_yolk
-  @energy -= from_body
-  @burned += from_body
 }
 
 // Hunger rises by one on each beat, and a meal takes off a share of it. So it settles near 25 on
@@ -146,7 +174,7 @@ pub fn Life.pay_for_egg(edit self) -> Bool {
   }
 
   claim if not result { identical(self, old self) }
-  claim @gathered == old @gathered and @stage == old @stage
+  claim @gathered == old @gathered and @stage == old @stage and @yolk == old @yolk
 
   if not @can_lay() { return false }
   @energy -= egg_cost

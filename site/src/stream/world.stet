@@ -115,6 +115,13 @@ spec fn is_living(mayfly: Mayfly) -> Bool {
 fn World.end_life(edit self, index: Size, fate: Fate) {
   proved require index < @mayflies.insects.size and has_ended(@mayflies.insects[index], fate)
   claim before Colony<Body>.remove(_, removed, counted) { removed == index and counted == fate }
+
+  // None is counted as finished while it's a nymph that hatched here less than a day ago.
+  claim before Colony<Body>.remove(colony, removed, counted) {
+    colony.insects.get(removed) is some(one)
+      and (counted != :finished or not one.life.is_in_its_first_day())
+  }
+
   claim @mayflies.insects.size == old @mayflies.insects.size - 1
   claim every k, one in @mayflies.insects {
     identical(one, (old @mayflies).insects[if k == index { @mayflies.insects.size } else { k }])
@@ -165,6 +172,10 @@ pub fn World.shift_stones(edit self, seconds: F32) {
   shifts = @habitat.bed.shift(seconds)
   @habitat.current.reroute(@habitat.bed.stones)
   for index in 0..@mayflies.insects.size {
+    invariant every k in index..@mayflies.insects.size {
+      identical(@mayflies.insects[k].body, (old @mayflies).insects[k].body)
+    }
+
     rider = @mayflies.insects[index].body
     if rider.stone is some(on) {
       @mayflies.set_body(index, Body { ..rider, at: rider.at + shifts[on] })

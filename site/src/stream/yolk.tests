@@ -1,10 +1,14 @@
 // Tests of hatchlings and their yolk, by the stream's own clock.
 import shading { Vec2, vec2 }
-import /site/src/rules/life { Life, Stage }
-import ./body { Body }
+import /site/src/rules/life { Life, Stage, beats_in_a_day }
+import ./body { Body, beat_seconds }
+import ./daylight { seconds_per_hour }
 import ./world { World, bold_nymph, colony_of, empty_world, on_gravel, run_for, world_with_trout }
 
 const step_seconds: F32 = 0.0625
+
+// The rules' day is the stream's.
+expect F32(beats_in_a_day) * beat_seconds == 24 * seconds_per_hour
 
 // Leaves a new egg in an empty world. Its mother is counted as washed out.
 fn lay_egg(edit world: World, body: Body) {
