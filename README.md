@@ -24,6 +24,7 @@ These are proved, each as far as it says. The claims at the top of site/src/app.
 - **Every insect is counted as living, eaten, washed out or finished.** Those four always add up to all that have arrived or been laid, and the living add up to the four stages. Showing the figures is only tested.
 - **Each death goes under its own fate.** Only trout and the dipper eat. Trout take only drifters, and adults that are down at the water, and the dipper takes only nymphs that are holding on. Only a drifter that's past the foot of the stream is washed out. Only a starved or old nymph, or a spent or worn-out adult, is finished, and after a step none of these is still counted as living. That a hunter has to reach its prey is only tested.
 - **Eggs are paid for from energy gathered as a nymph.** Only a nymph that's holding on can feed, only an adult can lay, and each egg takes a fixed cost from its mother. All that an insect has gathered is in its body, burned or in its eggs. Apart from what newcomers bring, the nymphs have gathered just what was scraped from the stones, and each meal is the film that one spot lost, to a thousandth of a unit. That the spot is under the nymph is only tested.
+- **No nymph starves in the day after it hatches.** An egg keeps its whole yolk, and its nymph uses just a quarter-second's upkeep of it at each of its beats. Until that's gone it burns nothing that it has gathered, and can't be counted as finished unless it has taken wing. Yolk never rises, and a nymph that didn't hatch here has none. The proof counts a day as 384 beats. That those keep the stream's time is only tested.
 - **An adult repays its whole drift whenever a stone lies that far upstream.** If none does, because the valley ends or the viewer has cleared it, it lays within 20 units of the highest stone. It never lays downstream of where it took wing while a stone lies wholly upstream of there. This holds when each egg is laid, however the stones have been moved. The proof is about the stone that's chosen. That the egg itself lands that far up, and that the adult gets there and lays at all, are only tested. So is that it follows a stone that's moved, and chooses another if that one no longer meets the rule.
 - **Shelter is safe.** Where the water runs at 16 or less, or there's no spate, scouring takes no film, and a nymph is only as alarmed as it would be anyway. In a spate the water's force rises evenly from 16 to 24, and what it scours feeds nobody. Where each spot of film lies, and how quickly it's scoured, are only tested.
 - **No nymph takes wing during a spate.** That the grown ones do so afterward is only tested.
@@ -35,9 +36,9 @@ The claims on fading, on alarm in shelter and on meals take it that alarm, menac
 These are only tested:
 
 - Left alone for eight days with none, three or six trout, the mayflies last and hatch on every evening with no spate. With trout, over ten times as many are adrift by night as by day. The test's limits lie outside the spread of 144 runs from before there were spates, so that it doesn't hang on the luck of one.
-- In twenty days they outlast three to five spates, with no newcomers. Rain as the page opens washes out at least three times the usual number, but fewer than half. A stone that's dragged from fast water to the bank loses less than half as much film.
+- In twenty days they outlast three to five spates, with no newcomers, and never fill the stream. Rain as the page opens washes out at least three times the usual number, but fewer than half. A stone that's dragged from fast water to the bank loses less than half as much film.
 - The same amount of water passes every part of the stream, to within 6%. Stones and nymphs stay in the water, however the viewer meddles.
-- The picture has the film, nymphs, eggs, adults, trout, dipper and splashes where the world has them, and a spate's rain, brown water and white streaks by day and by night. Nothing tests the bubbles, foam or glitter, and it has only been drawn by a software GPU.
+- The picture has the film, nymphs, eggs, adults, trout, dipper and splashes where the world has them, and a spate's rain, brown water and white streaks by day and by night. Close up by day, a hatchling's yolk shows on film and on rock, is smaller after 18 hours, and is gone after 25. Nothing tests the bubbles, foam or glitter, and it has only been drawn by a software GPU.
 - In windows from 320 by 480 and 568 by 320 up, with a mouse or a touch screen, the panels cover neither each other nor the middle of the view. In a short one, the followed nymph's card takes the place of the figures.
 
 ## Spates
@@ -56,7 +57,7 @@ These are only tested:
 - **Each nymph that hatches from an egg starts with a yolk of 1,536 energy,** which is a day's upkeep. An egg uses none while it waits. The first 600 nymphs and the newcomers from the gravel have none.
 - **It lives on its yolk first,** at the usual rate, holding on or adrift. So no nymph starves in the day after it hatches. It still gets hungry, grazes, chooses and drifts, and can be eaten or washed out.
 - **Yolk only runs down.** Grazing never fills it again.
-- **Yolk pays for upkeep and nothing else.** It wasn't gathered, so it doesn't count toward wings or eggs.
+- **Yolk pays for upkeep and nothing else.** The nymph didn't gather it, so it doesn't count toward wings or eggs, or make the nymph look larger.
 - **Zoomed in, it's a yellow spot** on the nymph's body, which shrinks as it's used and then is gone.
 
 ## What the owner has settled
@@ -76,6 +77,8 @@ These are only tested:
 - An adult that hasn't laid within 40 seconds dies with its eggs.
 - The first 600 nymphs start with energy that they gathered, and a way that they drifted, before anyone was watching. If fewer than 30 insects are left, young ones climb out of the gravel in the same way, and are counted too.
 - The stream holds at most 4,000 insects. An egg that doesn't fit isn't laid or paid for.
+- A nymph that feeds well can take wing before its yolk is gone. What's left is never used, since an adult has no upkeep and pays for eggs only with what it gathered.
+- The followed nymph's card doesn't mention yolk.
 
 ## The code
 
