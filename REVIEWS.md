@@ -8,12 +8,12 @@ Two small bugs, and none in yolk or in the count. Places are in the stream's uni
 
 - **Input.** Open the page at 667 by 375 with a touch screen, and leave it for 192 seconds, until day 3, 14:00. Press Pause. Pinch in on the head of the stream, with one finger still at (30, 130) and the other going from (60, 130) to (120, 130). Press Follow a nymph, and wait three seconds.
 - **Right answer.** The nymph and its ring can be seen. The help says "follow one nymph and watch it choose", and README.md supports this window.
-- **What it did.** It followed no. 567, at x = 13. The nymph stayed wholly under the card, with only the top of its ring showing. At that hour 77 of the 556 nymphs are above x = 14.
+- **What it did.** It followed no. 567, at x = 13. The nymph stayed wholly under the card, with only the top of its ring showing. At that hour 77 of the 556 nymphs are upstream of x = 14.
 
 ### 2. Near the highest stone, a mother lays short, or downstream, though a stone lies wholly upstream
 
 - **Input.** Open the page, and leave it alone with its three trout. That's `World.new(7)` in steps of 1/60 second. The highest stone's outline ends at x = 12.90.
-- **Right answer.** README.md says that an adult "repays its whole drift whenever a stone lies that far upstream", and "never lays downstream of where it took wing while a stone lies wholly upstream of there". It called both proved.
+- **Right answer.** README.md says that an adult "repays its whole drift whenever a stone lies that far upstream", and "never lays downstream of where it took wing while a stone lies wholly upstream of there". It called both proved, and now says which part is.
 - **What it did.** On day 1 at 21:31, no. 183 owed a flight to x = 13.56, and laid at 20.21. On day 1 at 21:01, no. 298, who had taken wing at 14.00, laid at 14.69. Of 1,230 eggs traced to their mothers in eight days, 36 fell short in this way, by up to 6.7 units, and 2 were downstream. These aren't the mothers that the owner has settled, who have no stone far enough up.
 
 ### For the owner to decide
