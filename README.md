@@ -16,24 +16,29 @@ To run it:
 
 ## Its rules
 
-These are proved, each as far as it says. The claims at the top of site/src/app.stet say which code may use each of the colony's ways to add, feed, move or remove a mayfly. They wouldn't cover a new way that was added to rules/colony.stet, so that would need a line there too.
+Each of these is proved, apart from what it says is only tested. A unit is a little less than a grown nymph's length.
 
-- **A nymph lets go only when its hunger or its alarm outweighs the risk.** Offered the choice, it goes exactly when one of the two is greater, and nothing else can set it adrift. What it weighs is its own hunger and alarm, and the risk from the light, the smell and the current just where it is. At each choice its alarm is at least the dipper's menace and the force of any fast water, and otherwise fades. So no spate tears it loose. A jolt alarms only the nymphs that are holding on by that stone, eggs stay calm, and a drifter lands calm. The strength of the light, the smell, the current, the menace, a jolt and its own caution are only tested, as is that it's offered the choice four times a second.
+- **A nymph lets go only when its hunger or its alarm outweighs the risk.** At each choice it goes exactly when one of the two is greater, and nothing else sets it adrift, not even a spate. The risk comes from its own caution, and from the light, the smell of trout and the current just where it is.
+- **The dipper and fast water alarm a nymph at once, and alarm otherwise fades.** Lifting or dropping a stone alarms only the nymphs that are holding on by it. Eggs stay calm, and a drifter lands calm.
 - **Darkness never seems riskier than light.** Where the smell of trout is 10 or more out of 100, night seems safer than any light from 50 up. With no smell, light makes no difference, and a stronger smell never seems safer.
-- **A nymph that's holding on moves only by crawling, or with its stone.** The one exception is that the bank pushes it back into the water. As it grazes it keeps to its stone until it has crawled off, even where stones overlap, and can only take to one that's under it. An egg moves only with its stone, and a drifter remembers all the way that the current carries it. How fast and which way a nymph crawls are only tested.
-- **Every insect is counted as living, eaten, washed out or finished.** Those four always add up to all that have arrived or been laid, and the living add up to the four stages. Showing the figures is only tested.
-- **Each death goes under its own fate.** Only trout and the dipper eat. Trout take only drifters, and adults that are down at the water, and the dipper takes only nymphs that are holding on. Only a drifter that's past the foot of the stream is washed out. Only a starved or old nymph, or a spent or worn-out adult, is finished, and after a step none of these is still counted as living. That a hunter has to reach its prey is only tested.
-- **Eggs are paid for from energy gathered as a nymph.** Only a nymph that's holding on can feed, only an adult can lay, and each egg takes a fixed cost from its mother. All that an insect has gathered is in its body, burned or in its eggs. Apart from what newcomers bring, the nymphs have gathered just what was scraped from the stones, and each meal is the film that one spot lost, to a thousandth of a unit. That the spot is under the nymph is only tested.
-- **No nymph starves in the day after it hatches.** An egg keeps its whole yolk, and its nymph uses just a quarter-second's upkeep of it at each of its beats. Until that's gone it burns nothing that it has gathered, and can't be counted as finished unless it has taken wing. Yolk never rises, and a nymph that didn't hatch here has none. The proof counts a day as 384 beats. That those keep the stream's time is only tested.
-- **An adult repays its whole drift whenever a stone lies that far upstream.** If none does, because the valley ends or the viewer has cleared it, it lays within 20 units of the highest stone. It never lays downstream of where it took wing while a stone lies wholly upstream of there. This holds when each egg is laid, however the stones have been moved. The proof is about the stone that's chosen. That the egg itself lands that far up, and that the adult gets there and lays at all, are only tested. So is that it follows a stone that's moved, and chooses another if that one no longer meets the rule.
-- **Shelter is safe.** Where the water runs at 16 or less, or there's no spate, scouring takes no film, and a nymph is only as alarmed as it would be anyway. In a spate the water's force rises evenly from 16 to 24, and what it scours feeds nobody. Where each spot of film lies, and how quickly it's scoured, are only tested.
+- **A nymph that's holding on moves only by crawling, or with its stone,** unless the bank pushes it back into the water. It keeps to its stone until it has crawled off, even where stones overlap, and can only take to one that's under it. An egg moves only with its stone, and a drifter remembers how far the current carries it. How fast and which way a nymph crawls are only tested.
+- **Every insect is counted as living, eaten, washed out or finished.** Those four always add up to all that have arrived or been laid, and the living add up to the four stages.
+- **Each death goes under its own fate.** Only trout and the dipper eat. Trout take only drifters, and adults that are down at the water. The dipper takes only nymphs that are holding on. Only a drifter that's past the foot of the stream is washed out. Only a starved or old nymph, or an adult that has laid all it can or run out of time, is finished. None of these goes on being counted as living. That a hunter has to reach its prey is only tested.
+- **Eggs are paid for from energy gathered as a nymph.** Only a nymph that's holding on can feed, only an adult can lay, and each egg takes a fixed cost from its mother. All that an insect has gathered is in its body, burned or in its eggs. Apart from what newcomers bring, the nymphs have gathered just what they grazed from the stones, and each meal is the film that one spot lost. That the spot is under the nymph is only tested.
+- **No nymph starves in the day after it hatches.** An egg keeps its whole yolk, and its nymph uses that up evenly over a day. Until it's gone, the nymph burns nothing that it has gathered. Yolk never rises, and a nymph that didn't hatch here has none.
+- **An adult repays its whole drift whenever a stone lies that far upstream.** If none does, it lays on a stone within 20 units of the highest. It never lays downstream of where it took wing while a stone lies wholly upstream of there. What's proved is that each egg goes on a stone that the mother judges to meet these rules, however the stones have been moved. Her judgment is only tested, and she overlooks a stone that's only just far enough upstream, so a few eggs fall short (see REVIEWS.md). That she reaches her stone and lays at all, even if it's moved, is only tested too.
+- **Shelter is safe.** Where the water runs at 16 units a second or less, or there's no spate, it scours no film and adds no alarm. Scoured film feeds nobody. The scouring and the alarm in faster water are only tested.
 - **No nymph takes wing during a spate.** That the grown ones do so afterward is only tested.
-- **The flow is twice the usual at a spate's height, and exactly the usual with no spate.** The murk lets through half of the light then, and all of it with no spate. Asking for a spate during one changes nothing. When spates come, how they rise and fall, how far trout see, and the heading's number are only tested.
-- **A dipper that's been called never gives up on the way.** That it gets there, and stays a while, is only tested.
+- **At its height a spate doubles the flow and halves the light, and with no spate both are just as usual.** Only those figures are proved. That the current and the light in the water follow them is only tested. It's proved that asking for a spate during one changes nothing.
+- **A dipper that's answering a call never gives up on the way.** That a tap calls it, and that it gets there and stays a while, are only tested.
 
-The claims on fading, on alarm in shelter and on meals take it that alarm, menace and film lie between 0 and 1, which is only tested.
+The proofs take three things on trust, which are only tested:
 
-These are only tested:
+- **The measurements.** These are the strength of the light, the smell, the current and each cause of alarm, a nymph's caution, and how each becomes a level from 0 to 100. They're also where the banks, the stones' edges and the spots of film lie, and that alarm and film stay between none and full.
+- **The clock.** Each insect takes four turns a second, so the proofs count a day as 384 turns. The clock also says when a spate comes, rises and falls.
+- **The page,** which has to draw the world and show its figures as they are.
+
+These are only tested too:
 
 - Left alone for eight days with none, three or six trout, the mayflies last and hatch on every evening with no spate. With trout, over ten times as many are adrift by night as by day. The test's limits lie outside the spread of 144 runs from before there were spates, so that it doesn't hang on the luck of one.
 - In twenty days they outlast three to five spates, with no newcomers, and never fill the stream. Rain as the page opens washes out at least three times the usual number, but fewer than half. A stone that's dragged from fast water to the bank loses less than half as much film.
@@ -83,5 +88,7 @@ These are only tested:
 ## The code
 
 It's all in site/src. `rules/` has the rules of a life and of the count, in whole numbers. `stream/` moves everything, has the claims that tie those rules to places, and needs no GPU, so start with its world.stet. `picture/` draws it, from painter.stet, and has no images, since each shape is cut out of a quad by its shader. `panels/` has the text and the controls, and session.stet joins them all.
+
+The claims at the top of app.stet say which code may add, feed, move or remove a mayfly. A new way to do one of those in rules/colony.stet needs a line there too, or the proofs won't cover it.
 
 The page uses Stet's look, icons, dialog, tooltips, shortcuts and gestures. It leaves extra/zoomable, which scales the markup inside it and takes drags for panning. Here a drag moves a stone, and a zoom has to draw the stream again to stay sharp.
