@@ -71,6 +71,31 @@ test "an adult that can't repay all of its drift still flies upstream, if there'
   expect clutch(edit world, mother).all(egg => egg.at.x < mother.body.at.x)
 }
 
+// The stones are as the page opens, when the highest one's outline ends at 12.90.
+fn clutch_of_a_flight(edit world: World, takeoff: F32, home: F32) -> List<Body> {
+  for _ in 0..each(0..6) { _ = habitat_of(edit world).rng.float() }
+  add_grown_nymph(edit world, takeoff, takeoff - home)
+  mother = take_wing(edit world)
+  clutch(edit world, mother)
+}
+
+test "a stone that ends just above the place that a mother owes is enough to repay it" {
+  var world = empty_world(17)
+  expect clutch_of_a_flight(edit world, 28.78, 13.56).all(egg => egg.at.x < 13.56)
+}
+
+test "a mother that takes wing just below the highest stone doesn't lay downstream" {
+  var world = empty_world(17)
+  expect clutch_of_a_flight(edit world, 13.15, 6.89).all(egg => egg.at.x < 13.15)
+}
+
+test "a mother that owes more than the highest stone repays lays within 20 units of it" {
+  var world = empty_world(17)
+  for egg in clutch_of_a_flight(edit world, 60, 6.89) {
+    expect egg.stone is some(on) and center_of(world, on).x <= highest_stone(world) + 20
+  }
+}
+
 test "when the upper stream has been cleared, an adult lays on the highest stones that are left" {
   var world = empty_world(0)
   for stone in 0..world.habitat.bed.stones.size {

@@ -1,6 +1,7 @@
 // Tests of the whole stream, over days, and with a viewer who meddles at random.
 import shading { Vec2, vec2 }
 import /site/src/rules/colony { capacity }
+import ./adult
 import ./body { Mayfly }
 import ./census { Census }
 import ./channel
@@ -62,6 +63,44 @@ test "left alone, the mayflies keep their place in the valley, and hatch on ever
   // to 2.6 times, and 14 or more.
   (by_day, by_night) = (days.sum(day => day.adrift_by_day), days.sum(day => day.adrift_by_night))
   expect if trout == 0 { by_night < 5 * by_day } else { by_night > 10 * by_day }
+}
+
+// Of those who were adults a step ago, it's the one nearby that has paid for an egg, or is gone.
+// It's none if there are two.
+fn mother_of(egg: Mayfly, adults: [Mayfly], stream: World) -> Mayfly? {
+  [mother] = adults.filter(
+    one => (one.body.at - egg.body.at).length() < 0.7
+      and stream.mayflies.insects.all(now => now.id != one.id or now.life.energy < one.life.energy)
+  ) else return none
+  mother
+}
+
+// Returns how many eggs it traced to a mother that had only the highest stone to choose.
+fn watch_mothers_for_a_step(edit stream: World) -> Int {
+  adults = stream.mayflies.insects.filter(one => one.life.stage == :winged)
+  first_new_id = stream.mayflies.total()
+  stream.step(1.0 / 60.0)
+  expect adults.all(one => one.body.seconds_in_stage < adult.longest_flight - 1)
+  if stream.mayflies.total() == first_new_id { return 0 }
+
+  var close_calls = 0
+  for egg in stream.mayflies.insects.filter(one => one.id >= first_new_id) {
+    mother = mother_of(egg, adults, stream) else continue
+    for place in [mother.body.home, mother.body.takeoff] {
+      if place >= 13.01 { expect egg.body.at.x < place }
+      if 13.01 <= place < 14.5 { close_calls += 1 }
+    }
+  }
+
+  close_calls
+}
+
+test "left alone for eight days, no mother lays short or downstream, and none runs out of time" {
+  set_time_limit(8m)
+  var stream = World.new(7), close_calls = 0
+  for _ in 0..8 * 96 * 60 { close_calls += watch_mothers_for_a_step(edit stream) }
+  expect close_calls > 20
+  expect stream.mayflies.insects.size > 400 and stream.mayflies.arrived == 600
 }
 
 // Returns how many were washed out in the eight hours, and how many took wing.
