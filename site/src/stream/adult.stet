@@ -120,12 +120,24 @@ fn dance(adult: Body, over: Vec2) -> Vec2 {
   (over + around * (3 + adult.timidity * 5) - adult.at) * 2.5
 }
 
+// Some stone's outline ends a tenth of a unit or more upstream of `x`.
+spec fn has_stone_above(stones: [Stone], x: F32) -> Bool {
+  stones.any(stone => stone.end() + 0.1 <= x)
+}
+
 // One beat of an adult. Once it has come down on its stone, it lays an egg on each.
 pub fn try_to_lay(edit colony: Mayflies, index: Size, edit adult: Body, edit around: Habitat) {
   proved require index < colony.insects.size and colony.insects[index].life.stage == :winged
   spec stones = (old around).bed.stones
   claim spares_the_others(index, old colony, colony) and colony.insects[index].life.stage == :winged
   claim remembers_its_debt(old adult, adult)
+
+  // No egg lies short of what its mother owes, or downstream of where she took wing, if a stone
+  // lies above that place.
+  claim before Colony<Body>.lay_egg(_, _, egg) {
+    (if has_stone_above(stones, old adult.home) { egg.at.x < old adult.home })
+      and (if has_stone_above(stones, old adult.takeoff) { egg.at.x < old adult.takeoff })
+  }
 
   // It lays on the stone that's under it. That repays its drift, unless no stone would, and then
   // it's one of the highest.

@@ -96,6 +96,22 @@ test "a mother that owes more than the highest stone repays lays within 20 units
   }
 }
 
+// Any stone may be brought to the head. The place is from 0.11 to 2.66 below the first end of one.
+test "a mother lays above any place that a stone ends above, however narrowly" (
+  stone: u8,
+  across: i8,
+  spare: u8,
+  takes_wing_there: Bool,
+) {
+  var world = empty_world(17)
+  drag_stone(edit world, stone % 50, channel.place(0, F32(across) / 128))
+  first_end = world.habitat.bed.stones.map(one => one.end()).min_by(x => x) else panic("no stone")
+  place = first_end + 0.11 + F32(spare) / 100
+  add_grown_nymph(edit world, if takes_wing_there { place } else { place + 40 }, 40)
+  mother = take_wing(edit world)
+  expect clutch(edit world, mother).all(egg => egg.at.x < place)
+}
+
 test "when the upper stream has been cleared, an adult lays on the highest stones that are left" {
   var world = empty_world(0)
   for stone in 0..world.habitat.bed.stones.size {

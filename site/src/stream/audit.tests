@@ -1,6 +1,7 @@
 // Watches every mayfly through every step of a busy day, as a naturalist would. It goes by where
 // things are, and not by how the stream works that out.
 import shading { Vec2 }
+import ./bed { crosses }
 import ./body { Mayfly }
 import ./channel
 import ./stone { Stone }
@@ -81,7 +82,7 @@ fn Naturalist.check_egg(edit self, mother: Mayfly, eggs: [Mayfly], stones: [Ston
 }
 
 fn has_stone_above(stones: [Stone], x: F32) -> Bool {
-  stones.any(stone => stone.center.x + stone.radius * 1.25 + 0.5 < x)
+  stones.any(stone => stone.center.x < x - 0.1 and not crosses(stone, x - 0.1))
 }
 
 test "through a day of moving stones, none travels without letting go, and adults repay their drift" {

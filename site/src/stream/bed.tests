@@ -14,6 +14,19 @@ test "the stones lie in the water, and each can be found by its center" {
   }
 }
 
+// Whether any of the stone lies on the line across the stream at `x`.
+pub fn crosses(one: Stone, x: F32) -> Bool {
+  List
+    .filled_by(501, k => F32(k - 250) / 200)
+    .any(across => one.covers(vec2(x, one.center.y + across * one.radius)))
+}
+
+test "a stone's end is where its outline ends, to a hundredth of a unit" (seed: u16) {
+  for one in new_bed(seed).stones {
+    expect crosses(one, one.end() - 0.01) and not crosses(one, one.end() + 0.01)
+  }
+}
+
 test "a meal is just the film that was scraped away, and comes from that one spot" {
   var bed = new_bed(1)
   (at, before) = (bed.stones[3].center + vec2(1, -2), bed.film)

@@ -1,7 +1,8 @@
 // A stone's shape, and the square of film cells that covers it. The shaders use these functions
 // too, so a nymph finds a stone's edge and its film just where they're drawn.
+import math
 import random { Rng }
-import shading { Vec2, vec2 }
+import shading { Vec2, direction, vec2 }
 import ./chance
 
 pub const cell_size: F32 = 0.5
@@ -10,7 +11,8 @@ pub const cell_size: F32 = 0.5
 pub const widest: F32 = 1.25
 
 // The outline is a circle with two, three and five lobes added. `mineral` chooses the color. Its
-// film is `side` rows of `side` cells, which begin at `first_cell` in the bed's list.
+// film is `side` rows of `side` cells, which begin at `first_cell` in the bed's list. `tail` is how
+// far downstream of its center the outline ends.
 pub data Stone {
   center: Vec2,
   radius: F32,
@@ -20,10 +22,11 @@ pub data Stone {
   mineral: F32,
   first_cell: i32,
   side: i32,
+  tail: F32,
 }
 
 pub fn Stone.new(edit rng: Rng, center: Vec2, radius: F32, first_cell: i32) -> Stone {
-  Stone {
+  shape = Stone {
     center,
     radius,
     two_lobes: chance.heading(edit rng) * chance.between(edit rng, 0.06, 0.16),
@@ -32,8 +35,25 @@ pub fn Stone.new(edit rng: Rng, center: Vec2, radius: F32, first_cell: i32) -> S
     mineral: chance.between(edit rng, 0, 1),
     first_cell,
     side: i32((radius * widest * 2 / cell_size).to_int_clamped(0, 99) + 2),
+    tail: 0,
   }
+
+  Stone { ..shape, tail: shape.measure_tail() }
 }
+
+// It tries every degree of the downstream half, which is right to within a hundredth of a unit.
+fn Stone.measure_tail(self) -> F32 {
+  var farthest: F32 = 0
+  for degrees in -90..=90 {
+    toward = direction(F32(degrees) * math.tau / 360)
+    farthest = max(farthest, @reach(toward) * toward.x)
+  }
+
+  farthest
+}
+
+// The x where its outline ends.
+pub fn Stone.end(self) -> F32 { @center.x + @tail }
 
 // The distance from the center to the edge, along a vector of length 1.
 pub fn Stone.reach(self, toward: Vec2) -> F32 {
