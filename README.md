@@ -26,7 +26,7 @@ Each of these is proved, apart from what it says is only tested. A unit is a lit
 - **Each death goes under its own fate.** Only trout and the dipper eat. Trout take only drifters, and adults that are down at the water. The dipper takes only nymphs that are holding on. Only a drifter that's past the foot of the stream is washed out. Only a starved or old nymph, or an adult that has laid all it can or run out of time, is finished. None of these goes on being counted as living. That a hunter has to reach its prey is only tested.
 - **Eggs are paid for from energy gathered as a nymph.** Only a nymph that's holding on can feed, only an adult can lay, and each egg takes a fixed cost from its mother. All that an insect has gathered is in its body, burned or in its eggs. Apart from what newcomers bring, the nymphs have gathered just what they grazed from the stones, and each meal is the film that one spot lost. That the spot is under the nymph is only tested.
 - **No nymph starves in the day after it hatches.** An egg keeps its whole yolk, and its nymph uses that up evenly over a day. Until it's gone, the nymph burns nothing that it has gathered. Yolk never rises, and a nymph that didn't hatch here has none.
-- **An adult repays its whole drift whenever a stone lies that far upstream.** If none does, it lays on a stone within 20 units of the highest. It never lays downstream of where it took wing while a stone lies wholly upstream of there. What's proved is that each egg goes on a stone that the mother judges to meet these rules, however the stones have been moved. Her judgment is only tested, and she overlooks a stone that's only just far enough upstream, so a few eggs fall short (see REVIEWS.md). That she reaches her stone and lays at all, even if it's moved, is only tested too.
+- **An adult repays its whole drift whenever a stone lies that far upstream.** If any stone's outline ends a tenth of a unit or more upstream of the place that she owes, each egg that she lays is upstream of that place, however the stones have been moved. The same goes for where she took wing. If no stone would repay her drift, she lays on one within 20 units of the highest. That she reaches her stone and lays at all, even if it's moved, is only tested.
 - **Shelter is safe.** Where the water runs at 16 units a second or less, or there's no spate, it scours no film and adds no alarm. Scoured film feeds nobody. The scouring and the alarm in faster water are only tested.
 - **No nymph takes wing during a spate.** That the grown ones do so afterward is only tested.
 - **At its height a spate doubles the flow and halves the light, and with no spate both are just as usual.** Only those figures are proved. That the current and the light in the water follow them is only tested. It's proved that asking for a spate during one changes nothing.

@@ -5,7 +5,7 @@ import ./body { Body, Mayflies, has_stayed, spares_the_others }
 import ./chance
 import ./channel
 import ./habitat { Habitat }
-import ./stone { Stone, widest }
+import ./stone { Stone }
 
 const flying_speed: F32 = 11
 
@@ -50,8 +50,12 @@ pub fn try_to_emerge(edit colony: Mayflies, index: Size, edit insect: Body, edit
   insect.nursery = choose_nursery(insect, edit around)
 }
 
-// True if any egg that's laid on this stone will be upstream of `x`.
-fn is_above(stone: Stone, x: F32) -> Bool { stone.center.x + stone.radius * widest + scatter < x }
+// True if the whole stone is upstream of `x`, with a little to spare.
+fn is_above(stone: Stone, x: F32) -> Bool { stone.end() + 0.1 <= x }
+
+// An egg can scatter past the end of its stone, and so past a place that the stone is only just
+// above.
+fn falls_short(egg: Vec2, stone: Stone, x: F32) -> Bool { is_above(stone, x) and not (egg.x < x) }
 
 fn is_nursery(stone: Stone, adult: Body, stones: [Stone]) -> Bool {
   if not is_above(stone, adult.takeoff) and stones.any(other => is_above(other, adult.takeoff)) {
@@ -169,9 +173,12 @@ pub fn try_to_lay(edit colony: Mayflies, index: Size, edit adult: Body, edit aro
     return
   }
 
+  nursery = around.bed.stones[adult.nursery]
   has_landed = adult.seconds_in_stage > dancing_seconds and adult.height < 0.2
-  if not has_landed or not around.bed.stones[adult.nursery].covers(adult.at) { return }
+  if not has_landed or not nursery.covers(adult.at) { return }
 
+  // If this egg would fall short, she keeps it until the next beat.
   at = adult.at + chance.offset(edit around.rng, scatter)
+  if falls_short(at, nursery, adult.home) or falls_short(at, nursery, adult.takeoff) { return }
   _ = colony.lay_egg(index, Body.new(edit around.rng, at, adult.nursery))
 }
