@@ -5,20 +5,21 @@ import ./picture/lens { Lens }
 import ./session
 import ./stream/world { World }
 
-const width = 960
-const height = 600
-
 // `twin` is a world that takes the same steps as the tab's, so a test knows what should be where.
-pub data Visit { tab: BrowserTab, twin: World, view: Lens = Lens { aspect: F32(width) / height } }
+// `window` is its width and height.
+pub data Visit { tab: BrowserTab, twin: World, view: Lens, window: Vec2 }
 
 // Drawing in software is slow, so the tab draws only when `look` asks it to.
-pub fn Visit.new() -> Visit {
+pub fn Visit.new(width: Int = 960, height: Int = 600, has_touch_screen: Bool = false) -> Visit {
   tab = open_blank_tab()
   tab.add_gpu()
+  if has_touch_screen { tab.add_touch_screen() }
   tab.resize(width, height)
   tab.visit("/")
   tab.set_gpu_drawing(false)
-  var visit = Visit { tab, twin: World.new(session.seed) }
+  window = vec2(F32(width), F32(height))
+  view = Lens { aspect: window.x / window.y }
+  var visit = Visit { tab, twin: World.new(session.seed), view, window }
   wait(17ms)
   visit.step_twin(1)
   visit
@@ -26,6 +27,10 @@ pub fn Visit.new() -> Visit {
 
 fn Visit.step_twin(edit self, steps: Int) {
   for _ in 0..steps { @twin.step(F32(session.step_seconds)) }
+}
+
+pub fn Visit.on_touch_screen(width: Int, height: Int) -> Visit {
+  Visit.new(width: width, height: height, has_touch_screen: true)
 }
 
 // Fewer frames make this quicker, and the world's steps are the same.
@@ -59,15 +64,15 @@ pub fn Visit.look_closely_at(edit self, place: Vec2) {
   @tab.finger_down(css("canvas"), x + 16, y, finger: 2)
   @tab.finger_move(css("canvas"), x + 96, y, finger: 2)
   for finger in [2, 1] { @tab.finger_up(finger: finger) }
-  uv = vec2(F32(x) / width, F32(y) / height)
+  uv = vec2(F32(x), F32(y)) / @window
   @view.pinch(uv, uv, 6)
   @draw_two_frames()
 }
 
 fn Visit.in_window(self, place: Vec2) -> (F64, F64) {
   camera = @view.camera()
-  uv = (place - camera.top_left) / camera.size
-  (F64(uv.x) * width, F64(uv.y) * height)
+  pixel = @view.turn((place - camera.top_left) / camera.size) * @window
+  (F64(pixel.x), F64(pixel.y))
 }
 
 pub fn Visit.point_at(self, place: Vec2) {

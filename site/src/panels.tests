@@ -276,3 +276,26 @@ test "Rain can be pressed in the smallest windows" {
   tab.tap("Rain")
   expect tab.bounding_box("Rain").width >= 32 and news(tab).starts_with("The spate is rising")
 }
+
+fn expect_news_to_be_whole(tab: BrowserTab, width: Int) {
+  (words, heading) = (tab.bounding_box(css(".news")), tab.bounding_box(css(".heading")))
+  expect words.x + words.width <= F64(width) and not tab.overflows_horizontally(css(".heading"))
+  expect words.y + words.height <= heading.y + heading.height + 0.1
+  expect are_apart(heading, tab.bounding_box(css(".controls")))
+}
+
+test "no button moves as the heading goes through a spate, its toll and the night's news" {
+  set_time_limit(8m)
+  (width, height) = each((740, 360), (1024, 768), (375, 667))
+  var visit = Visit.on_touch_screen(width, height), lines = Set<Text>()
+  buttons = visit.tab.bounding_boxes(css(".controls > button"))
+  visit.tab.tap("Rain")
+  for _ in 0..32 {
+    visit.skip(2)
+    lines.add(news(visit.tab))
+    expect visit.tab.bounding_boxes(css(".controls > button")) == buttons
+    expect_news_to_be_whole(visit.tab, width)
+  }
+
+  expect lines.size == 5 and news(visit.tab).starts_with("The trout can't see now")
+}
