@@ -12,7 +12,7 @@ To run it:
 
     stet run                           # serves it at http://127.0.0.1:8080
     stet prove                         # proves the claims
-    stet test --thorough --scripts     # takes some minutes, and needs Chromium
+    stet test --thorough --scripts     # takes some minutes, and needs Chromium and Python
 
 ## Its rules
 
@@ -44,7 +44,8 @@ These are only tested too:
 - In twenty days they outlast three to five spates, with no newcomers, and never fill the stream. Rain as the page opens washes out at least three times the usual number, but fewer than half. A stone that's dragged from fast water to the bank loses less than half as much film.
 - The same amount of water passes every part of the stream, to within 6%. Stones and nymphs stay in the water, however the viewer meddles.
 - The picture has the film, nymphs, eggs, adults, trout, dipper and splashes where the world has them, and a spate's rain, brown water and white streaks by day and by night. Close up by day, a hatchling's yolk shows on film and on rock, is smaller after 18 hours, and is gone after 25. Nothing tests the bubbles, foam or glitter, and it has only been drawn by a software GPU.
-- In windows from 320 by 480 and 568 by 320 up, with a mouse or a touch screen, the panels cover neither each other nor the middle of the view. In a short one, the followed nymph's card takes the place of the figures.
+- In windows from 320 by 480 and 568 by 320 up, with a mouse or a touch screen, the panels cover neither each other nor the middle of the view. In a short one, the followed nymph's card takes the place of the figures. On a phone held sideways, the panels may hide part of the whole stream.
+- In a window of one size the controls never move, whatever the heading says, and all of its news can be read.
 
 ## Spates
 

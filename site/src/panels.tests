@@ -297,5 +297,5 @@ test "no button moves as the heading goes through a spate, its toll and the nigh
     expect_news_to_be_whole(visit.tab, width)
   }
 
-  expect lines.size == 5 and news(visit.tab).starts_with("The trout can't see now")
+  expect lines.size == 6 and lines.has("The trout can't see now, and the hungry are letting go.")
 }
