@@ -3,6 +3,7 @@ import shading { Vec2, vec2 }
 import test_tabs { BrowserTab, TestColor, css, open_blank_tab, wait }
 import ./picture/lens { Lens }
 import ./session
+import ./stream/body { Mayfly }
 import ./stream/world { World }
 
 // `twin` is a world that takes the same steps as the tab's, so a test knows what should be where.
@@ -39,6 +40,12 @@ pub fn Visit.skip(edit self, seconds: Int) {
   wait(1s * seconds)
   @tab.set_frame_rate(60)
   @step_twin(seconds * 60)
+}
+
+// A twentieth of a second is three frames.
+pub fn Visit.play(edit self, twentieths: Int) {
+  wait(50ms * twentieths)
+  @step_twin(twentieths * 3)
 }
 
 pub fn Visit.look(edit self) {
@@ -92,6 +99,16 @@ pub fn Visit.send_trout_away(edit self) {
   @tab.type("Trout", "0")
   @twin.set_trout(0)
 }
+
+// It presses Follow a nymph, or Follow another.
+pub fn Visit.follow(edit self) -> Mayfly {
+  if @twin.followed() is none { @tab.press("f") } else { @tab.click("Follow another") }
+  @twin.follow_one_near(@view.middle())
+  expect @tab.is_visible("Mayfly no. {(@followed().id + 1).with_commas()}")
+  @followed()
+}
+
+pub fn Visit.followed(self) -> Mayfly { (@twin.followed() else panic("none is followed")).mayfly }
 
 pub fn Visit.press_rain(edit self) {
   @tab.press("r")

@@ -3,7 +3,7 @@ import shading
 import test_tabs { BoundingBox, BrowserTab, css, open_blank_tab, open_tab, wait }
 import ./looking { Visit, brightness }
 import ./rules/life
-import ./stream/body { Mayflies }
+import ./stream/body { Mayflies, Mayfly }
 
 with test_tabs
 
@@ -168,6 +168,52 @@ test "following a nymph brings it to the middle of the window, and shows what it
   expect line.any(at => brightness(visit.color_of(at)) > 200)
   visit.tab.click("Whole stream")
   expect not visit.tab.is_visible("Mayfly no. {mayfly.id + 1}")
+}
+
+fn story(tab: BrowserTab) -> Text { tab.texts(css("section p"))[0] }
+
+test "from landing until its next choice, the card says so, with what the nymph has there now" {
+  set_time_limit(5m)
+  var visit = Visit()
+  expect visit.follow().id + 1 == 232
+  visit.play(98)
+  expect story(visit.tab) == "It let go in alarm."
+  visit.play(3)
+  visit.tab.press("p")
+  landed = visit.followed()
+  risk = visit.twin.habitat.senses(landed.body.at, landed.body.caution()).risk()
+  for _ in 0..3 {
+    expect story(visit.tab) == "It has just landed."
+    expect visit.tab.texts(css(".level")) == ["{landed.life.hunger}", "0", "{risk}"]
+
+    // The alarm's bar is gone at once, and doesn't slide back from beyond the mark.
+    expect visit.tab.bounding_boxes(css(".track i")).count(bar => bar.width > 0) == 2
+    wait(500ms)
+  }
+
+  visit.tab.press("p")
+  visit.play(5)
+  scales = visit.followed().life.scales
+  expect story(visit.tab) == "It's grown, and waiting for evening."
+  expect visit.tab.texts(css(".level")) == ["{scales.hunger}", "0", "{scales.risk}"]
+}
+
+fn is_calm_and_grown(mayfly: Mayfly) -> Bool {
+  scales = mayfly.life.scales
+  mayfly.life.is_ready_for_wings() and scales.alarm == 0 and scales.hunger <= scales.risk
+}
+
+test "at half past six a grown nymph is about to take wing, unless there's a spate" {
+  set_time_limit(5m)
+  (is_wet, line) = each(
+    (true, "It's grown, and waiting for the spate to pass."),
+    (false, "It's grown, and about to take wing."),
+  )
+  var visit = Visit()
+  if is_wet { visit.press_rain() }
+  visit.skip(18)
+  while not is_calm_and_grown(visit.follow()) {}
+  expect visit.tab.is_visible("Day 1, 18:30") and story(visit.tab) == line
 }
 
 test "following another nymph doesn't go back to one that has been followed" {
