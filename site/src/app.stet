@@ -56,9 +56,10 @@ view Page() {
       <Controls/>
     </header>
     <footer class="bottom">
-      if session.followed is some(followed) {
+      if session.followed is some(followed) and session.story is some(story) {
         <Portrait
           followed={followed}
+          story={story}
           on.another={session.follow_a_nymph()}
           on.leave={session.show_whole_stream()}
         />

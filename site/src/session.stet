@@ -4,6 +4,7 @@ import gpu
 import graphics
 import shading { Vec2, vec2 }
 import extra/gestures
+import ./panels/story { Story }
 import ./picture/lens { Lens }
 import ./picture/painter { Painter }
 import ./stream/census { Census }
@@ -32,6 +33,7 @@ pub live counts = Census.of(@stream.mayflies)
 pub live trout = @stream.habitat.shoal.wanted
 pub live drift_log = @stream.habitat.drift_log
 pub live followed = @stream.followed()
+pub live story = @followed.map(one => Story.of(one, @stream.habitat))
 
 pub fn show_on(canvas: HTMLCanvasElement) { @screen = canvas }
 

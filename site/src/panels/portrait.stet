@@ -1,15 +1,15 @@
 // The card about the one mayfly that the viewer is following.
 import /site/src/rules/life { Life, energy_for_wings }
 import /site/src/rules/risk { Level }
-import /site/src/stream/body { Mayfly }
 import /site/src/stream/world { Followed }
+import ./story { Story }
 
-pub view Portrait(followed: Followed, on.another, on.leave) {
-  (mayfly, scales) = (followed.mayfly, followed.mayfly.life.scales)
+pub view Portrait(followed: Followed, story: Story, on.another, on.leave) {
+  (mayfly, scales) = (followed.mayfly, story.scales)
 
   <section class="panel" aria-label="The mayfly that you're following">
     <h2>"Mayfly no. {(mayfly.id + 1).with_commas()}"</h2>
-    <p>{story(followed)}</p>
+    <p>{story.line}</p>
     if followed.fate is none and mayfly.life.is_nymph() {
       <Gauge kind="hunger" label="Hunger" level={scales.hunger} risk={scales.risk}/>
       <Gauge kind="alarm" label="Alarm" level={scales.alarm} risk={scales.risk}/>
@@ -33,29 +33,3 @@ view Gauge(kind: Literal, label: Str, level: Level, risk: Level) {
 }
 
 fn progress(life: Life) -> Int { min(life.energy * 100 / energy_for_wings, 100) }
-
-fn story(followed: Followed) -> Text {
-  eggs = followed.mayfly.life.eggs_laid
-  match followed.fate {
-    none => doing(followed.mayfly)
-    some(:eaten) => "It has been eaten."
-    some(:washed_out) => "It has been washed out of the valley."
-    some(:finished) if eggs > 0 => "It laid {eggs.with_noun("egg", "eggs")}, and its life is over."
-    some(:finished) => "It died without laying."
-  }
-}
-
-fn doing(mayfly: Mayfly) -> Str {
-  scales = mayfly.life.scales
-  match mayfly.life.stage {
-    :egg => "It's waiting to hatch."
-    :drifting if scales.alarm > scales.risk => "It let go in alarm."
-    :drifting => "It let go from hunger."
-    :winged => "It's flying upstream to lay."
-    :clinging if scales.alarm > 30 => "It's frightened, but holding on."
-    :clinging if mayfly.life.is_ready_for_wings() => "It's grown, and waiting for evening."
-    :clinging if mayfly.body.stone is none => "It's crawling to another stone."
-    :clinging if scales.hunger > 55 => "It's hungry, but holding on."
-    :clinging => "It's grazing."
-  }
-}
