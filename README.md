@@ -30,6 +30,7 @@ Each of these is proved, apart from what it says is only tested. A unit is a lit
 - **Shelter is safe.** Where the water runs at 16 units a second or less, or there's no spate, it scours no film and adds no alarm. Scoured film feeds nobody. The scouring and the alarm in faster water are only tested.
 - **No nymph takes wing during a spate.** That the grown ones do so afterward is only tested.
 - **At its height a spate doubles the flow and halves the light, and with no spate both are just as usual.** Only those figures are proved. That the current and the light in the water follow them is only tested. It's proved that asking for a spate during one changes nothing.
+- **The card never says that a nymph is holding on while a bar is past the risk.** Its other lines, and that its bars show the right figures, are only tested.
 - **A dipper that's answering a call never gives up on the way.** That a tap calls it, and that it gets there and stays a while, are only tested.
 
 The proofs take three things on trust, which are only tested:
@@ -65,6 +66,11 @@ These are only tested too:
 - **Yolk only runs down.** Grazing never fills it again.
 - **Yolk pays for upkeep and nothing else.** The nymph didn't gather it, so it doesn't count toward wings or eggs, or make the nymph look larger.
 - **Zoomed in, it's a yellow spot** on the nymph's body, which shrinks as it's used and then is gone.
+
+## Following a nymph
+
+- **The card's bars show what it weighed at its latest choice.** From landing until its next one, the card says "It has just landed.", and the bars show the hunger, alarm and risk that it has there now.
+- **A calm, grown nymph** is waiting for the spate to pass during any spate, about to take wing from 17:00 until 19:30, and otherwise waiting for evening.
 
 ## What the owner has settled
 

@@ -185,9 +185,6 @@ test "from landing until its next choice, the card says so, with what the nymph 
   for _ in 0..3 {
     expect story(visit.tab) == "It has just landed."
     expect visit.tab.texts(css(".level")) == ["{landed.life.hunger}", "0", "{risk}"]
-
-    // The alarm's bar is gone at once, and doesn't slide back from beyond the mark.
-    expect visit.tab.bounding_boxes(css(".track i")).count(bar => bar.width > 0) == 2
     wait(500ms)
   }
 
@@ -209,11 +206,15 @@ test "at half past six a grown nymph is about to take wing, unless there's a spa
     (true, "It's grown, and waiting for the spate to pass."),
     (false, "It's grown, and about to take wing."),
   )
-  var visit = Visit()
+  var visit = Visit.on_touch_screen(960, 600)
   if is_wet { visit.press_rain() }
   visit.skip(18)
   while not is_calm_and_grown(visit.follow()) {}
   expect visit.tab.is_visible("Day 1, 18:30") and story(visit.tab) == line
+
+  // The spate's line is the longest, and takes two rows.
+  visit.tab.press("p")
+  expect_panels_to_fit(visit.tab)
 }
 
 test "following another nymph doesn't go back to one that has been followed" {

@@ -1,9 +1,11 @@
-section.panel { flex-direction: column; align-items: stretch; align-self: start; width: 15.5rem; padding: 0.7rem 0.9rem; font-size: 0.82rem; pointer-events: auto; }
+section.panel { flex-direction: column; align-items: stretch; align-self: start; gap: 0.1rem; width: 15.5rem; padding: 0.7rem 0.9rem; font-size: 0.82rem; pointer-events: auto; }
 h2 { margin: 0; font: italic 1.15rem var(--font-heading); }
-p { margin: 0 0 0.2rem; color: var(--gold); }
 small { color: var(--faint); }
 .row { flex-wrap: nowrap; margin-top: 0.3rem; gap: 0.3rem; }
 button { flex: auto; padding-inline: 0; }
+
+/* The line always has room for two rows, so a longer one doesn't make the card grow. */
+p { display: flex; align-items: center; min-height: 2rem; margin: 0; line-height: 1rem; color: var(--gold); }
 
 .gauge { display: grid; grid-template-columns: 3.2rem 1fr 1.9rem; align-items: center; }
 .level { text-align: end; font-variant-numeric: tabular-nums; }

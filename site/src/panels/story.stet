@@ -2,6 +2,7 @@
 import /site/src/rules/life { Scales }
 import /site/src/stream/body { Mayfly }
 import /site/src/stream/habitat { Habitat }
+import /site/src/stream/nymph
 import /site/src/stream/world { Followed }
 
 // `scales` are the card's three bars.
@@ -13,7 +14,10 @@ pub fn Story.of(followed: Followed, around: Habitat) -> Story {
     result.scales.hunger <= result.scales.risk and result.scales.alarm <= result.scales.risk
   }
 
-  Story { line: tell(followed, around), scales: followed.mayfly.life.scales }
+  // The bars show its latest choice, unless that was made upstream, before it let go.
+  (life, body) = (followed.mayfly.life, followed.mayfly.body)
+  scales = if life.has_just_landed() { nymph.feelings(life, body, around) } else { life.scales }
+  Story { line: tell(followed, around), scales }
 }
 
 fn tell(followed: Followed, around: Habitat) -> Text {
@@ -27,17 +31,24 @@ fn tell(followed: Followed, around: Habitat) -> Text {
   }
 }
 
-fn doing(mayfly: Mayfly, _around: Habitat) -> Str {
+fn doing(mayfly: Mayfly, around: Habitat) -> Str {
   scales = mayfly.life.scales
   match mayfly.life.stage {
     :egg => "It's waiting to hatch."
     :drifting if scales.alarm > scales.risk => "It let go in alarm."
     :drifting => "It let go from hunger."
     :winged => "It's flying upstream to lay."
+    :clinging if mayfly.life.has_just_landed() => "It has just landed."
     :clinging if scales.alarm > 30 => "It's frightened, but holding on."
-    :clinging if mayfly.life.is_ready_for_wings() => "It's grown, and waiting for evening."
+    :clinging if mayfly.life.is_ready_for_wings() => waiting_for_wings(around)
     :clinging if mayfly.body.stone is none => "It's crawling to another stone."
     :clinging if scales.hunger > 55 => "It's hungry, but holding on."
     :clinging => "It's grazing."
   }
+}
+
+fn waiting_for_wings(around: Habitat) -> Str {
+  if around.weather.is_in_spate() { return "It's grown, and waiting for the spate to pass." }
+  if around.time.is_evening() { return "It's grown, and about to take wing." }
+  "It's grown, and waiting for evening."
 }

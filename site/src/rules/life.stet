@@ -22,6 +22,8 @@ pub type Stage = egg | clinging | drifting | winged
 // What a nymph weighed when it last chose between holding on and letting go.
 pub data Scales { hunger: Level = 0, alarm: Level = 0, risk: Level = 100 }
 
+pub fn Scales.outweigh_risk(self) -> Bool { max(@hunger, @alarm) > @risk }
+
 // Yolk pays only for upkeep. The nymph didn't gather it, so it's no part of `energy` or `burned`.
 pub type Life {
   pub readonly stage: Stage,
@@ -72,6 +74,9 @@ pub spec fn Life.is_in_its_first_day(self) -> Bool {
   @was_laid_here and @is_nymph() and @age < beats_to_hatch + beats_in_a_day
 }
 
+// Until its next choice, its scales still hold the reason that it let go.
+pub fn Life.has_just_landed(self) -> Bool { @stage == :clinging and @scales.outweigh_risk() }
+
 pub fn Life.is_ready_for_wings(self) -> Bool { @stage == :clinging and @energy >= energy_for_wings }
 
 pub fn Life.can_lay(self) -> Bool { @stage == :winged and @energy >= egg_cost }
@@ -106,6 +111,15 @@ pub fn Life.undergo(edit self, event: Event) {
   claim @scales == match event {
     :weigh(alarm, risk) if was_clinging => Scales { hunger: old @hunger, alarm, risk }
     else => old @scales
+  }
+
+  // A nymph has just landed from when it settles until it next chooses, or takes wing.
+  claim if old @is_nymph() {
+    @has_just_landed() == match event {
+      :settle => old @stage == :drifting or old @has_just_landed()
+      :weigh(_, _) => false
+      else => old @has_just_landed() and @stage == :clinging
+    }
   }
 
   // Yolk only runs down, and the nymph burns nothing that it has gathered while any is left.

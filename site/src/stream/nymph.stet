@@ -107,6 +107,12 @@ pub spec fn has_weighed(life: Life, nymph: Body, around: Habitat) -> Bool {
   }
 }
 
+// What it feels and senses at this moment, which may be between two choices.
+pub fn feelings(life: Life, nymph: Body, around: Habitat) -> Scales {
+  risk = around.senses(nymph.at, nymph.caution()).risk()
+  Scales { hunger: life.hunger, alarm: level(nymph.alarm), risk }
+}
+
 fn weigh(edit colony: Mayflies, index: Size, edit nymph: Body, around: Habitat) {
   proved require index < colony.insects.size and colony.insects[index].life.stage == :clinging
   spec hunger = (old colony).insects[index].life.hunger
