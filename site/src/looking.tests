@@ -2,13 +2,22 @@
 import shading { Vec2, vec2 }
 import test_tabs { BrowserTab, TestColor, css, open_blank_tab, wait }
 import ./picture/lens { Lens }
-import ./session
+import ./picture/tracker { Touch, Tracker }
+import ./session { Pace }
 import ./stream/body { Mayfly }
 import ./stream/world { World }
 
 // `twin` is a world that takes the same steps as the tab's, so a test knows what should be where.
-// `window` is its width and height.
-pub data Visit { tab: BrowserTab, twin: World, view: Lens, window: Vec2 }
+// The view, the pace and the touch are twins too. `window` is the tab's width and height.
+pub data Visit {
+  tab: BrowserTab,
+  twin: World,
+  view: Lens,
+  window: Vec2,
+  tracking: Tracker = Tracker {},
+  pace: Pace = :usual,
+  touch: Touch = :idle,
+}
 
 // Drawing in software is slow, so the tab draws only when `look` asks it to.
 pub fn Visit.new(width: Int = 960, height: Int = 600, has_touch_screen: Bool = false) -> Visit {
@@ -27,7 +36,13 @@ pub fn Visit.new(width: Int = 960, height: Int = 600, has_touch_screen: Bool = f
 }
 
 fn Visit.step_twin(edit self, steps: Int) {
-  for _ in 0..steps { @twin.step(F32(session.step_seconds)) }
+  for _ in 0..steps {
+    if @pace != :paused {
+      @twin.step(F32(session.step_seconds * (if @pace == :hurried { 4 } else { 1 })))
+    }
+
+    @tracking.step(edit @view, @twin.followed()?.mayfly.body.at, @touch)
+  }
 }
 
 pub fn Visit.on_touch_screen(width: Int, height: Int) -> Visit {
@@ -104,6 +119,7 @@ pub fn Visit.send_trout_away(edit self) {
 pub fn Visit.follow(edit self) -> Mayfly {
   if @twin.followed() is none { @tab.press("f") } else { @tab.click("Follow another") }
   @twin.follow_one_near(@view.middle())
+  @tracking.start_following(@view)
   expect @tab.is_visible("Mayfly no. {(@followed().id + 1).with_commas()}")
   @followed()
 }

@@ -7,6 +7,7 @@ import extra/gestures
 import ./panels/story { Story }
 import ./picture/lens { Lens }
 import ./picture/painter { Painter }
+import ./picture/tracker { Touch, Tracker }
 import ./stream/census { Census }
 import ./stream/trout { TroutCount }
 import ./stream/world { World }
@@ -14,7 +15,6 @@ import ./stream/world { World }
 pub const seed = 7
 pub const step_seconds = 1.0 / 60.0
 const longest_frame = 0.25
-const following_zoom: F32 = 3.5
 const most_pixels = 2_600_000
 
 pub type Pace = paused | usual | hurried
@@ -24,7 +24,7 @@ pub var pace = Pace.usual
 
 var stream = World.new(seed)
 var view = Lens {}
-var wanted_zoom: F32? = none
+var tracking = Tracker {}
 var screen: HTMLCanvasElement? = none
 
 pub live time = @stream.habitat.time
@@ -56,17 +56,17 @@ pub fn lift_or_put_down() {
 pub fn zoom_by(scale: F32) {
   @view.zoom_by(scale)
   if @followed is none { @view.focus = @stream.habitat.dipper.at }
-  @wanted_zoom = none
+  @tracking.wanted_zoom = none
 }
 
 pub fn follow_a_nymph() {
   @stream.follow_one_near(@view.middle())
-  if @stream.followed() is not none { @wanted_zoom = max(@view.zoom, following_zoom) }
+  if @stream.followed() is not none { @tracking.start_following(@view) }
 }
 
 pub fn show_whole_stream() {
   @stream.stop_following()
-  @wanted_zoom = 1
+  @tracking.wanted_zoom = 1
 }
 
 // A browser may take its GPU away, as after a long sleep. The world waits until it's back.
@@ -111,18 +111,10 @@ fn step() {
     :hurried => @stream.step(F32(step_seconds * 4))
   }
 
-  if @wanted_zoom is some(zoom) { @view.ease_zoom(zoom, 0.07) }
-
-  // The view holds still during a drag, or the stream would slide away under the pointer.
-  if @stream.followed() is some(watched) and @touch == :idle {
-    @view.focus = @view.focus.mix(watched.mayfly.body.at, 0.08)
-  }
+  @tracking.step(edit @view, @stream.followed()?.mayfly.body.at, @touch)
 }
 
 // ## The pointer
-
-// A press isn't a drag until it has moved a little way.
-type Touch = idle | pressed(at: Vec2) | dragging
 
 var pointers = gestures.Pointers.new()
 var touch = Touch.idle
@@ -172,7 +164,7 @@ pub fn turn_wheel(event: PointerEvent) {
 fn pinch(motion: gestures.Motion, event: PointerEvent) {
   to = in_window(motion.x, motion.y, event)
   @view.pinch(to - in_window(motion.dx, motion.dy, event), to, F32(motion.scale))
-  @wanted_zoom = none
+  @tracking.wanted_zoom = none
 }
 
 pub fn lift(event: PointerEvent) {
