@@ -63,6 +63,12 @@ pub fn Visit.play(edit self, twentieths: Int) {
   @step_twin(twentieths * 3)
 }
 
+// Of every three frames, one is a millisecond shorter. `count` is how many have gone before.
+pub fn Visit.play_a_frame(edit self, count: Int) {
+  wait(if count % 3 == 2 { 16ms } else { 17ms })
+  @step_twin(1)
+}
+
 pub fn Visit.look(edit self) {
   @draw_two_frames()
   @step_twin(2)
@@ -79,16 +85,20 @@ pub fn Visit.look_closely_at(edit self, place: Vec2) {
   for _ in 0..5 { @tab.press("o") }
   @view.zoom = 1
 
-  // The first finger keeps still, and the other goes six times as far from it.
-  exact = @in_window(place)
-  (x, y) = (exact.0.round(), exact.1.round())
+  (x, y) = @in_window(place)
+  @pinch(x.round(), y.round(), from: 16, to: 96)
+  @draw_two_frames()
+}
+
+// One finger keeps still. The other is to its right, and goes from one distance to another.
+pub fn Visit.pinch(edit self, x: F64, y: F64, from: F64 = 30, to: F64 = 105) {
   @tab.finger_down(css("canvas"), x, y)
-  @tab.finger_down(css("canvas"), x + 16, y, finger: 2)
-  @tab.finger_move(css("canvas"), x + 96, y, finger: 2)
+  @tab.finger_down(css("canvas"), x + from, y, finger: 2)
+  @tab.finger_move(css("canvas"), x + to, y, finger: 2)
   for finger in [2, 1] { @tab.finger_up(finger: finger) }
   uv = vec2(F32(x), F32(y)) / @window
-  @view.pinch(uv, uv, 6)
-  @draw_two_frames()
+  @view.pinch(uv, uv, F32(to / from))
+  @tracking.wanted_zoom = none
 }
 
 fn Visit.in_window(self, place: Vec2) -> (F64, F64) {
@@ -125,6 +135,11 @@ pub fn Visit.follow(edit self) -> Mayfly {
 }
 
 pub fn Visit.followed(self) -> Mayfly { (@twin.followed() else panic("none is followed")).mayfly }
+
+pub fn Visit.press_pace(edit self, pace: Pace) {
+  @tab.press(if pace == :paused { "p" } else { "h" })
+  @pace = pace
+}
 
 pub fn Visit.press_rain(edit self) {
   @tab.press("r")
