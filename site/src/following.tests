@@ -1,9 +1,13 @@
 // Tests that the followed mayfly and its ring can be seen.
 import math
+import random
 import shading { Vec2, direction, vec2 }
-import test_tabs { BoundingBox, BrowserTab, css }
+import test_tabs { BoundingBox, BrowserTab, css, open_blank_tab }
 import ./looking { Visit, brightness }
 import ./picture/lens { Lens }
+import ./picture/tracker { Touch, Tracker }
+import ./rules/life { Stage }
+import ./stream/world { World }
 
 with test_tabs
 
@@ -99,4 +103,146 @@ test "so is a nymph on the highest stone, with the phone held either way" {
   visit.skip(2)
   expect_ring_to_be_drawn(edit visit)
   expect_picture_to_fill_window(visit)
+}
+
+// ## The view alone, among panels that were measured on the page
+
+data Watcher { window: Vec2, panels: List<BoundingBox>, view: Lens, tracking: Tracker = Tracker {} }
+
+fn tab_with_a_card(has_touch_screen: Bool) -> BrowserTab {
+  tab = open_blank_tab()
+  if has_touch_screen { tab.add_touch_screen() }
+  tab.visit("/")
+  tab.click("Follow a nymph")
+  tab
+}
+
+// At a zoom of 1, Follow chooses its own.
+fn Watcher.new(tab: BrowserTab, width: Int, height: Int, zoom: F32) -> Watcher {
+  tab.resize(width, height)
+  window = vec2(F32(width), F32(height))
+  Watcher { window, panels: panels_of(tab), view: Lens { aspect: window.x / window.y, zoom } }
+}
+
+fn Watcher.start_following(edit self) { @tracking.start_following(@view) }
+
+fn Watcher.step(edit self, at: Vec2, touch: Touch = :idle) { @tracking.step(edit @view, at, touch) }
+
+fn Watcher.sees(self, at: Vec2) -> Bool { is_in_sight(at, @view, @window, @panels) }
+
+fn Watcher.expect_to_arrive(edit self, at: Vec2) {
+  for _ in 0..120 { @step(at) }
+  expect @sees(at)
+}
+
+test "through a day with a spate, one mayfly after another is in sight for as long as it lives" {
+  set_time_limit(8m)
+  tab = tab_with_a_card(true)
+  var watchers = List<Watcher>()
+  for (width, height) in [(320, 480), (375, 667), (568, 320), (1280, 720)] {
+    for zoom in [1, 6] { watchers.push(Watcher(tab, width, height, F32(zoom))) }
+  }
+
+  speed = each(1, 4)
+  var stream = World.new(7), frames_followed = 0, stages = Set<Stage>()
+  for frame in 0..96 * 60 / speed {
+    if frame == 32 * 60 / speed { stream.start_spate() }
+
+    // The viewer tires of one that has stayed put for four hours.
+    is_dull = stream.followed() is some(one)
+      and one.mayfly.life.stage == :clinging
+      and frames_followed > 120 + 16 * 60 / speed
+    if frame == 0 or is_dull or stream.followed()?.fate is not none {
+      stream.follow_one_near(watchers[0].view.middle())
+      for edit watcher in watchers { watcher.start_following() }
+      frames_followed = 0
+    }
+
+    stream.step(F32(speed) / 60)
+    frames_followed += 1
+    followed = stream.followed() else panic("none is followed")
+    for edit watcher in watchers { watcher.step(followed.mayfly.body.at) }
+    if frames_followed >= 120 and followed.fate is none {
+      expect watchers.all(watcher => watcher.sees(followed.mayfly.body.at))
+      stages.add(followed.mayfly.life.stage)
+    }
+  }
+
+  expect stages.size == 3
+}
+
+// These are past the farthest that a mayfly can get, and each leg of the tour takes a second.
+const tour = [vec2(161, 38), vec2(-2, 38), vec2(161, -38), vec2(-2, -38), vec2(-2, 38), vec2(80, 0)]
+
+fn expect_to_keep_up(edit watcher: Watcher, touch: Touch) {
+  watcher.expect_to_arrive(tour[0])
+  for leg in 1..tour.size {
+    for frame in 1..=60 {
+      at = tour[leg - 1].mix(tour[leg], F32(frame) / 60)
+      watcher.step(at, touch: touch)
+      expect watcher.sees(at)
+
+      // The scenery runs 60 units past each end.
+      camera = watcher.view.camera()
+      expect -60 < camera.top_left.x and camera.top_left.x + camera.size.x < 220
+    }
+  }
+}
+
+test "in any window a mayfly is in sight, wherever it goes and however fast, even during a tap" {
+  set_time_limit(8m)
+  tab = tab_with_a_card(each(false, true))
+  for width in [320, 375, 430, 530, 568, 667, 760, 761, 844, 970, 1280, 1920] {
+    for height in [320, 341, 390, 480, 481, 640, 641, 900, 1400] {
+      if width < 568 and height < 480 { continue }
+      for zoom in [1, 6] {
+        var watcher = Watcher(tab, width, height, F32(zoom))
+        watcher.start_following()
+        expect_to_keep_up(edit watcher, :idle)
+        expect_to_keep_up(edit watcher, :pressed(vec2(80, 0)))
+      }
+    }
+  }
+}
+
+type Act = choose | zoom_in | zoom_out_and_back | pinch | resize | drag
+
+test "the view holds still in a drag, and arrives in two seconds whatever the viewer has done" {
+  set_time_limit(8m)
+  tab = tab_with_a_card(true)
+  windows =
+    [(320, 480), (375, 667), (568, 320), (1280, 720)].map(size => Watcher(tab, size.0, size.1, 1))
+  var watcher = copy windows[0], rng = random.new(1)
+  watcher.start_following()
+  watcher.expect_to_arrive(vec2(80, 0))
+  for _ in 0..2000 {
+    (act, amount) = (Act.all[rng.below(Act.all.size)], rng.below(256))
+    at = vec2(F32(rng.below(161)), F32(rng.below(73) - 36))
+    if act is :zoom_in | :zoom_out_and_back | :pinch { watcher.tracking.wanted_zoom = none }
+    match act {
+      :choose => {
+        watcher.view.zoom = 1 + F32(amount) / 51
+        watcher.start_following()
+      }
+      :zoom_in => watcher.view.zoom_by(1.5)
+      :zoom_out_and_back => {
+        watcher.view.zoom_by(1 / 3.375)
+        for _ in 0..amount { watcher.step(at) }
+        watcher.view.zoom_by(3.375)
+      }
+      :pinch => watcher.view.pinch(vec2(0.5, 0.5), vec2(F32(amount) / 255, 0.1), 1.2)
+      :resize => {
+        other = windows[amount % 4]
+        (watcher.window, watcher.panels, watcher.view.aspect) =
+          (other.window, other.panels, other.view.aspect)
+      }
+      :drag => {
+        camera = watcher.view.camera()
+        for _ in 0..amount { watcher.step(at, touch: :dragging) }
+        expect watcher.view.camera() == camera
+      }
+    }
+
+    watcher.expect_to_arrive(at)
+  }
 }
