@@ -46,6 +46,7 @@ These are only tested too:
 - The same amount of water passes every part of the stream, to within 6%. Stones and nymphs stay in the water, however the viewer meddles.
 - The picture has the film, nymphs, eggs, adults, trout, dipper and splashes where the world has them, and a spate's rain, brown water and white streaks by day and by night. Close up by day, a hatchling's yolk shows on film and on rock, is smaller after 18 hours, and is gone after 25. Nothing tests the bubbles, foam or glitter, and it has only been drawn by a software GPU.
 - In windows from 320 by 480 and 568 by 320 up, with a mouse or a touch screen, the panels cover neither each other nor the middle of the view. In a short one, the followed nymph's card takes the place of the figures. On a phone held sideways, the panels may hide part of the whole stream.
+- In those windows, at any pace, the followed mayfly and its whole ring are in the window and clear of every panel for as long as it lives, and the picture has no blank edge.
 - In a window of one size the controls never move, whatever the heading says, and all of its news can be read.
 
 ## Spates
@@ -69,6 +70,9 @@ These are only tested too:
 
 ## Following a nymph
 
+- **The view keeps it in sight,** at the zoom that Follow chooses or closer. It may take two seconds to arrive after a choice, a zoom, a resize or a drag, and it holds still during a drag.
+- **It's kept near the middle, and the view moves aside no more than the ring needs.** Near either end, that shows more of the white water. From farther out, the view keeps to the stream, and a panel may hide the mayfly.
+- **A press that hasn't moved isn't a drag.** The view then moves only to keep the mayfly in sight, and a tap calls the dipper to the place that was pressed.
 - **The card's bars show what it weighed at its latest choice.** From landing until its next one, the card says "It has just landed.", and the bars show the hunger, alarm and risk that it has there now.
 - **A calm, grown nymph** is waiting for the spate to pass during any spate, about to take wing from 17:00 until 19:30, and otherwise waiting for evening.
 

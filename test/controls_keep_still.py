@@ -31,7 +31,8 @@ const [windows, clocks, lines] = %s, frame = document.querySelector("iframe");
 const find = selector => frame.contentDocument.querySelector(selector);
 const box = selector => find(selector).getBoundingClientRect();
 const places = () => JSON.stringify(
-  [...find(".controls").querySelectorAll("button, input")].map(one => one.getBoundingClientRect()));
+  [find(".heading"), ...find(".controls").querySelectorAll("button, input")]
+    .map(one => one.getBoundingClientRect()));
 
 function faultIn(width, height) {
   [frame.width, frame.height] = [width, height];
@@ -42,7 +43,7 @@ function faultIn(width, height) {
     const isWhole = news.left >= box(".clock").right && news.right <= width
       && news.bottom <= heading.bottom + 0.1 && find(".news").scrollWidth <= news.width + 1
       && (news.right <= controls.left || news.bottom <= controls.top);
-    if (places() != first) return [`${width} by ${height}: the controls moved for ${clock} ${line}`];
+    if (places() != first) return [`${width} by ${height}: the heading or a control moved for ${clock} ${line}`];
     if (!isWhole) return [`${width} by ${height}: the news isn't whole for ${clock} ${line}`];
   }
   return [];

@@ -3,17 +3,13 @@ import math
 import random
 import shading { Vec2, direction, vec2 }
 import test_tabs { BoundingBox, BrowserTab, css, open_blank_tab }
-import ./looking { Visit, brightness }
+import ./looking { Visit, areas_of, brightness, panels_of }
 import ./picture/lens { Lens }
 import ./picture/tracker { Touch, Tracker }
 import ./rules/life { Stage }
 import ./stream/world { World }
 
 with test_tabs
-
-fn panels_of(tab: BrowserTab) -> List<BoundingBox> {
-  tab.bounding_boxes(css(".heading, .panel")).filter(box => box.width > 0)
-}
 
 // The ring's outer edge is 1.925 units from the mayfly, and is blurred by a pixel.
 fn is_in_sight(at: Vec2, view: Lens, window: Vec2, panels: [BoundingBox]) -> Bool {
@@ -105,6 +101,32 @@ test "so is a nymph on the highest stone, with the phone held either way" {
   expect_picture_to_fill_window(visit)
 }
 
+test "a finger that rests on the water doesn't lose a drifter, and calls the dipper where it fell" {
+  set_time_limit(8m)
+  var visit = Visit.on_touch_screen(375, 667)
+  _ = visit.follow()
+  visit.skip(3)
+  pressed = visit.view.place_under(vec2(0.8, 0.3))
+  visit.tab.finger_down(css("canvas"), 0.8 * 375, 0.3 * 667)
+  visit.touch = :pressed(pressed)
+  visit.skip(2)
+  expect (visit.view.place_under(vec2(0.8, 0.3)) - pressed).length() > 5
+  expect_ring_to_be_drawn(edit visit)
+
+  visit.tab.finger_up()
+  visit.touch = :idle
+  visit.twin.tap(pressed)
+  visit.send_trout_away()
+  visit.skip(4)
+  visit.press_pace(:paused)
+  visit.tab.click("Whole stream")
+  visit.twin.stop_following()
+  visit.tracking.wanted_zoom = 1
+  visit.skip(3)
+  visit.look()
+  expect (visit.twin.habitat.dipper.at - pressed).length() < 1 and visit.shows_dipper()
+}
+
 // ## The view alone, among panels that were measured on the page
 
 data Watcher { window: Vec2, panels: List<BoundingBox>, view: Lens, tracking: Tracker = Tracker {} }
@@ -126,7 +148,10 @@ fn Watcher.new(tab: BrowserTab, width: Int, height: Int, zoom: F32) -> Watcher {
 
 fn Watcher.start_following(edit self) { @tracking.start_following(@view) }
 
-fn Watcher.step(edit self, at: Vec2, touch: Touch = :idle) { @tracking.step(edit @view, at, touch) }
+fn Watcher.step(edit self, at: Vec2, touch: Touch = :idle) {
+  @tracking.clearing.fit(@window, areas_of(@panels))
+  @tracking.step(edit @view, at, touch)
+}
 
 fn Watcher.sees(self, at: Vec2) -> Bool { is_in_sight(at, @view, @window, @panels) }
 
@@ -135,7 +160,7 @@ fn Watcher.expect_to_arrive(edit self, at: Vec2) {
   expect @sees(at)
 }
 
-test "through a day with a spate, one mayfly after another is in sight for as long as it lives" {
+test "through two days and a spate, one mayfly after another is in sight for as long as it lives" {
   set_time_limit(8m)
   tab = tab_with_a_card(true)
   var watchers = List<Watcher>()
@@ -145,12 +170,13 @@ test "through a day with a spate, one mayfly after another is in sight for as lo
 
   speed = each(1, 4)
   var stream = World.new(7), frames_followed = 0, stages = Set<Stage>()
-  for frame in 0..96 * 60 / speed {
+  for frame in 0..2 * 96 * 60 / speed {
     if frame == 32 * 60 / speed { stream.start_spate() }
 
-    // The viewer tires of one that has stayed put for four hours.
+    // The viewer tires of one that has stayed put for four hours, unless it's ready for wings.
     is_dull = stream.followed() is some(one)
       and one.mayfly.life.stage == :clinging
+      and not one.mayfly.life.is_ready_for_wings()
       and frames_followed > 120 + 16 * 60 / speed
     if frame == 0 or is_dull or stream.followed()?.fate is not none {
       stream.follow_one_near(watchers[0].view.middle())
@@ -165,10 +191,13 @@ test "through a day with a spate, one mayfly after another is in sight for as lo
     if frames_followed >= 120 and followed.fate is none {
       expect watchers.all(watcher => watcher.sees(followed.mayfly.body.at))
       stages.add(followed.mayfly.life.stage)
+
+      // Before noon the dipper is sent after it, so that some let go even in a hurry.
+      if stream.habitat.time.hour < 12 { stream.lead_dipper(followed.mayfly.body.at) }
     }
   }
 
-  expect stages.size == 3
+  expect [Stage.clinging, :drifting, :winged].filter(stage => not stages.has(stage)) == []
 }
 
 // These are past the farthest that a mayfly can get, and each leg of the tour takes a second.
@@ -182,17 +211,17 @@ fn expect_to_keep_up(edit watcher: Watcher, touch: Touch) {
       watcher.step(at, touch: touch)
       expect watcher.sees(at)
 
-      // The scenery runs 60 units past each end.
-      camera = watcher.view.camera()
-      expect -60 < camera.top_left.x and camera.top_left.x + camera.size.x < 220
+      // The scenery runs 60 units past each end. Only a very wide window shows more, as it does
+      // of the whole stream.
+      (camera, whole) = (watcher.view.camera(), Lens { aspect: watcher.view.aspect }.camera())
+      past_an_end = max(-camera.top_left.x, camera.top_left.x + camera.size.x - 160)
+      expect past_an_end < max(60, -whole.top_left.x)
     }
   }
 }
 
-test "in any window a mayfly is in sight, wherever it goes and however fast, even during a tap" {
-  set_time_limit(8m)
-  tab = tab_with_a_card(each(false, true))
-  for width in [320, 375, 430, 530, 568, 667, 760, 761, 844, 970, 1280, 1920] {
+fn expect_to_keep_up_in_any_window(tab: BrowserTab) {
+  for width in [320, 375, 430, 530, 568, 598, 667, 760, 761, 844, 970, 1280, 1920] {
     for height in [320, 341, 390, 480, 481, 640, 641, 900, 1400] {
       if width < 568 and height < 480 { continue }
       for zoom in [1, 6] {
@@ -203,6 +232,30 @@ test "in any window a mayfly is in sight, wherever it goes and however fast, eve
       }
     }
   }
+}
+
+test "in any window a mayfly is in sight, wherever it goes and however fast, even during a tap" {
+  set_time_limit(8m)
+  expect_to_keep_up_in_any_window(tab_with_a_card(each(false, true)))
+}
+
+test "in a hurry, at the closest zoom, one that takes wing is in sight by its shorter card" {
+  set_time_limit(10m)
+  var visit = Visit.on_touch_screen(320, 480)
+  visit.skip(12)
+  visit.pinch(160, 240, from: 16, to: 96)
+  while not visit.follow().life.is_ready_for_wings() {}
+  visit.skip(2)
+  visit.press_pace(:hurried)
+  for _ in 0..30 {
+    visit.play(1)
+    expect_in_sight(visit)
+  }
+
+  expect visit.followed().life.stage == :winged and visit.view.zoom == 6
+  expect_ring_to_be_drawn(edit visit)
+  visit.press_pace(:paused)
+  expect_to_keep_up_in_any_window(visit.tab)
 }
 
 type Act = choose | zoom_in | zoom_out_and_back | pinch | resize | drag

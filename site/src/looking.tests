@@ -1,6 +1,7 @@
 // Helpers for tests that open the page and look at its picture.
 import shading { Vec2, vec2 }
-import test_tabs { BrowserTab, TestColor, css, open_blank_tab, wait }
+import test_tabs { BoundingBox, BrowserTab, TestColor, css, open_blank_tab, wait }
+import ./picture/clearing { Area }
 import ./picture/lens { Lens }
 import ./picture/tracker { Touch, Tracker }
 import ./session { Pace }
@@ -36,6 +37,7 @@ pub fn Visit.new(width: Int = 960, height: Int = 600, has_touch_screen: Bool = f
 }
 
 fn Visit.step_twin(edit self, steps: Int) {
+  if @twin.followed() is not none { @tracking.clearing.fit(@window, areas_of(panels_of(@tab))) }
   for _ in 0..steps {
     if @pace != :paused {
       @twin.step(F32(session.step_seconds * (if @pace == :hurried { 4 } else { 1 })))
@@ -166,6 +168,17 @@ pub fn Visit.shows_dipper(self) -> Bool {
   back = @color_of(bird.at - bird.heading)
   bib = bird.at + vec2(2, 1.5).rotate(bird.heading)
   brightness(back) < 110 and back.b >= back.g and @shows(bib, color => brightness(color) > 200)
+}
+
+pub fn panels_of(tab: BrowserTab) -> List<BoundingBox> {
+  tab.bounding_boxes(css(".heading, .panel")).filter(box => box.width > 0)
+}
+
+pub fn areas_of(boxes: [BoundingBox]) -> List<Area> {
+  boxes.map(box => Area {
+    low: vec2(F32(box.x), F32(box.y)),
+    high: vec2(F32(box.x + box.width), F32(box.y + box.height)),
+  })
 }
 
 pub fn brightness(color: TestColor) -> Int { (color.r + color.g + color.b) / 3 }

@@ -2,9 +2,11 @@
 import browser
 import gpu
 import graphics
+import page
 import shading { Vec2, vec2 }
 import extra/gestures
 import ./panels/story { Story }
+import ./picture/clearing { Area }
 import ./picture/lens { Lens }
 import ./picture/painter { Painter }
 import ./picture/tracker { Touch, Tracker }
@@ -16,6 +18,9 @@ pub const seed = 7
 pub const step_seconds = 1.0 / 60.0
 const longest_frame = 0.25
 const most_pixels = 2_600_000
+
+// These would hide the followed mayfly.
+const panels: List<Text> = [".heading", ".controls", ".portrait", ".figures"]
 
 pub type Pace = paused | usual | hurried
 
@@ -89,6 +94,9 @@ task play {
   var last_frame = await Window.next_frame(), unspent = step_seconds / 4.0
   loop {
     now = await Window.next_frame()
+    graphics.resize_to_display(canvas, most_pixels: most_pixels)
+    @view.aspect = F32(max(canvas.width, 1)) / F32(max(canvas.height, 1))
+    if @followed is not none { find_clearing(canvas) }
 
     // Steps are all the same length. A hidden tab gets no frames, so the gap is limited.
     unspent += min((now - last_frame) / 1000.0, longest_frame)
@@ -98,10 +106,18 @@ task play {
       unspent -= step_seconds
     }
 
-    graphics.resize_to_display(canvas, most_pixels: most_pixels)
-    @view.aspect = F32(max(canvas.width, 1)) / F32(max(canvas.height, 1))
     artist.draw(canvas, @stream, @view)
   }
+}
+
+fn find_clearing(canvas: HTMLCanvasElement) {
+  areas = panels.filter_map(selector => page.rect(selector)).map(box => {
+    low = vec2(F32(box.x), F32(box.y))
+    Area { low, high: low + vec2(F32(box.width), F32(box.height)) }
+  })
+
+  window = vec2(F32(max(canvas.client_width, 1)), F32(max(canvas.client_height, 1)))
+  @tracking.clearing.fit(window, areas)
 }
 
 fn step() {
@@ -168,7 +184,8 @@ fn pinch(motion: gestures.Motion, event: PointerEvent) {
 }
 
 pub fn lift(event: PointerEvent) {
-  if @pointers.lift(event) { @stream.tap(place_of(event)) }
+  // The view may have moved since the press, to keep up with a mayfly.
+  if @pointers.lift(event) and @touch is :pressed(at) { @stream.tap(at) }
   let_go()
 }
 

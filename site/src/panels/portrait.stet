@@ -7,7 +7,7 @@ import ./story { Story }
 pub view Portrait(followed: Followed, story: Story, on.another, on.leave) {
   mayfly = followed.mayfly
 
-  <section class="panel" aria-label="The mayfly that you're following">
+  <section class="panel portrait" aria-label="The mayfly that you're following">
     <h2>"Mayfly no. {(mayfly.id + 1).with_commas()}"</h2>
     <p>{story.line}</p>
     if followed.fate is none and mayfly.life.is_nymph() {

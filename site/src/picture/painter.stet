@@ -17,6 +17,7 @@ import ./light { Light }
 import ./nymphs
 import ./spate { Spate }
 import ./stones
+import ./tracker { ring_radius }
 import ./water
 
 // All that lives on the GPU, and has to be made again if that's lost. The ground and the flow map
@@ -149,7 +150,7 @@ fn draw_ring(edit pass: RenderPass, around: Vec2, lighting: Light) {
     :alpha,
     at => Quad.square(at, 3),
     (pixel, at) => {
-      off_ring = ((pixel.position_2d() - at).length() - 1.9).abs()
+      off_ring = ((pixel.position_2d() - at).length() - ring_radius).abs()
       shading.gray(2).with_alpha(lighting.coverage(off_ring - 0.025) * 0.6)
     },
   )

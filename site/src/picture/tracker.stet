@@ -1,23 +1,66 @@
 // How the view moves by itself, from one step to the next.
 import shading { Vec2 }
+import ./clearing { Clearing }
 import ./lens { Lens }
 
+pub const ring_radius: F32 = 1.9
+
+// The ring is kept this many pixels from the panels and the window's edges.
+const margin: F32 = 12
+
 const following_zoom: F32 = 3.5
+
+// From farther out than this, the view keeps to the stream even if that leaves the mayfly hidden.
+const least_close_zoom: F32 = 3
+
+// Zooming in takes under half a second, and then this leaves some of two seconds to spare.
+const steps_to_arrive: F32 = 75
+
+// The share of the way that the view goes in a step.
+const easing: F32 = 0.08
 
 // A press isn't a drag until it has moved a little way.
 pub type Touch = idle | pressed(at: Vec2) | dragging
 
-// `wanted_zoom` is none once the viewer has chosen a zoom of their own.
-pub data Tracker { wanted_zoom: F32? = none }
+// `wanted_zoom` is none once the viewer has chosen a zoom of their own. `arrival` runs from 0 to 1,
+// and from then on the ring never leaves the clearing.
+pub data Tracker { wanted_zoom: F32? = none, clearing: Clearing = Clearing {}, arrival: F32 = 0 }
 
 pub fn Tracker.start_following(edit self, view: Lens) {
-  @wanted_zoom = max(view.zoom, following_zoom)
+  (@wanted_zoom, @arrival) = (max(view.zoom, following_zoom), 0)
 }
 
 // `followed` is where the followed mayfly is, if there is one.
 pub fn Tracker.step(edit self, edit view: Lens, followed: Vec2?, touch: Touch) {
+  // The view holds still during a drag, or the stream would slide away under the pointer.
+  claim if touch == :dragging { identical(view, old view) }
+
+  if touch == :dragging {
+    @arrival = 0
+    return
+  }
+
   if @wanted_zoom is some(zoom) { view.ease_zoom(zoom, 0.07) }
 
-  // The view holds still during a drag, or the stream would slide away under the pointer.
-  if followed is some(at) and touch == :idle { view.focus = view.focus.mix(at, 0.08) }
+  // A press may be about to lift a stone, so then the view moves no more than it has to.
+  if touch == :idle {
+    view.ease_back(easing)
+    if followed is some(at) { view.focus = view.focus.mix(at, easing) }
+  }
+
+  if followed is some(at) and view.zoom >= least_close_zoom {
+    @arrival = min(@arrival + 1 / steps_to_arrive, 1)
+    view.aside += @way_to_clear(view, at) * @arrival.powi(3)
+  } else {
+    @arrival = 0
+  }
+}
+
+// The least that the view can move to have the whole ring in the clearing.
+fn Tracker.way_to_clear(self, view: Lens, at: Vec2) -> Vec2 {
+  (camera, window) = (view.camera(), @clearing.window)
+  pixels_in_a_unit = max(window.x, window.y) / camera.size.x
+  shown = view.turn(at - camera.top_left) * pixels_in_a_unit
+  clear = @clearing.nearest(shown, ring_radius * pixels_in_a_unit + margin)
+  view.turn(shown - clear) / pixels_in_a_unit
 }
