@@ -85,6 +85,8 @@ These are only tested too:
 - A nymph in fast water feels only as far as it can crawl in a quarter of a second, and stays put if nowhere is slacker. So crowds can gather at the slackest spot of a stone that has no real shelter.
 - The riders of a lifted stone keep still in fast water, as they do when the dipper comes. They're alarmed all the same, and may let go.
 - Rain can be pressed in a pause, and the spate then waits at its start.
+- Yolk pays only for upkeep. A nymph that feeds well can take wing before its yolk is gone. What's left is never used, since an adult has no upkeep and pays for eggs only with what it gathered.
+- The followed nymph's card doesn't mention yolk.
 
 ## What the brief and the ticket left open
 
@@ -93,12 +95,11 @@ These are only tested too:
 - An adult that hasn't laid within 40 seconds dies with its eggs.
 - The first 600 nymphs start with energy that they gathered, and a way that they drifted, before anyone was watching. If fewer than 30 insects are left, young ones climb out of the gravel in the same way, and are counted too.
 - The stream holds at most 4,000 insects. An egg that doesn't fit isn't laid or paid for.
-- A nymph that feeds well can take wing before its yolk is gone. What's left is never used, since an adult has no upkeep and pays for eggs only with what it gathered.
-- The followed nymph's card doesn't mention yolk.
+- A nymph that has just landed says so even if it's grown, or has been jolted since.
 
 ## The code
 
-It's all in site/src. `rules/` has the rules of a life and of the count, in whole numbers. `stream/` moves everything, has the claims that tie those rules to places, and needs no GPU, so start with its world.stet. `picture/` draws it, from painter.stet, and has no images, since each shape is cut out of a quad by its shader. `panels/` has the text and the controls, and session.stet joins them all.
+It's all in site/src. `rules/` has the rules of a life and of the count, in whole numbers. `stream/` moves everything, has the claims that tie those rules to places, and needs no GPU, so start with its world.stet. `picture/` draws it, from painter.stet, and has no images, since each shape is cut out of a quad by its shader. tracker.stet there moves the view. `panels/` has the text and the controls, and session.stet joins them all.
 
 The claims at the top of app.stet say which code may add, feed, move or remove a mayfly. A new way to do one of those in rules/colony.stet needs a line there too, or the proofs won't cover it.
 

@@ -1,5 +1,7 @@
 # Reviews
 
+Bugs 1 to 4 below, and the controls that moved, have since been fixed.
+
 ## 2027-01-09, of 9407657
 
 Two small bugs, and none in yolk or in the count. Places are in the stream's units, with x running from 0 at the head to 160 at the foot.
