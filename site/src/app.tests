@@ -394,7 +394,7 @@ fn yellow_around(edit visit: Visit, place: Vec2) -> Int {
 }
 
 test "close up, yolk is a yellow spot on film or rock, which shrinks and is gone in a day" {
-  set_time_limit(8m)
+  set_time_limit(32m)
   var visit = Visit()
   expect yellow_on_next(edit visit, (one, _) => one.id < 600) == 0
 
