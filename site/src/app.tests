@@ -232,6 +232,17 @@ test "the world is kept while the GPU is lost, and is drawn again when it's back
   expect visit.tab.is_visible("Day 1, 14:30") and is_green(visit.color_of(vec2(80, 40)))
 }
 
+test "the world waits while its tab is hidden" {
+  set_time_limit(5m)
+  var visit = Visit()
+  visit.skip(2)
+  visit.tab.hide()
+  wait(1m)
+  visit.tab.show()
+  wait(100ms)
+  expect visit.tab.is_visible("Day 1, 14:30")
+}
+
 test "the wheel zooms in on the place under the pointer" {
   set_time_limit(5m)
   var visit = Visit()

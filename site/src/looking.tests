@@ -4,8 +4,9 @@ import test_tabs { BoundingBox, BrowserTab, TestColor, css, open_blank_tab, wait
 import ./picture/clearing { Area }
 import ./picture/lens { Lens }
 import ./picture/tracker { Touch, Tracker }
+import ./rules/life { Stage }
 import ./session { Pace }
-import ./stream/body { Mayfly }
+import ./stream/body { Mayflies, Mayfly }
 import ./stream/world { World }
 
 // `twin` is a world that takes the same steps as the tab's, so a test knows what should be where.
@@ -168,6 +169,18 @@ pub fn Visit.shows_dipper(self) -> Bool {
   back = @color_of(bird.at - bird.heading)
   bib = bird.at + vec2(2, 1.5).rotate(bird.heading)
   brightness(back) < 110 and back.b >= back.g and @shows(bib, color => brightness(color) > 200)
+}
+
+// The ledger's nine figures, from Eggs to Ever lived.
+pub fn figures(tab: BrowserTab) -> List<Text> { tab.texts(css("dd")) }
+
+// What those should be for this colony.
+pub fn figures_of(colony: Mayflies) -> List<Text> {
+  stages = [Stage.egg, :clinging, :drifting, :winged].map(
+    stage => colony.insects.count(one => one.life.stage == stage)
+  )
+  fates = [colony.insects.size, colony.eaten, colony.washed_out, colony.finished]
+  (stages + fates + [fates.sum()]).map(count => count.with_commas())
 }
 
 pub fn panels_of(tab: BrowserTab) -> List<BoundingBox> {

@@ -1,21 +1,11 @@
 // Tests of what the page says, and of its controls.
 import shading
 import test_tabs { BoundingBox, BrowserTab, css, open_blank_tab, open_tab, wait }
-import ./looking { Visit, brightness }
+import ./looking { Visit, brightness, figures, figures_of }
 import ./rules/life
-import ./stream/body { Mayflies, Mayfly }
+import ./stream/body { Mayfly }
 
 with test_tabs
-
-fn figures(tab: BrowserTab) -> List<Text> { tab.texts(css("dd")) }
-
-fn expected_figures(colony: Mayflies) -> List<Int> {
-  stages = [life.Stage.egg, :clinging, :drifting, :winged].map(
-    stage => colony.insects.count(one => one.life.stage == stage)
-  )
-  fates = [colony.insects.size, colony.eaten, colony.washed_out, colony.finished]
-  stages + fates + [fates.sum()]
-}
 
 test "the ledger counts every mayfly under the right name, and the heading follows the day" {
   set_time_limit(5m)
@@ -29,12 +19,12 @@ test "the ledger counts every mayfly under the right name, and the heading follo
 
   // Two figures that were equal could be swapped unnoticed, so this waits until they all differ.
   for _ in 0..8 {
-    if Set.of(expected_figures(visit.twin.mayflies)).size < 9 { visit.skip(1) }
+    if Set.of(figures_of(visit.twin.mayflies)).size < 9 { visit.skip(1) }
   }
 
-  expected = expected_figures(visit.twin.mayflies)
+  expected = figures_of(visit.twin.mayflies)
   expect Set.of(expected).size == 9
-  expect figures(visit.tab) == expected.map(count => count.with_commas())
+  expect figures(visit.tab) == expected
   expect visit.tab.texts(css("dt")).join(", ")
     == "Eggs, Holding on, Adrift, Winged, Living, Eaten, Washed out, Finished, Ever lived"
 }

@@ -1,5 +1,6 @@
 import random
 import shading { vec2 }
+import /site/src/rules/colony { Fate }
 import /site/src/rules/life { Life, energy_for_wings }
 import /site/src/stream/body { Body }
 import /site/src/stream/habitat { level }
@@ -26,17 +27,37 @@ test "the card gives the reason that a nymph let go" {
   expect line_at_noon(alarmed) == "It let go in alarm."
 }
 
+test "the card says what a nymph that's holding on is doing" {
+  (is_on_a_stone, hunger, alarm, line) = each(
+    (true, 0, 30, "It's grazing."),
+    (true, 0, 31, "It's frightened, but holding on."),
+    (true, 55, 0, "It's grazing."),
+    (true, 56, 0, "It's hungry, but holding on."),
+    (false, 60, 0, "It's crawling to another stone."),
+  )
+  var mayfly = mayfly_with(Life.nymph(1000))
+  if not is_on_a_stone { mayfly.body.stone = none }
+  for _ in 0..hunger { mayfly.life.undergo(:beat) }
+  mayfly.life.undergo(:weigh(alarm: alarm, risk: 90))
+  expect Story.of(Followed { mayfly }, empty_world(12).habitat).line == line
+}
+
+fn ending(life: Life, fate: Fate) -> Text {
+  Story.of(Followed { mayfly: mayfly_with(life), fate }, empty_world(12).habitat).line
+}
+
 test "the card tells how its life ended" {
+  expect ending(Life.nymph(1000), :washed_out) == "It has been washed out of the valley."
+
   var mother = Life.nymph(energy_for_wings)
-  around = empty_world(12).habitat
   mother.undergo(:emerge)
-  expect Story.of(Followed { mayfly: mayfly_with(mother), fate: :finished }, around).line
-    == "It died without laying."
-  expect mother.pay_for_egg() and mother.pay_for_egg()
-  mayfly = mayfly_with(mother)
-  expect Story.of(Followed { mayfly, fate: :finished }, around).line
-    == "It laid 2 eggs, and its life is over."
-  expect Story.of(Followed { mayfly, fate: :eaten }, around).line == "It has been eaten."
+  expect line_at_noon(mother) == "It's flying upstream to lay."
+  expect ending(mother, :finished) == "It died without laying."
+  expect mother.pay_for_egg()
+  expect ending(mother, :finished) == "It laid 1 egg, and its life is over."
+  expect mother.pay_for_egg()
+  expect ending(mother, :finished) == "It laid 2 eggs, and its life is over."
+  expect ending(mother, :eaten) == "It has been eaten."
 }
 
 test "a nymph that let go from hunger has just landed too, until its next choice" {
