@@ -4,7 +4,8 @@ import /site/src/rules/colony { Fate }
 import /site/src/rules/life { Life, energy_for_wings }
 import /site/src/stream/body { Body }
 import /site/src/stream/habitat { level }
-import /site/src/stream/world { World, empty_world }
+import /site/src/stream/scenes { empty_world, step_seconds }
+import /site/src/stream/world { World }
 
 fn mayfly_with(life: Life) -> Mayfly {
   var rng = random.new(1)
@@ -109,7 +110,7 @@ test "through a spate and a night of jolts, every mayfly's card is true at every
   for step in 0..16 * 64 {
     adrift =
       Set.of(stream.mayflies.insects.filter(one => one.life.stage == :drifting).map(one => one.id))
-    stream.step(0.0625)
+    stream.step(step_seconds)
     if step % 16 == 0 {
       stream.begin_drag(stream.habitat.bed.stones[step / 16 % 50].center)
       stream.end_drag()

@@ -1,3 +1,6 @@
+// This makes any nymph that's holding on let go, whatever its hunger.
+pub const letting_go: Event = :weigh(alarm: 100, risk: 50)
+
 fn fed(meal: Meal, beats: Int) -> Life {
   var life = Life.nymph(1000)
   for _ in 0..beats {
@@ -65,7 +68,7 @@ test "an egg hatches with its whole yolk and nothing else, and starves a day lat
   life.undergo(:beat)
   expect (life.stage, life.yolk, life.energy, life.hunger) == (:clinging, 1536, 0, 1)
 
-  if each(false, true) { life.undergo(:weigh(alarm: 100, risk: 50)) }
+  if each(false, true) { life.undergo(letting_go) }
   wait_beats(edit life, 12 * 16)
   expect life.yolk == 768
   wait_beats(edit life, 12 * 16 - 1)

@@ -1,7 +1,14 @@
 // Tests of where an adult lays.
 import ./body { Mayfly }
-import ./world {
-  World, bold_nymph, center_of, colony_of, count, drag_stone, empty_world, habitat_of, run_for,
+import ./scenes {
+  bold_nymph, center_of, count, drag_stone, empty_world, let_go, run_for, step_seconds,
+}
+import ./world { World, colony_of, habitat_of }
+
+// A mother chooses her stone partly by chance, and one run could be right by luck. So this repeats
+// the test, and throws away one more random number each time. Another seed would move the stones.
+fn vary_luck(edit world: World, runs: Int) {
+  for _ in 0..each(0..runs) { _ = habitat_of(edit world).rng.float() }
 }
 
 fn add_grown_nymph(edit world: World, x: F32, drifted: F32) {
@@ -22,7 +29,7 @@ fn take_wing(edit world: World) -> Mayfly {
 
 // Waits for the mother's life to end, and returns her eggs, which are all that she could afford.
 fn clutch(edit world: World, mother: Mayfly) -> List<Body> {
-  while count(world, :winged) > 0 { world.step(0.0625) }
+  while count(world, :winged) > 0 { world.step(step_seconds) }
   expect count(world, :egg) == mother.life.energy / 1750 >= 3
   world.mayflies.insects.map(egg => egg.body)
 }
@@ -35,8 +42,8 @@ test "a nymph that has really drifted lays above the place where it first let go
   var world = empty_world(9)
   add_grown_nymph(edit world, 35, 0)
   while world.mayflies.insects[0].body.at.x < 135 {
-    colony_of(edit world).undergo(0, :weigh(alarm: 100, risk: 50))
-    world.step(0.0625)
+    let_go(edit world, 0)
+    world.step(step_seconds)
   }
 
   colony_of(edit world).undergo(0, :settle)
@@ -47,7 +54,7 @@ test "a nymph that has really drifted lays above the place where it first let go
 // These once laid short, since only stones 14 units past the drift were preferred.
 test "an adult repays its whole drift even when only the highest stones are far enough" {
   var world = empty_world(17)
-  for _ in 0..each(0..12) { _ = habitat_of(edit world).rng.float() }
+  vary_luck(edit world, 12)
   add_grown_nymph(edit world, 80, 80 - highest_stone(world) - 5)
   mother = take_wing(edit world)
   expect clutch(edit world, mother).all(egg => mother.body.at.x - egg.at.x > mother.body.drifted)
@@ -55,7 +62,7 @@ test "an adult repays its whole drift even when only the highest stones are far 
 
 test "an adult that has drifted farther than the valley goes lays on one of the highest stones" {
   var world = empty_world(17)
-  for _ in 0..each(0..4) { _ = habitat_of(edit world).rng.float() }
+  vary_luck(edit world, 4)
   add_grown_nymph(edit world, F32(each(10, 150)), 200)
   mother = take_wing(edit world)
   for egg in clutch(edit world, mother) {
@@ -65,7 +72,7 @@ test "an adult that has drifted farther than the valley goes lays on one of the 
 
 test "an adult that can't repay all of its drift still flies upstream, if there's a stone there" {
   var world = empty_world(17)
-  for _ in 0..each(0..12) { _ = habitat_of(edit world).rng.float() }
+  vary_luck(edit world, 12)
   add_grown_nymph(edit world, highest_stone(world) + 5, 200)
   mother = take_wing(edit world)
   expect clutch(edit world, mother).all(egg => egg.at.x < mother.body.at.x)
@@ -73,7 +80,7 @@ test "an adult that can't repay all of its drift still flies upstream, if there'
 
 // The stones are as the page opens, when the highest one's outline ends at 12.90.
 fn clutch_of_a_flight(edit world: World, takeoff: F32, home: F32) -> List<Body> {
-  for _ in 0..each(0..6) { _ = habitat_of(edit world).rng.float() }
+  vary_luck(edit world, 6)
   add_grown_nymph(edit world, takeoff, takeoff - home)
   mother = take_wing(edit world)
   clutch(edit world, mother)

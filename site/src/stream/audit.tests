@@ -4,10 +4,9 @@ import shading { Vec2 }
 import ./bed { crosses }
 import ./body { Mayfly }
 import ./channel
+import ./scenes { run_for, step_seconds }
 import ./stone { Stone }
-import ./world { World, run_for }
-
-const tick: F32 = 0.0625
+import ./world { World }
 
 // How often each thing was seen, to show that the day was busy enough to test it.
 data Sightings { rides: Int = 0, drifts: Int = 0, repaid_eggs: Int = 0 }
@@ -23,7 +22,7 @@ data Naturalist {
 fn Naturalist.watch_a_step(edit self, edit stream: World) {
   earlier = Map.of(stream.mayflies.insects, one => (one.id, one))
   (stones, first_new_id) = (copy stream.habitat.bed.stones, stream.mayflies.total())
-  stream.step(tick)
+  stream.step(step_seconds)
 
   moved = stream.habitat.bed.stones
   eggs = stream.mayflies.insects.filter(one => one.id >= first_new_id)
@@ -53,7 +52,7 @@ fn Naturalist.check_travel(edit self, before: Mayfly, after: Mayfly, ride: Vec2)
   match before.life.stage {
     :egg => expect own_way.length() < 0.001 or after.life.stage != :egg
     // It's quickest when it scuttles from the dipper and elbows past a neighbor at once.
-    :clinging => expect own_way.x.abs() < 2.31 * tick and remembered == 0
+    :clinging => expect own_way.x.abs() < 2.31 * step_seconds and remembered == 0
     :drifting => {
       expect ride == Vec2.zero() and remembered.is_near(own_way.x, 0.001)
       @seen.drifts += 1

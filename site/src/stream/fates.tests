@@ -4,26 +4,20 @@ import /site/src/rules/colony { Fate }
 import /site/src/rules/life { Stage, lifespan }
 import ./body { Body }
 import ./census { Census }
-import ./dipper { Dipper }
-import ./world {
-  World, bold_nymph, center_of, colony_of, empty_world, habitat_of, run_for, world_with_trout,
+import ./scenes {
+  add_lone_egg, bold_nymph, center_of, empty_world, let_go, put_dipper_at, run_for, step_seconds,
+  world_with_trout,
 }
+import ./world { World, colony_of }
 
 // Puts one mayfly in an empty world. Its next beat is far off, so it stays in this stage.
 fn add_one(edit world: World, stage: Stage, at: Vec2, height: F32 = 0) {
   body = Body { ..bold_nymph(world, at), height, until_beat: 1e6 }
-  edit mayflies = colony_of(edit world)
-  mayflies.add_nymph(9000, body)
-  match stage {
-    :clinging => {}
-    :drifting => mayflies.undergo(0, :weigh(alarm: 100, risk: 50))
-    :winged => mayflies.undergo(0, :emerge)
-    :egg => {
-      mayflies.undergo(0, :emerge)
-      _ = mayflies.lay_egg(0, body)
-      mayflies.remove(0, :finished)
-    }
-  }
+  if stage == :egg { return add_lone_egg(edit world, body) }
+
+  colony_of(edit world).add_nymph(9000, body)
+  if stage == :drifting { let_go(edit world, 0) }
+  if stage == :winged { colony_of(edit world).undergo(0, :emerge) }
 }
 
 // The fates that the page would count in this time.
@@ -44,14 +38,14 @@ test "a trout eats a drifter or an adult on the water, and nothing else that's a
   (stage, height) = (each(Stage.egg, :clinging, :drifting, :winged), F32(each(0.1, 0.9)))
   var world = world_with_trout(1, 12)
   add_one(edit world, stage, world.habitat.shoal.fish[0].at + vec2(-0.5, 0), height: height)
-  expect fates_within(edit world, 0.0625)
+  expect fates_within(edit world, step_seconds)
     == eaten_if(stage == :drifting or (stage == :winged and height < 0.5))
 }
 
 test "a trout has to reach its prey before it can eat it" {
   var world = world_with_trout(1, 12)
   add_one(edit world, :drifting, world.habitat.shoal.fish[0].at + vec2(-3, 0))
-  expect fates_within(edit world, 0.0625) == []
+  expect fates_within(edit world, step_seconds) == []
   expect fates_within(edit world, 2) == [:eaten]
 }
 
@@ -59,9 +53,9 @@ test "the dipper eats a nymph that's holding on within its reach, and nothing el
   (stage, ahead) = (each(Stage.egg, :clinging, :drifting, :winged), F32(each(-3.8, 3.8, 7)))
   var world = empty_world(12)
   at = vec2(80, 0)
-  habitat_of(edit world).dipper = Dipper { at, goal: at, heading: vec2(1, 0), obeying: 9 }
+  put_dipper_at(edit world, at, vec2(1, 0))
   add_one(edit world, stage, at + vec2(ahead, 0))
-  expect fates_within(edit world, 0.0625) == eaten_if(stage == :clinging and ahead == 3.8)
+  expect fates_within(edit world, step_seconds) == eaten_if(stage == :clinging and ahead == 3.8)
 }
 
 test "an adult that hasn't laid in forty seconds is counted as finished" {
@@ -75,9 +69,9 @@ test "a nymph that grows old is counted as finished, whether it's holding on or 
   var world = empty_world(9)
   add_one(edit world, each(Stage.clinging, :drifting), center_of(world, 0))
   while world.mayflies.insects[0].life.age < lifespan { colony_of(edit world).undergo(0, :beat) }
-  expect fates_within(edit world, 0.0625) == []
+  expect fates_within(edit world, step_seconds) == []
   colony_of(edit world).undergo(0, :beat)
-  expect fates_within(edit world, 0.0625) == [:finished]
+  expect fates_within(edit world, step_seconds) == [:finished]
 }
 
 test "only a drifter is washed out, and only once it's past the foot of the stream" {
@@ -85,5 +79,5 @@ test "only a drifter is washed out, and only once it's past the foot of the stre
   var world = empty_world(9)
   add_one(edit world, stage, vec2(x, 0))
   expected: List<Fate> = if stage == :drifting and x > 160 { [:washed_out] } else { [] }
-  expect fates_within(edit world, 0.0625) == expected
+  expect fates_within(edit world, step_seconds) == expected
 }

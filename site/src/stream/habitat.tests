@@ -1,5 +1,6 @@
 import shading { vec2 }
 import ./channel
+import ./scenes { step_seconds }
 
 fn habitat_at(hour: F32) -> Habitat { Habitat.new(7, Time { day: 1, hour }) }
 
@@ -23,7 +24,7 @@ test "a nymph senses the speed of the water just where it is" {
 test "one trout can be smelled everywhere, and most strongly just downstream of it" {
   var around = habitat_at(0), colony = Mayflies.new()
   around.shoal.wanted = 1
-  for _ in 0..320 { around.step(edit colony, 0.0625) }
+  for _ in 0..320 { around.step(edit colony, step_seconds) }
   trout = around.shoal.fish[0].at
   offsets = [vec2(-10, 0), vec2(0, 15), vec2(0, 0), vec2(22.5, 7), vec2(46, 0)]
   expect offsets.map(offset => around.senses(trout + offset, 0).fish) == [57, 57, 82, 63, 57]

@@ -5,8 +5,9 @@ import ./adult
 import ./body { Mayfly }
 import ./census { Census }
 import ./channel
+import ./scenes { run_for, step_seconds }
 import ./trout { TroutCount }
-import ./world { World, run_for }
+import ./world { World }
 
 // What was seen in one day, by looking once an hour.
 data Diary {
@@ -145,7 +146,7 @@ fn watch_hatchlings_for_a_second(edit stream: World) {
     others =
       stream.mayflies.insects.filter_map(one => if is_hatchling(one) { none } else { one.id })
     finished = stream.mayflies.finished
-    stream.step(0.0625)
+    stream.step(step_seconds)
     expect stream.mayflies.insects.size < capacity
     if stream.mayflies.finished == finished { continue }
 

@@ -1,27 +1,19 @@
 // Tests of single nymphs, which take the whole world's steps.
-import ./dipper { Dipper }
-import ./world {
-  World, add_nymphs, bold_nymph, center_of, colony_of, empty_world, habitat_of, on_gravel, run_for,
-  upper_stone, world_with_trout,
+import ./scenes {
+  add_lone_egg, add_nymphs, bold_nymph, center_of, empty_world, let_go, on_gravel, place_with_speed,
+  put_dipper_at, run_for, step_seconds, upper_stone, world_with_trout,
 }
+import ./world { World, colony_of, habitat_of }
 
 // ## What it weighs
 
 fn scales_of(world: World, index: Size) -> Scales { world.mayflies.insects[index].life.scales }
 
-// A place where the water runs at this speed, as nearly as a nymph can tell.
-fn place_with_current(world: World, speed: F32) -> Vec2 {
-  List
-      .filled_by(5000, k => channel.place(20 + F32(k) * 0.02, F32(k % 17 - 8) * 0.1))
-      .first_where(at => world.habitat.current.at(at).length().is_near(speed, 0.05))
-    else panic("no such place")
-}
-
 test "with no trout, the risk on its scales is that of the current and its own temper" {
   // Any drift risks 25. Each 0.9 of speed adds one, and being as timid as can be adds 25.
   (speed, timidity, risk) = each((4.5, 0, 30), (9, 0, 35), (13.5, 0, 40), (9, 1, 60))
   var world = empty_world(each(12, 23))
-  nymph = bold_nymph(world, place_with_current(world, F32(speed)))
+  nymph = bold_nymph(world, place_with_speed(world, F32(speed)))
   colony_of(edit world).add_nymph(1000, Body { ..nymph, timidity: F32(timidity) })
   world.step(0.001)
   expect scales_of(world, 0) == Scales { hunger: 1, alarm: 0, risk }
@@ -31,7 +23,7 @@ test "among six trout, daylight adds over 45 to the risk on its scales" {
   var risks = List<Int>()
   for hour in [23, 12] {
     var world = world_with_trout(6, F32(hour))
-    colony_of(edit world).add_nymph(1000, bold_nymph(world, place_with_current(world, 9)))
+    colony_of(edit world).add_nymph(1000, bold_nymph(world, place_with_speed(world, 9)))
     world.step(0.001)
     risks.push(scales_of(world, 0).risk)
   }
@@ -43,7 +35,7 @@ test "among six trout, daylight adds over 45 to the risk on its scales" {
 test "of two nymphs that are equally hungry, the one in slack water lets go" {
   var world = empty_world(12)
   for speed in [4.5, 13.5] {
-    colony_of(edit world).add_nymph(1000, bold_nymph(world, place_with_current(world, F32(speed))))
+    colony_of(edit world).add_nymph(1000, bold_nymph(world, place_with_speed(world, F32(speed))))
     for _ in 0..36 {
       colony_of(edit world).undergo(world.mayflies.insects.size - 1, :beat)
     }
@@ -74,15 +66,11 @@ test "a jolt alarms just the nymphs on that stone, and is forgotten in two secon
 test "a nymph doesn't hatch in alarm at a jolt that came while it was an egg" {
   var world = empty_world(10)
   jolted = upper_stone(world)
-  body = bold_nymph(world, center_of(world, jolted))
-  colony_of(edit world).add_nymph(7000, body)
-  colony_of(edit world).undergo(0, :emerge)
-  expect colony_of(edit world).lay_egg(0, body)
-  colony_of(edit world).remove(0, :finished)
+  add_lone_egg(edit world, bold_nymph(world, center_of(world, jolted)))
   world.begin_drag(center_of(world, jolted))
   world.end_drag()
 
-  while world.mayflies.insects[0].life.stage == :egg { world.step(0.0625) }
+  while world.mayflies.insects[0].life.stage == :egg { world.step(step_seconds) }
   expect world.mayflies.insects[0].life.stage == :clinging and scales_of(world, 0).alarm == 0
 }
 
@@ -90,7 +78,7 @@ test "the nearer the dipper, the greater the alarm" {
   (ahead, alarm) = each((-2, 100), (11, 50), (16, 0))
   var world = empty_world(12)
   at = vec2(80, 0)
-  habitat_of(edit world).dipper = Dipper { at, goal: at, heading: vec2(1, 0), obeying: 9 }
+  put_dipper_at(edit world, at, vec2(1, 0))
   colony_of(edit world).add_nymph(1000, bold_nymph(world, at + vec2(F32(ahead), 0)))
   world.step(0.001)
   expect scales_of(world, 0).alarm == alarm
@@ -103,7 +91,7 @@ test "a nymph that has just landed is calm, and too tired to go again for some s
     .add_nymph(1000, Body { ..bold_nymph(world, channel.place(12, 0)), alarm: 1 })
   world.step(0.001)
   expect world.mayflies.insects[0].life.stage == :drifting
-  while world.mayflies.insects[0].life.stage == :drifting { world.step(0.0625) }
+  while world.mayflies.insects[0].life.stage == :drifting { world.step(step_seconds) }
 
   run_for(edit world, 0.25)
   expect scales_of(world, 0).alarm == 0 and scales_of(world, 0).risk >= 25 + 48
@@ -199,8 +187,8 @@ test "a nymph remembers the whole of every drift, and none of its crawling" {
   colony_of(edit world).add_nymph(1000, bold_nymph(world, channel.place(12, 0)))
   for _ in 0..2 {
     start = world.mayflies.insects[0].body.at.x
-    colony_of(edit world).undergo(0, :weigh(alarm: 100, risk: 50))
-    while world.mayflies.insects[0].life.stage == :drifting { world.step(0.0625) }
+    let_go(edit world, 0)
+    while world.mayflies.insects[0].life.stage == :drifting { world.step(step_seconds) }
     carried += world.mayflies.insects[0].body.at.x - start
     run_for(edit world, 2)
   }

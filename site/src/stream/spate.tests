@@ -3,13 +3,12 @@ import shading { Vec2, vec2 }
 import /site/src/rules/life { Scales }
 import ./body { Body, Mayfly }
 import ./channel
-import ./dipper { Dipper }
-import ./world {
-  World, bold_nymph, center_of, colony_of, drag_stone, empty_world, run_for, add_nymphs, count,
-  upper_stone, habitat_of, world_with_trout,
+import ./scenes {
+  add_grown_nymphs, add_lone_egg, add_nymphs, bold_nymph, center_of, count, drag_stone, empty_world,
+  everywhere, let_go, place_where, place_with_speed, put_dipper_at, run_for, run_hours, runs_at,
+  speed_at, step_seconds, upper_stone, world_with_trout,
 }
-
-fn run_hours(edit world: World, hours: F32) { run_for(edit world, hours * 4) }
+import ./world { World, colony_of, habitat_of }
 
 // An empty world in which a spate has just reached its height, at this hour.
 fn at_height(hour: F32) -> World {
@@ -17,11 +16,6 @@ fn at_height(hour: F32) -> World {
   world.start_spate()
   run_hours(edit world, 2)
   world
-}
-
-// Places all over the stream.
-fn everywhere() -> List<Vec2> {
-  List.filled_by(26_000, k => channel.place(20 + F32(k) * 0.005, F32(k % 97 - 48) * 0.02))
 }
 
 fn currents(world: World) -> List<Vec2> { everywhere().map(at => world.habitat.current_at(at)) }
@@ -58,7 +52,7 @@ test "a pause leaves a spate's flow and film as they were" {
   world.start_spate()
   run_hours(edit world, 1)
   before = copy world
-  for _ in 0..60 * 16 { world.shift_stones(0.0625) }
+  for _ in 0..60 * 16 { world.shift_stones(step_seconds) }
   expect currents(world) == currents(before) and world.habitat.bed.film == before.habitat.bed.film
 }
 
@@ -76,7 +70,7 @@ test "a spate finds its way round a stone that's moved, and moves none itself" {
 
 fn drift_in_a_second(take world: World) -> F32 {
   colony_of(edit world).add_nymph(1000, bold_nymph(world, channel.place(60, 0)))
-  colony_of(edit world).undergo(0, :weigh(alarm: 100, risk: 50))
+  let_go(edit world, 0)
   run_for(edit world, 1)
   drifter = world.mayflies.insects[0].body
   expect drifter.drifted.is_near(drifter.at.x - 60, 0.001)
@@ -204,16 +198,6 @@ test "a stone that's been lifted is scoured where it's held" {
 
 // ## Alarm
 
-fn speed_at(world: World, at: Vec2) -> F32 { world.habitat.current_at(at).length() }
-
-fn place_where(is_right: fn(Vec2) -> Bool) -> Vec2 {
-  everywhere().first_where(is_right) else panic("no such place")
-}
-
-fn place_with_speed(world: World, speed: F32) -> Vec2 {
-  place_where(at => speed_at(world, at).is_near(speed, 0.03))
-}
-
 // Returns the nymph as it is after its first choice.
 fn first_choice(edit world: World, nymph: Body, hunger: Int = 1) -> Mayfly {
   colony_of(edit world).add_nymph(1000, nymph)
@@ -244,25 +228,17 @@ test "a jet of 20 causes no alarm until a spate starts, or once it has ended" {
 test "against a risk of 50, a nymph in water of 20 holds on unless its hunger is over 50" {
   (hunger, stage) = each((50, life.Stage.clinging), (51, life.Stage.drifting))
   var world = at_height(12)
-  at = place_where(
-    at => speed_at(world, at).is_near(20, 0.03) and world.habitat.bed.stone_at(at) is none
-  )
+  at = place_where(at => runs_at(world, at, 20) and world.habitat.bed.stone_at(at) is none)
   nymph = first_choice(edit world, Body { ..bold_nymph(world, at), timidity: 0.36 }, hunger: hunger)
   expect nymph.life.scales == Scales { hunger, alarm: 50, risk: 50 } and nymph.life.stage == stage
-}
-
-fn put_dipper_at(edit world: World, at: Vec2) {
-  habitat_of(edit world).dipper = Dipper { at, goal: at, heading: vec2(0, 1), obeying: 9 }
 }
 
 test "its alarm is the greatest of the water's, the dipper's, and what's left of an old one" {
   // The dipper's menace is 50 at this distance, and an old alarm fades by 8.
   (speed, earlier, alarm) = each((18, 0.0, 50), (22, 0.0, 75), (22, 0.8, 75), (22, 1.0, 92))
   var world = at_height(12)
-  at = place_where(
-    at => speed_at(world, at).is_near(F32(speed), 0.03) and channel.from_bank(at) > 15
-  )
-  put_dipper_at(edit world, at - vec2(0, 11))
+  at = place_where(at => runs_at(world, at, F32(speed)) and channel.from_bank(at) > 15)
+  put_dipper_at(edit world, at - vec2(0, 11), vec2(0, 1))
   nymph = Body { ..bold_nymph(world, at), alarm: F32(earlier) }
   expect first_choice(edit world, nymph).life.scales.alarm == alarm
 }
@@ -280,7 +256,7 @@ test "a nymph that holds on in fast water crawls toward slacker, as fast as it f
     at = places[k]
     var world = copy empty
     nymph = first_choice(edit world, wary_nymph(world, at))
-    run_for(edit world, 0.1875)
+    run_for(edit world, 3 * step_seconds)
     expect nymph.life.stage == :clinging and nymph.body.velocity.length().is_near(1.6, 0.001)
     expect speed_at(world, world.mayflies.insects[0].body.at) < speed_at(world, at)
   }
@@ -290,16 +266,14 @@ test "it flees the dipper first, even into faster water" {
   var world = at_height(12), undisturbed = at_height(12)
   at = place_where(at => 19 < speed_at(world, at) < 21 and channel.from_bank(at) > 15)
   slackward = first_choice(edit undisturbed, wary_nymph(world, at)).body.velocity / 1.6
-  put_dipper_at(edit world, at + slackward * 9 - vec2(0, 2))
+  put_dipper_at(edit world, at + slackward * 9 - vec2(0, 2), vec2(0, 1))
   expect (first_choice(edit world, wary_nymph(world, at)).body.velocity + slackward * 1.6).length()
     < 0.7
 }
 
 test "a spate alarms the riders of a lifted stone, which keep still as they do for the dipper" {
   var world = at_height(12)
-  at = place_where(
-    at => speed_at(world, at).is_near(20, 0.03) and world.habitat.bed.stone_at(at) is not none
-  )
+  at = place_where(at => runs_at(world, at, 20) and world.habitat.bed.stone_at(at) is not none)
   nymph = wary_nymph(world, at)
   world.begin_drag(at)
   rider = first_choice(edit world, nymph)
@@ -310,10 +284,7 @@ test "a spate alarms the riders of a lifted stone, which keep still as they do f
 test "an egg lies calm and still in the fastest water" {
   var world = at_height(12)
   egg = bold_nymph(world, place_with_speed(world, 30))
-  colony_of(edit world).add_nymph(7000, egg)
-  colony_of(edit world).undergo(0, :emerge)
-  expect colony_of(edit world).lay_egg(0, egg)
-  colony_of(edit world).remove(0, :finished)
+  add_lone_egg(edit world, egg)
   run_hours(edit world, 6)
   after = world.mayflies.insects[0]
   expect after.life.stage == :egg and after.body.at == egg.at and after.body.alarm == 0
@@ -342,7 +313,7 @@ fn is_spotted(world: World, distance: F32) -> Bool {
   var baited = copy world, plain = copy world
   at = world.habitat.shoal.fish[0].at - vec2(distance, 0)
   colony_of(edit baited).add_nymph(1000, Body { ..bold_nymph(world, at), until_beat: 1e6 })
-  colony_of(edit baited).undergo(0, :weigh(alarm: 100, risk: 50))
+  let_go(edit baited, 0)
   baited.step(0.001)
   plain.step(0.001)
   baited.habitat.shoal.fish != plain.habitat.shoal.fish
@@ -363,10 +334,6 @@ test "at noon at the height, trout see as far as they do in a light of 50" {
 }
 
 // ## The hatch
-
-fn add_grown_nymphs(edit world: World) {
-  for k in 0..100 { add_nymphs(edit world, 1, 8000, center_of(world, k % 40)) }
-}
 
 test "grown nymphs wait out a spate, and take wing in what's left of the evening" {
   var world = empty_world(10)

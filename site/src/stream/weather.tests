@@ -35,7 +35,7 @@ test "the flow never jumps or turns back, and sets off and arrives gently" {
   sky.weather.start_spate(0)
   for _ in 0..9 * 16 {
     before = sky.weather.flow()
-    sky.pass(0.0625)
+    sky.pass(1.0 / 16.0)
     changes.push(sky.weather.flow() - before)
   }
 

@@ -1,60 +1,17 @@
 import shading { vec2 }
-import /site/src/rules/life { Stage }
 import ./dipper
-
-pub fn run_for(edit world: World, seconds: F32) {
-  for _ in 0..(seconds * 16).to_int_clamped() { world.step(0.0625) }
+import ./scenes {
+  add_grown_nymphs, add_lone_egg, add_nymphs, bold_nymph, center_of, count, drag_stone, empty_world,
+  keep_dipper_on_its_rock, let_go, on_gravel, put_dipper_at, run_for, step_seconds, upper_stone,
+  wait_for_wings, world_with_trout,
 }
 
-// It has no mayflies or trout, and the dipper keeps to its rock unless it's led off.
-pub fn empty_world(hour: F32) -> World {
-  var world = World { habitat: Habitat.new(7, Time { day: 1, hour }) }
-  world.habitat.dipper.obeying = 1e6
-  world
-}
+// Only this module can build a World or change its parts, so these three do it for other tests.
+pub fn world_in(habitat: Habitat) -> World { World { habitat } }
 
-pub fn add_nymphs(edit world: World, count: Int, energy: Size, at: Vec2) {
-  for _ in 0..count {
-    place = at + chance.offset(edit world.habitat.rng, 1)
-    under = world.habitat.bed.stone_at(place)
-    world.mayflies.add_nymph(energy, Body.new(edit world.habitat.rng, place, under))
-  }
-}
-
-// These let the other files' tests set a scene.
 pub fn habitat_of(world: World) -> edit Habitat { world.habitat }
 
 pub fn colony_of(world: World) -> edit Mayflies { world.mayflies }
-
-// A nymph that's neither timid nor tired, and whose first beat falls in the next step.
-pub fn bold_nymph(world: World, at: Vec2) -> Body {
-  Body {
-    at,
-    stone: world.habitat.bed.stone_at(at),
-    heading: vec2(1, 0),
-    timidity: 0,
-    until_beat: 0,
-  }
-}
-
-pub fn count(world: World, stage: Stage) -> Int {
-  world.mayflies.insects.count(mayfly => mayfly.life.stage == stage)
-}
-
-// The biggest stone in the upper half of the stream.
-pub fn upper_stone(world: World) -> Size {
-  world.habitat.bed.stones.find_where(stone => 25 < stone.center.x < 80) else panic("no stone")
-}
-
-pub fn center_of(world: World, stone: Size) -> Vec2 { world.habitat.bed.stones[stone].center }
-
-// A place in midstream that's well clear of every stone.
-pub fn on_gravel(world: World) -> Vec2 {
-  List
-      .filled_by(100, k => channel.place(F32(k + 30), 0))
-      .first_where(at => world.habitat.bed.stones.all(stone => stone.outwardness(at) > 1.4))
-    else panic("no gravel")
-}
 
 test "a lone nymph on a green stone stays there, and grows" {
   var world = empty_world(9)
@@ -84,26 +41,18 @@ test "a crowd grazes its stone bare, and hunger then sends it downstream" {
 test "nymphs that let go at the foot of the stream are counted as washed out" {
   var world = empty_world(9)
   add_nymphs(edit world, 30, 1000, channel.place(152, 0))
-  for index in 0..30 { world.mayflies.undergo(index, :weigh(alarm: 100, risk: 50)) }
+  for index in 0..30 { let_go(edit world, index) }
   run_for(edit world, 4)
   expect world.mayflies.washed_out == 30 and world.mayflies.insects.is_empty()
 }
 
 test "grown nymphs wait for the evening to take wing" {
   var world = empty_world(13)
-  for k in 0..100 { add_nymphs(edit world, 1, 8000, center_of(world, k % 40)) }
+  add_grown_nymphs(edit world)
   run_for(edit world, 15.5)
   expect count(world, :winged) == 0
   run_for(edit world, 9)
   expect count(world, :winged) >= 80
-}
-
-// One nymph in eighteen misses an evening, so this one lasts until the only nymph has taken wing.
-fn wait_for_wings(edit world: World) {
-  while world.mayflies.insects[0].life.stage != :winged {
-    world.habitat.time.hour = 17
-    world.step(0.0625)
-  }
 }
 
 test "an adult flies back as far as it drifted, and spends its energy on eggs there" {
@@ -126,15 +75,6 @@ test "an adult flies back as far as it drifted, and spends its energy on eggs th
   }
 }
 
-// The trout have had time to swim in, and the clock is then set to `hour`.
-pub fn world_with_trout(trout: TroutCount, hour: F32) -> World {
-  var world = empty_world(0)
-  world.set_trout(trout)
-  run_for(edit world, 15)
-  world.habitat.time.hour = hour
-  world
-}
-
 fn drifters_from_a_crowd(trout: TroutCount, hour: F32) -> Int {
   var world = world_with_trout(trout, hour)
   add_nymphs(edit world, 150, 1000, center_of(world, upper_stone(world)))
@@ -152,7 +92,7 @@ fn eaten_from_a_stampede(hour: F32) -> Int {
   var world = world_with_trout(6, hour)
   for k in 0..80 {
     add_nymphs(edit world, 1, 1000, channel.place(F32(15 + k * 37 % 100), F32(k % 9 - 4) * 0.2))
-    world.mayflies.undergo(world.mayflies.insects.size - 1, :weigh(alarm: 100, risk: 50))
+    let_go(edit world, world.mayflies.insects.size - 1)
     run_for(edit world, 0.25)
   }
 
@@ -181,7 +121,7 @@ fn dipper_visit(trout: TroutCount, hour: F32) -> (Int, Int) {
   world.lead_dipper(crowd)
   var fled = Set<Int>()
   for _ in 0..80 {
-    world.step(0.0625)
+    world.step(step_seconds)
     for one in world.mayflies.insects {
       if one.life.stage == :drifting and one.life.scales.alarm > one.life.scales.risk {
         fled.add(one.id)
@@ -216,14 +156,6 @@ test "the dipper comes from one end of the stream to the other when it's called,
   world.tap(channel.place(150, 0))
   run_for(edit world, 14)
   expect (world.habitat.dipper.at - channel.place(150, 0)).length() < 1
-}
-
-pub fn drag_stone(edit world: World, stone: Size, to: Vec2) {
-  world.begin_drag(center_of(world, stone))
-  world.drag(to)
-  run_for(edit world, 1)
-  world.end_drag()
-  run_for(edit world, 3)
 }
 
 test "a stone takes its nymphs and its grazed patch with it, and shoulders others aside" {
@@ -271,10 +203,7 @@ test "eggs go with their stone, even in a pause, and a nymph on the gravel is le
   var world = empty_world(10)
   moved = upper_stone(world)
   spot = vec2(1, -2)
-  world.mayflies.add_nymph(7000, bold_nymph(world, center_of(world, moved) + spot))
-  world.mayflies.undergo(0, :emerge)
-  expect world.mayflies.lay_egg(0, world.mayflies.insects[0].body)
-  world.mayflies.remove(0, :finished)
+  add_lone_egg(edit world, bold_nymph(world, center_of(world, moved) + spot))
   world.mayflies.add_nymph(1000, Body { ..bold_nymph(world, on_gravel(world)), until_beat: 1e6 })
   bystander = world.mayflies.insects[1].body.at
 
@@ -282,7 +211,7 @@ test "eggs go with their stone, even in a pause, and a nymph on the gravel is le
   world.drag(channel.place(110, 0.1))
   for k in 0..64 {
     if k == 16 { world.end_drag() }
-    if is_paused { world.shift_stones(0.0625) } else { world.step(0.0625) }
+    if is_paused { world.shift_stones(step_seconds) } else { world.step(step_seconds) }
     expect (world.mayflies.insects[0].body.at - center_of(world, moved) - spot).length() < 0.001
   }
 
@@ -330,19 +259,13 @@ test "a followed nymph's ending is the one that was counted" {
   var swept = empty_world(9)
   add_nymphs(edit swept, 1, 1000, channel.place(152, 0))
   swept.follow_one_near(vec2(0, 0))
-  swept.mayflies.undergo(0, :weigh(alarm: 100, risk: 50))
+  let_go(edit swept, 0)
   expect fate_of_followed(swept) is none
   run_for(edit swept, 4)
   expect fate_of_followed(swept) == Fate.washed_out
 
   var pecked = empty_world(9)
-  pecked.habitat.dipper = dipper.Dipper {
-    at: vec2(80, 0),
-    goal: vec2(80, 0),
-    heading: vec2(1, 0),
-    obeying: 9,
-  }
-
+  put_dipper_at(edit pecked, vec2(80, 0), vec2(1, 0))
   add_nymphs(edit pecked, 1, 1000, vec2(83.8, 0))
   pecked.follow_one_near(vec2(0, 0))
   run_for(edit pecked, 1)
@@ -364,7 +287,7 @@ test "a followed nymph is still followed when its stone is carried off in a paus
   world.follow_one_near(start)
   world.begin_drag(start)
   world.drag(channel.place(110, 0))
-  for _ in 0..16 { world.shift_stones(0.0625) }
+  for _ in 0..16 { world.shift_stones(step_seconds) }
 
   rider = world.mayflies.insects[0].body.at
   expect rider.x > 100 and world.followed()?.mayfly.body.at == rider
@@ -391,7 +314,7 @@ test "an emptied stream is started again from the gravel, and the newcomers are 
   var world = World.new(7)
 
   // If the dipper ate a newcomer, ten more would come.
-  world.habitat.dipper = dipper.Dipper { ..dipper.Dipper.new(), obeying: 1e6 }
+  keep_dipper_on_its_rock(edit world)
   while not world.mayflies.insects.is_empty() { world.mayflies.remove(0, :eaten) }
   run_for(edit world, 1)
   expect world.mayflies.insects.size == 30 and world.mayflies.arrived == founders + 30

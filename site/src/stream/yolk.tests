@@ -1,23 +1,15 @@
 // Tests of hatchlings and their yolk, by the stream's own clock.
 import shading { Vec2, vec2 }
-import /site/src/rules/life { Life, Stage, beats_in_a_day }
+import /site/src/rules/life { Life, Stage, beats_in_a_day, letting_go }
 import ./body { Body, beat_seconds }
 import ./daylight { seconds_per_hour }
-import ./world { World, bold_nymph, colony_of, empty_world, on_gravel, run_for, world_with_trout }
-
-const step_seconds: F32 = 0.0625
+import ./scenes {
+  add_lone_egg, bold_nymph, empty_world, on_gravel, run_for, step_seconds, world_with_trout,
+}
+import ./world { World, colony_of }
 
 // The rules' day is the stream's.
 expect F32(beats_in_a_day) * beat_seconds == 24 * seconds_per_hour
-
-// Leaves a new egg in an empty world. Its mother is counted as washed out.
-fn lay_egg(edit world: World, body: Body) {
-  edit mayflies = colony_of(edit world)
-  mayflies.add_nymph(7000, body)
-  mayflies.undergo(0, :emerge)
-  expect mayflies.lay_egg(0, body)
-  mayflies.remove(0, :washed_out)
-}
 
 fn only_life(world: World) -> Life { world.mayflies.insects[0].life }
 
@@ -29,7 +21,7 @@ fn fast(edit world: World, stage: Stage, hours: F32) {
     body = (world.mayflies.insects.first() else return).body
     edit mayflies = colony_of(edit world)
     mayflies.set_body(0, Body { ..body, at, seconds_in_stage: 0 })
-    mayflies.undergo(0, if stage == :drifting { :weigh(alarm: 100, risk: 50) } else { :settle })
+    mayflies.undergo(0, if stage == :drifting { letting_go } else { :settle })
     world.step(step_seconds)
   }
 }
@@ -37,7 +29,7 @@ fn fast(edit world: World, stage: Stage, hours: F32) {
 test "a hatchling that finds no food lasts a day, holding on or adrift, and is counted as finished" {
   stage = each(Stage.clinging, :drifting)
   var world = empty_world(9)
-  lay_egg(edit world, Body { ..bold_nymph(world, on_gravel(world)), until_beat: 0.25 })
+  add_lone_egg(edit world, Body { ..bold_nymph(world, on_gravel(world)), until_beat: 0.25 })
   run_for(edit world, 17.5 * 4 - step_seconds)
   expect only_life(world).stage == :egg
   world.step(step_seconds)
@@ -55,7 +47,7 @@ test "a hatchling that lets go with most of its yolk can be eaten, or washed out
   is_by_trout = each(false, true)
   var world = world_with_trout(1, 12)
   at = if is_by_trout { world.habitat.shoal.fish[0].at + vec2(-0.5, 0) } else { vec2(161, 0) }
-  lay_egg(edit world, bold_nymph(world, at))
+  add_lone_egg(edit world, bold_nymph(world, at))
   while only_life(world).hunger < 64 { colony_of(edit world).undergo(0, :beat) }
   colony_of(edit world).undergo(0, :weigh(alarm: 0, risk: 63))
   expect only_life(world).yolk > 1200
