@@ -1,7 +1,8 @@
-// Tests of where an adult lays.
+// Tests of when a nymph takes wing, and where it then lays.
 import ./body { Mayfly }
 import ./scenes {
-  bold_nymph, center_of, count, drag_stone, empty_world, let_go, run_for, step_seconds,
+  add_grown_nymphs, bold_nymph, center_of, count, drag_stone, empty_world, let_go, run_for,
+  step_seconds, wait_for_wings,
 }
 import ./world { World, colony_of, habitat_of }
 
@@ -36,6 +37,35 @@ fn clutch(edit world: World, mother: Mayfly) -> List<Body> {
 
 fn highest_stone(world: World) -> F32 {
   world.habitat.bed.stones.map(stone => stone.center.x).min_by(x => x) else panic("no stone")
+}
+
+test "grown nymphs wait for the evening to take wing" {
+  var world = empty_world(13)
+  add_grown_nymphs(edit world)
+  run_for(edit world, 15.5)
+  expect count(world, :winged) == 0
+  run_for(edit world, 9)
+  expect count(world, :winged) >= 80
+}
+
+test "an adult flies back as far as it drifted, and spends its energy on eggs there" {
+  drifted = F32(each(0, 40, 90))
+  var world = empty_world(17)
+  colony_of(edit world).add_nymph(7600, Body {
+    ..Body.new(edit habitat_of(edit world).rng, vec2(140, 0), none),
+    drifted,
+  })
+
+  wait_for_wings(edit world)
+  mother = world.mayflies.insects[0]
+  run_for(edit world, 22)
+
+  eggs = world.mayflies.insects
+  expect eggs.size == mother.life.energy / 1750 and world.mayflies.finished == 1
+  for egg in eggs {
+    expect egg.life.stage == :egg and world.habitat.bed.stone_at(egg.body.at) == egg.body.stone
+    expect drifted < mother.body.at.x - egg.body.at.x < drifted + 55
+  }
 }
 
 test "a nymph that has really drifted lays above the place where it first let go" {

@@ -4,9 +4,10 @@ import /site/src/rules/colony { Fate }
 import /site/src/rules/life { Stage, lifespan }
 import ./body { Body }
 import ./census { Census }
+import ./channel
 import ./scenes {
-  add_lone_egg, bold_nymph, center_of, empty_world, let_go, put_dipper_at, run_for, step_seconds,
-  world_with_trout,
+  add_lone_egg, add_nymphs, bold_nymph, center_of, empty_world, let_go, put_dipper_at, run_for,
+  step_seconds, world_with_trout,
 }
 import ./world { World, colony_of }
 
@@ -80,4 +81,20 @@ test "only a drifter is washed out, and only once it's past the foot of the stre
   add_one(edit world, stage, vec2(x, 0))
   expected: List<Fate> = if stage == :drifting and x > 160 { [:washed_out] } else { [] }
   expect fates_within(edit world, step_seconds) == expected
+}
+
+test "nymphs that let go at the foot of the stream are counted as washed out" {
+  var world = empty_world(9)
+  add_nymphs(edit world, 30, 1000, channel.place(152, 0))
+  for index in 0..30 { let_go(edit world, index) }
+  run_for(edit world, 4)
+  expect world.mayflies.washed_out == 30 and world.mayflies.insects.is_empty()
+}
+
+test "a nymph that starves is counted as finished" {
+  var world = empty_world(9)
+  add_nymphs(edit world, 1, 0, center_of(world, 0))
+  for _ in 0..100 { colony_of(edit world).undergo(0, :beat) }
+  world.step(0.001)
+  expect world.mayflies.finished == 1 and world.mayflies.insects.is_empty()
 }

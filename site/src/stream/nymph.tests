@@ -1,7 +1,7 @@
-// Tests of single nymphs, which take the whole world's steps.
+// Tests of nymphs, which take the whole world's steps.
 import ./scenes {
-  add_lone_egg, add_nymphs, bold_nymph, center_of, empty_world, let_go, on_gravel, place_with_speed,
-  put_dipper_at, run_for, step_seconds, upper_stone, world_with_trout,
+  add_lone_egg, add_nymphs, bold_nymph, center_of, count, empty_world, let_go, on_gravel,
+  place_with_speed, put_dipper_at, run_for, step_seconds, upper_stone, world_with_trout,
 }
 import ./world { World, colony_of, habitat_of }
 
@@ -143,6 +143,31 @@ test "a nymph eats the film that's under it, and gets nothing from bare rock or 
   expect film_lost(before.film, world.habitat.bed.film).is_near(0.1, 0.0001)
 }
 
+test "a lone nymph on a green stone stays there, and grows" {
+  var world = empty_world(9)
+  home = upper_stone(world)
+  add_nymphs(edit world, 1, 100, center_of(world, home))
+  run_for(edit world, 30)
+  lone = world.mayflies.insects[0]
+  expect lone.body.stone == home and lone.body.drifted == 0
+  expect lone.life.energy > 1500
+}
+
+test "a crowd grazes its stone bare, and hunger then sends it downstream" {
+  var world = empty_world(9)
+  home = upper_stone(world)
+  start = center_of(world, home)
+  add_nymphs(edit world, 150, 1000, start)
+  run_for(edit world, 6)
+  expect world.habitat.bed.film_at(home, start) < 0.2
+
+  run_for(edit world, 24)
+
+  drifters = world.mayflies.insects.filter(mayfly => mayfly.body.drifted > 5)
+  expect drifters.size > 75 and drifters.all(mayfly => mayfly.body.at.x > start.x - 8)
+  expect drifters.count(mayfly => mayfly.life.stage == :clinging) > 40
+}
+
 // ## How it travels
 
 // How far the first nymph goes in the fifth of a second after its first beat.
@@ -194,4 +219,14 @@ test "a nymph remembers the whole of every drift, and none of its crawling" {
   }
 
   expect carried > 5 and world.mayflies.insects[0].body.drifted.is_near(carried, 0.01)
+}
+
+test "each nymph that lets go is logged once, in the hour that it went" {
+  var world = empty_world(23)
+  moved = upper_stone(world)
+  add_nymphs(edit world, 20, 1000, center_of(world, moved))
+  world.begin_drag(center_of(world, moved))
+  run_for(edit world, 1)
+  counts = world.habitat.drift_log.counts
+  expect counts[23] == count(world, :drifting) > 0 and counts.sum() == counts[23]
 }
