@@ -1,7 +1,11 @@
 // Tests of the mouse and of fingers on the stream.
 import shading { Vec2, vec2 }
 import test_tabs { BrowserTab, css }
-import /site/src/looking { Visit, figures, figures_of, is_blue }
+import extra/gestures
+import /site/src/stream/channel
+import /site/src/stream/habitat
+import ./looking { Visit, figures, figures_of, is_blue, is_green }
+import ./places { film_patches, open_water }
 
 with test_tabs
 
@@ -22,6 +26,31 @@ test "the cursor shows that a stone can be lifted, and that it has been" {
   expect cursor_at(tab, 300, 520) == "cursor: pointer;"
 }
 
+test "a tap calls the dipper to that place" {
+  set_time_limit(5m)
+  var visit = Visit()
+  visit.send_trout_away()
+  goal = channel.place(50, 0)
+  visit.tap(goal)
+  visit.skip(4)
+  visit.look()
+  expect (visit.twin.habitat.dipper.at - goal).length() < 1 and visit.shows_dipper()
+}
+
+test "a tap sends a ring out over the water" {
+  set_time_limit(5m)
+  var visit = Visit()
+  at = open_water(visit.twin).last() else panic("no gap")
+  visit.tap(at)
+  for _ in 0..3 { visit.look() }
+
+  ring = visit.twin.habitat.splashes.last() else panic("no splash")
+  crest = ring.radius * (ring.age / habitat.splash_seconds).sqrt() - 0.26
+  for way in [vec2(1, 0), vec2(0, 1), vec2(-1, 0), vec2(0, -1)] {
+    expect visit.shows(ring.at + way * crest, color => color.r > 160)
+  }
+}
+
 type Gesture = tap | interrupted_touch | right_click
 
 test "a tap calls the dipper, but an interrupted touch or a right click doesn't" {
@@ -40,6 +69,21 @@ test "a tap calls the dipper, but an interrupted touch or a right click doesn't"
   visit.skip(8)
   expect (figures(visit.tab) == figures_of(visit.twin.mayflies)) == (gesture != :tap)
   expect visit.tab.is_visible(hint) == (gesture == :right_click)
+}
+
+test "a dragged stone follows the pointer, even in a pause, and leaves open water behind" {
+  set_time_limit(5m)
+  var visit = Visit()
+  from = film_patches(visit.twin, 0.8, 1).first_where(at => channel.from_bank(at) > 12)
+    else panic("no stone")
+  to = open_water(visit.twin).first_where(at => (at - from).length() > 30) else panic("no gap")
+  visit.tab.click("Pause")
+  visit.point_at(from)
+  visit.tab.pointer_down()
+  visit.point_at(to)
+  visit.skip(1)
+  visit.look()
+  expect visit.shows(to, is_green) and visit.shows(from, is_blue)
 }
 
 fn place_at(visit: Visit, x: F32, y: F32) -> Vec2 {
@@ -83,4 +127,14 @@ test "a second finger puts the stone down too, and spreading the two zooms in" {
   visit.view.pinch(still, still, 1.3)
   visit.look()
   expect visit.shows_dipper()
+}
+
+test "the wheel zooms in on the place under the pointer" {
+  set_time_limit(5m)
+  var visit = Visit()
+  visit.point_at(vec2(80, 0))
+  visit.tab.scroll_by(css("canvas"), 0.0, -200.0)
+  visit.view.zoom = F32(gestures.wheel(PointerEvent { dy: -200.0 }, always_zooms: true).scale)
+  visit.look()
+  expect visit.view.zoom > 1.2 and visit.shows_dipper()
 }

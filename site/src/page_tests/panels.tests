@@ -2,8 +2,8 @@
 import shading
 import test_tabs { BoundingBox, BrowserTab, css, open_blank_tab, open_tab, wait }
 import ./looking { Visit, brightness, figures, figures_of }
-import ./rules/life
-import ./stream/body { Mayfly }
+import /site/src/rules/life
+import /site/src/stream/body { Mayfly }
 
 with test_tabs
 

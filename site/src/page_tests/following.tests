@@ -4,10 +4,10 @@ import random
 import shading { Vec2, direction, vec2 }
 import test_tabs { BoundingBox, BrowserTab, css, open_blank_tab }
 import ./looking { Visit, areas_of, brightness, panels_of }
-import ./picture/lens { Lens }
-import ./picture/tracker { Touch, Tracker }
-import ./rules/life { Stage }
-import ./stream/world { World }
+import /site/src/picture/lens { Lens }
+import /site/src/picture/tracker { Touch, Tracker }
+import /site/src/rules/life { Stage }
+import /site/src/stream/world { World }
 
 with test_tabs
 

@@ -1,13 +1,13 @@
 // Helpers for tests that open the page and look at its picture.
 import shading { Vec2, vec2 }
 import test_tabs { BoundingBox, BrowserTab, TestColor, css, open_blank_tab, wait }
-import ./picture/clearing { Area }
-import ./picture/lens { Lens }
-import ./picture/tracker { Touch, Tracker }
-import ./rules/life { Stage }
-import ./session { Pace }
-import ./stream/body { Mayflies, Mayfly }
-import ./stream/world { World }
+import /site/src/picture/clearing { Area }
+import /site/src/picture/lens { Lens }
+import /site/src/picture/tracker { Touch, Tracker }
+import /site/src/rules/life { Stage }
+import /site/src/session { Pace }
+import /site/src/stream/body { Mayflies, Mayfly }
+import /site/src/stream/world { World }
 
 // `twin` is a world that takes the same steps as the tab's, so a test knows what should be where.
 // The view, the pace and the touch are twins too. `window` is the tab's width and height.
