@@ -13,9 +13,9 @@ import sys
 import tempfile
 import threading
 
-WIDTHS = [320, 360, 375, 414, 480, 559, 560, 568, 667, 740, 760, 761, 844, 970, 1024, 1100, 1280]
-HEIGHTS = [320, 360, 480, 667, 768]
-WINDOWS = [(w, h) for w in WIDTHS for h in HEIGHTS if w >= 568 or h >= 480]
+with open("site/src/page_tests/windows.json") as listing:
+    WINDOWS = [(w, h) for one in json.load(listing) for w in one["widths"] for h in one["heights"]]
+
 CLOCKS = [f"Day {day}, 20:00" for day in [1, 10, 100, 1000]]
 
 # These make Chromium's media queries describe each device.

@@ -3,11 +3,12 @@ import math
 import random
 import shading { Vec2, direction, vec2 }
 import test_tabs { BoundingBox, BrowserTab, css, open_blank_tab }
-import ./looking { Visit, areas_of, brightness, panels_of }
 import /site/src/picture/lens { Lens }
 import /site/src/picture/tracker { Touch, Tracker }
 import /site/src/rules/life { Stage }
 import /site/src/stream/world { World }
+import ./looking { Visit, areas_of, brightness, panels_of }
+import ./windows { a_few_windows, supported_windows }
 
 with test_tabs
 
@@ -164,7 +165,7 @@ test "through two days and a spate, one mayfly after another is in sight for as 
   set_time_limit(8m)
   tab = tab_with_a_card(true)
   var watchers = List<Watcher>()
-  for (width, height) in [(320, 480), (375, 667), (568, 320), (1280, 720)] {
+  for (width, height) in a_few_windows {
     for zoom in [1, 6] { watchers.push(Watcher(tab, width, height, F32(zoom))) }
   }
 
@@ -221,15 +222,12 @@ fn expect_to_keep_up(edit watcher: Watcher, touch: Touch) {
 }
 
 fn expect_to_keep_up_in_any_window(tab: BrowserTab) {
-  for width in [320, 375, 430, 530, 568, 598, 667, 760, 761, 844, 970, 1280, 1920] {
-    for height in [320, 341, 390, 480, 481, 640, 641, 900, 1400] {
-      if width < 568 and height < 480 { continue }
-      for zoom in [1, 6] {
-        var watcher = Watcher(tab, width, height, F32(zoom))
-        watcher.start_following()
-        expect_to_keep_up(edit watcher, :idle)
-        expect_to_keep_up(edit watcher, :pressed(vec2(80, 0)))
-      }
+  for (width, height) in supported_windows() {
+    for zoom in [1, 6] {
+      var watcher = Watcher(tab, width, height, F32(zoom))
+      watcher.start_following()
+      expect_to_keep_up(edit watcher, :idle)
+      expect_to_keep_up(edit watcher, :pressed(vec2(80, 0)))
     }
   }
 }
@@ -263,8 +261,7 @@ type Act = choose | zoom_in | zoom_out_and_back | pinch | resize | drag
 test "the view holds still in a drag, and arrives in two seconds whatever the viewer has done" {
   set_time_limit(8m)
   tab = tab_with_a_card(true)
-  windows =
-    [(320, 480), (375, 667), (568, 320), (1280, 720)].map(size => Watcher(tab, size.0, size.1, 1))
+  windows = a_few_windows.map(size => Watcher(tab, size.0, size.1, 1))
   var watcher = copy windows[0], rng = random.new(1)
   watcher.start_following()
   watcher.expect_to_arrive(vec2(80, 0))
@@ -285,7 +282,7 @@ test "the view holds still in a drag, and arrives in two seconds whatever the vi
       }
       :pinch => watcher.view.pinch(vec2(0.5, 0.5), vec2(F32(amount) / 255, 0.1), 1.2)
       :resize => {
-        other = windows[amount % 4]
+        other = windows[amount % windows.size]
         (watcher.window, watcher.panels, watcher.view.aspect) =
           (other.window, other.panels, other.view.aspect)
       }

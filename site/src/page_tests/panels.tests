@@ -1,9 +1,10 @@
 // Tests of what the page says, and of its controls.
 import shading
 import test_tabs { BoundingBox, BrowserTab, css, open_blank_tab, open_tab, wait }
-import ./looking { Visit, brightness, figures, figures_of }
 import /site/src/rules/life
 import /site/src/stream/body { Mayfly }
+import ./looking { Visit, brightness, figures, figures_of }
+import ./windows { supported_windows }
 
 with test_tabs
 
@@ -268,24 +269,20 @@ test "on a phone that's on its side, the card doesn't cover the controls" {
 }
 
 fn expect_panels_to_fit(tab: BrowserTab) {
-  for width in [320, 360, 375, 568, 667, 760, 761, 844, 1280] {
-    for height in [320, 341, 390, 480, 481, 553, 640, 641, 900] {
-      // No phone is this small both ways.
-      if width < 568 and height < 480 { continue }
-      tab.resize(width, height)
-      nymph = BoundingBox { x: F64(width) / 2 - 15, y: F64(height) / 2 - 15, width: 30, height: 30 }
-      boxes = tab.bounding_boxes(css(".heading, .panel")).filter(box => box.width > 0) + [nymph]
-      for k, box in boxes {
-        expect box.x >= 0 and box.x + box.width <= F64(width)
-        expect box.y >= 0 and box.y + box.height <= F64(height)
-        expect boxes[..k].all(other => are_apart(box, other))
-      }
+  for (width, height) in supported_windows() {
+    tab.resize(width, height)
+    nymph = BoundingBox { x: F64(width) / 2 - 15, y: F64(height) / 2 - 15, width: 30, height: 30 }
+    boxes = tab.bounding_boxes(css(".heading, .panel")).filter(box => box.width > 0) + [nymph]
+    for k, box in boxes {
+      expect box.x >= 0 and box.x + box.width <= F64(width)
+      expect box.y >= 0 and box.y + box.height <= F64(height)
+      expect boxes[..k].all(other => are_apart(box, other))
+    }
 
-      // No button is squeezed too small to press, or out of its panel.
-      panel = tab.bounding_box(css(".controls"))
-      for button in tab.bounding_boxes(css(".controls > button")) {
-        expect button.width >= 32 and button.x + button.width <= panel.x + panel.width
-      }
+    // No button is squeezed too small to press, or out of its panel.
+    panel = tab.bounding_box(css(".controls"))
+    for button in tab.bounding_boxes(css(".controls > button")) {
+      expect button.width >= 32 and button.x + button.width <= panel.x + panel.width
     }
   }
 }
