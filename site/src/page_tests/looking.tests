@@ -171,6 +171,8 @@ pub fn Visit.shows_dipper(self) -> Bool {
   brightness(back) < 110 and back.b >= back.g and @shows(bib, color => brightness(color) > 200)
 }
 
+pub fn news(tab: BrowserTab) -> Text { tab.texts(css(".news"))[0] }
+
 // The ledger's nine figures, from Eggs to Ever lived.
 pub fn figures(tab: BrowserTab) -> List<Text> { tab.texts(css("dd")) }
 
