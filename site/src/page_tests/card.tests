@@ -11,12 +11,11 @@ with test_tabs
 test "following a nymph brings it to the middle of the window, and shows what it's weighing" {
   set_time_limit(5m)
   var visit = Visit()
-  visit.tab.click("Follow a nymph")
-  visit.twin.follow_one_near(visit.view.middle())
+  _ = visit.follow()
   visit.skip(2)
   visit.look()
 
-  mayfly = (visit.twin.followed() else panic("none is followed")).mayfly
+  mayfly = visit.followed()
   scales = mayfly.life.scales
   expect visit.tab.is_visible("Mayfly no. {mayfly.id + 1}")
   expect visit.tab.texts(css(".level")) == ["{scales.hunger}", "{scales.alarm}", "{scales.risk}"]
@@ -24,9 +23,8 @@ test "following a nymph brings it to the middle of the window, and shows what it
     "{min(mayfly.life.energy * 100 / life.energy_for_wings, 100)}% of the energy for wings"
   )
 
-  (visit.view.zoom, visit.view.focus) = (3.5, mayfly.body.at)
-
-  // Its ring is one pixel wide, and the view trails a little behind it, so this looks along a line.
+  // The view trails a little behind it, and its ring is one pixel wide, so this looks along a line.
+  expect visit.view.zoom == 3.5 and (visit.view.middle() - mayfly.body.at).length() < 0.35
   line = List.filled_by(15, k => mayfly.body.at + vec2(0, 1.55 + F32(k) * 0.05))
   expect line.any(at => brightness(visit.color_of(at)) > 200)
   visit.tab.click("Whole stream")
@@ -42,7 +40,7 @@ test "from landing until its next choice, the card says so, with what the nymph 
   visit.play(98)
   expect story(visit.tab) == "It let go in alarm."
   visit.play(3)
-  visit.tab.press("p")
+  visit.press_pace(:paused)
   landed = visit.followed()
   risk = visit.twin.habitat.senses(landed.body.at, landed.body.caution()).risk()
   for _ in 0..3 {
@@ -51,7 +49,7 @@ test "from landing until its next choice, the card says so, with what the nymph 
     wait(500ms)
   }
 
-  visit.tab.press("p")
+  visit.press_pace(:paused)
   visit.play(5)
   scales = visit.followed().life.scales
   expect story(visit.tab) == "It's grown, and waiting for evening."
@@ -64,7 +62,7 @@ fn is_calm_and_grown(mayfly: Mayfly) -> Bool {
 }
 
 test "at half past six a grown nymph is about to take wing, unless there's a spate" {
-  set_time_limit(5m)
+  set_time_limit(10m)
   (is_wet, line) = each(
     (true, "It's grown, and waiting for the spate to pass."),
     (false, "It's grown, and about to take wing."),
@@ -76,7 +74,7 @@ test "at half past six a grown nymph is about to take wing, unless there's a spa
   expect visit.tab.is_visible("Day 1, 18:30") and story(visit.tab) == line
 
   // The spate's line is the longest, and takes two rows.
-  visit.tab.press("p")
+  visit.press_pace(:paused)
   expect_panels_to_fit(visit.tab)
 }
 

@@ -49,7 +49,7 @@ test "the keys lift the stone that's nearest the dipper, carry it, and put it do
   bird = visit.twin.habitat.dipper.at
   stone = visit.twin.habitat.bed.stones.min_by(one => (one.center - bird).length() - one.radius)
     else panic("no stone")
-  visit.tab.click("Pause")
+  visit.press_pace(:paused, by_button: true)
   visit.look()
   expect not is_blue(visit.color_of(stone.center))
 
@@ -66,7 +66,7 @@ test "the keys lift the stone that's nearest the dipper, carry it, and put it do
 test "the keys zoom in on the dipper, and out again" {
   set_time_limit(5m)
   var visit = Visit()
-  visit.tab.click("Pause")
+  visit.press_pace(:paused, by_button: true)
   visit.tab.key_down("i")
   for _ in 0..2 { visit.tab.key_repeat("i") }
   visit.tab.key_up("i")

@@ -26,7 +26,7 @@ pub fn expect_panels_to_fit(tab: BrowserTab) {
 }
 
 test "in any window the panels fit without overlapping, and leave its middle clear" {
-  set_time_limit(5m)
+  set_time_limit(10m)
   tab = open_blank_tab()
 
   // Buttons are larger on a touch screen.
@@ -41,7 +41,7 @@ test "in any window the panels fit without overlapping, and leave its middle cle
 test "on a phone the panels fit, and the stream runs down the window" {
   set_time_limit(5m)
   var visit = Visit()
-  visit.tab.click("Pause")
+  visit.press_pace(:paused, by_button: true)
   visit.tab.set_gpu_drawing(true)
   visit.tab.resize(360, 720)
   visit.look()

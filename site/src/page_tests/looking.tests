@@ -73,24 +73,20 @@ pub fn Visit.play_a_frame(edit self, count: Int) {
 }
 
 pub fn Visit.look(edit self) {
-  @draw_two_frames()
-  @step_twin(2)
-}
-
-fn Visit.draw_two_frames(self) {
   @tab.set_gpu_drawing(true)
   wait(34ms)
   @tab.set_gpu_drawing(false)
+  @step_twin(2)
 }
 
-// Pinches all the way in on a place. The page has to be paused, since the twin takes no step.
+// Pinches all the way in on a place.
 pub fn Visit.look_closely_at(edit self, place: Vec2) {
   for _ in 0..5 { @tab.press("o") }
   @view.zoom = 1
 
   (x, y) = @in_window(place)
   @pinch(x.round(), y.round(), from: 16, to: 96)
-  @draw_two_frames()
+  @look()
 }
 
 // One finger keeps still. The other is to its right, and goes from one distance to another.
@@ -139,9 +135,11 @@ pub fn Visit.follow(edit self) -> Mayfly {
 
 pub fn Visit.followed(self) -> Mayfly { (@twin.followed() else panic("none is followed")).mayfly }
 
-pub fn Visit.press_pace(edit self, pace: Pace) {
-  @tab.press(if pace == :paused { "p" } else { "h" })
-  @pace = pace
+// It presses Pause or Hurry, which goes back to the usual pace if that one is on already.
+pub fn Visit.press_pace(edit self, pace: Pace, by_button: Bool = false) {
+  (button, key) = if pace == :paused { ("Pause", "p") } else { ("Hurry", "h") }
+  if by_button { @tab.click(button) } else { @tab.press(key) }
+  @pace = if @pace == pace { :usual } else { pace }
 }
 
 pub fn Visit.press_rain(edit self) {

@@ -29,15 +29,16 @@ test "the ledger counts every mayfly under the right name, and the heading follo
 test "pausing stops the clock, and hurrying runs it four times as fast" {
   set_time_limit(5m)
   var visit = Visit()
-  visit.tab.click("Pause")
+  visit.press_pace(:paused, by_button: true)
   visit.skip(2)
   expect visit.tab.is_visible("Day 1, 14:00")
-  visit.tab.press("h")
+  visit.press_pace(:hurried)
   visit.skip(2)
   expect visit.tab.is_visible("Day 1, 16:00")
-  visit.tab.click("Hurry")
+  visit.press_pace(:hurried, by_button: true)
   visit.skip(2)
   expect visit.tab.is_visible("Day 1, 16:30")
+  expect figures(visit.tab) == figures_of(visit.twin.mayflies)
 }
 
 fn washed_out(tab: BrowserTab) -> Int { figures(tab)[6].to_int() else panic("not a number") }
@@ -74,13 +75,13 @@ test "a spate stands still in a pause, and runs faster in a hurry" {
   var visit = Visit()
   visit.tab.click("Rain")
   visit.skip(4)
-  visit.tab.click("Pause")
+  visit.press_pace(:paused, by_button: true)
   heading = visit.tab.texts(css(".heading"))
   visit.skip(60)
   expect visit.tab.texts(css(".heading")) == heading
 
   // The seven hours that remain take seven seconds now.
-  visit.tab.click("Hurry")
+  visit.press_pace(:hurried, by_button: true)
   visit.skip(6)
   wait(900ms)
   expect news(visit.tab).starts_with("The spate is falling")

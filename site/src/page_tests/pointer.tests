@@ -77,7 +77,7 @@ test "a dragged stone follows the pointer, even in a pause, and leaves open wate
   from = film_patches(visit.twin, 0.8, 1).first_where(at => channel.from_bank(at) > 12)
     else panic("no stone")
   to = open_water(visit.twin).first_where(at => (at - from).length() > 30) else panic("no gap")
-  visit.tab.click("Pause")
+  visit.press_pace(:paused, by_button: true)
   visit.point_at(from)
   visit.tab.pointer_down()
   visit.point_at(to)

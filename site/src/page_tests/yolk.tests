@@ -43,11 +43,11 @@ fn yellow_on_next(edit visit: Visit, is_wanted: fn(Mayfly, F32) -> Bool) -> Int 
 }
 
 fn yellow_around(edit visit: Visit, place: Vec2) -> Int {
-  visit.tab.press("p")
+  visit.press_pace(:paused)
   visit.look_closely_at(place)
   pixels = List.filled_by(19 * 19, k => place + vec2(F32(k % 19 - 9), F32(k / 19 - 9)) / 36)
   yellow = pixels.count(at => is_yellow(visit.color_of(at)))
-  visit.tab.press("p")
+  visit.press_pace(:paused)
   yellow
 }
 
