@@ -1,7 +1,7 @@
 // The card about the one mayfly that the viewer is following.
 import /site/src/rules/life { Life, Scales, energy_for_wings }
 import /site/src/rules/risk { Level }
-import /site/src/stream/world { Followed }
+import /site/src/stream/follower { Followed }
 import ./story { Story }
 
 pub view Portrait(followed: Followed, story: Story, on.another, on.leave) {

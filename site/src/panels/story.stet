@@ -1,9 +1,9 @@
 // What the card says about the mayfly that the viewer is following.
 import /site/src/rules/life { Scales }
 import /site/src/stream/body { Mayfly }
+import /site/src/stream/follower { Followed }
 import /site/src/stream/habitat { Habitat }
 import /site/src/stream/nymph
-import /site/src/stream/world { Followed }
 
 // `scales` are the card's three bars.
 pub data Story { line: Text, scales: Scales }

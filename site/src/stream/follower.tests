@@ -1,6 +1,5 @@
 // Tests of which mayfly is followed, and of what becomes of it.
 import shading { vec2 }
-import /site/src/rules/colony { Fate }
 import ./channel
 import ./scenes {
   add_nymphs, center_of, empty_world, let_go, put_dipper_at, run_for, step_seconds, upper_stone,

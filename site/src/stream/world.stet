@@ -7,6 +7,7 @@ import ./body { Body, Mayflies, Mayfly, spares_the_others }
 import ./chance
 import ./channel
 import ./daylight { Time }
+import ./follower { Followed, Follower }
 import ./habitat { Habitat, Spent }
 import ./nymph
 import ./stone { Stone }
@@ -19,17 +20,12 @@ pub type World {
   pub readonly habitat: Habitat,
   pub readonly mayflies: Mayflies = Mayflies.new(),
   pub readonly seconds: F64 = 0.0,
-  last_seen: Followed? = none,
-  // The ids of those that have had their turn, since the viewer began following.
-  once_followed: Set<Size> = Set(),
+  follower: Follower = Follower.new(),
   // With fewer insects than this, young nymphs climb out of the gravel to start the stream again.
   fewest: Int = 0,
 }
   // Apart from what newcomers brought, the nymphs have gathered just what the stones have lost.
   claim @mayflies.gathered == @mayflies.brought + @habitat.bed.scraped
-
-// The mayfly that the viewer is watching, and what became of it.
-pub data Followed { mayfly: Mayfly, fate: Fate? = none }
 
 // The world begins a few hours before anyone sees it, so that the stones are already grazed.
 pub fn World.new(seed: Int) -> World {
@@ -64,7 +60,7 @@ pub fn World.step(edit self, seconds: F32) {
 
   @seconds += seconds
   @habitat.step(edit @mayflies, seconds)
-  @notice_if_eaten()
+  @follower.notice_if_eaten(@mayflies)
   if @mayflies.insects.size < @fewest { @add_crowd(10, most_energy: 500) }
   @shift_stones(seconds)
   @step_mayflies(seconds)
@@ -83,10 +79,7 @@ fn World.step_mayflies(edit self, seconds: F32) {
 
     @step_mayfly(index, seconds)
     fate = @fate_of(index)
-    if edit @last_seen is some(watched) and watched.mayfly.id == @mayflies.insects[index].id {
-      watched = Followed { mayfly: @mayflies.insects[index], fate }
-    }
-
+    @follower.see(@mayflies.insects[index], fate)
     if fate is some(ending) { @end_life(index, ending) }
   }
 }
@@ -133,13 +126,6 @@ fn World.end_life(edit self, index: Size, fate: Fate) {
   }
 
   @mayflies.remove(index, fate)
-}
-
-// Only a trout or the dipper can take an insect during the habitat's step.
-fn World.notice_if_eaten(edit self) {
-  if edit @last_seen is some(watched) and watched.fate is none {
-    if @mayflies.insects.all(one => one.id != watched.mayfly.id) { watched.fate = :eaten }
-  }
 }
 
 // It has moved just as its stone has, or not at all if it has none.
@@ -269,35 +255,11 @@ pub fn World.start_spate(edit self) { @habitat.weather.start_spate(@mayflies.was
 
 pub fn World.lead_dipper(edit self, to: Vec2) { @habitat.dipper.lead(to) }
 
-// Of those that haven't had a turn, it favors a nymph that's well grown and hungry, since more is
-// about to happen to that one.
-pub fn World.follow_one_near(edit self, at: Vec2) {
-  last = @last_seen?.mayfly.id
-  chosen = @mayflies.insects
-    .filter(one => one.life.stage == :clinging and one.id != last)
-    .min_by(one => {
-      appeal = F32(one.life.hunger) / 3 + F32(one.life.energy) / 150
-      (@once_followed.has(one.id), (one.body.at - at).length() - appeal)
-    })
+pub fn World.follow_one_near(edit self, at: Vec2) { @follower.choose_near(@mayflies, at) }
 
-  if chosen is some(next) { @once_followed.add(next.id) }
-  @last_seen = chosen.map(mayfly => Followed { mayfly })
-}
+pub fn World.followed(self) -> Followed? { @follower.followed(@mayflies) }
 
-pub fn World.followed(self) -> Followed? {
-  claim result?.mayfly.id == @last_seen?.mayfly.id and result?.fate == @last_seen?.fate
-
-  // While it lives, the page shows the mayfly itself, whatever has moved it.
-  claim if result is some(shown) and @mayflies.insects.any(one => one.id == shown.mayfly.id) {
-    any one in @mayflies.insects { identical(one, shown.mayfly) }
-  }
-
-  seen = try @last_seen
-  living = @mayflies.insects.first_where(one => one.id == seen.mayfly.id) else return seen
-  Followed { ..seen, mayfly: living }
-}
-
-pub fn World.stop_following(edit self) { (@last_seen, @once_followed) = (none, Set()) }
+pub fn World.stop_following(edit self) { @follower = Follower.new() }
 
 pub fn World.tap(edit self, at: Vec2) {
   @lead_dipper(at)
