@@ -1,21 +1,16 @@
 // Tests of the stones that the viewer moves, and of what rides on them.
 import shading { vec2 }
-import ./body { Body }
-import ./channel
 import ./dipper
 import ./scenes {
   add_lone_egg, add_nymphs, bold_nymph, center_of, count, drag_stone, empty_world, on_gravel,
   run_for, step_seconds, upper_stone, world_with_trout,
 }
-import ./world { colony_of, habitat_of }
 
 test "a stone takes its nymphs and its grazed patch with it, and shoulders others aside" {
   var world = world_with_trout(6, 10)
   moved = upper_stone(world)
   add_nymphs(edit world, 12, 1000, center_of(world, moved))
-  for _ in 0..20 {
-    _ = habitat_of(edit world).bed.graze(moved, center_of(world, moved))
-  }
+  for _ in 0..20 { _ = world.habitat.bed.graze(moved, center_of(world, moved)) }
 
   target = channel.place(110, 0.1)
   drag_stone(edit world, moved, target)
@@ -58,8 +53,7 @@ test "eggs go with their stone, even in a pause, and a nymph on the gravel is le
   moved = upper_stone(world)
   spot = vec2(1, -2)
   add_lone_egg(edit world, bold_nymph(world, center_of(world, moved) + spot))
-  colony_of(edit world)
-    .add_nymph(1000, Body { ..bold_nymph(world, on_gravel(world)), until_beat: 1e6 })
+  world.mayflies.add_nymph(1000, Body { ..bold_nymph(world, on_gravel(world)), until_beat: 1e6 })
   bystander = world.mayflies.insects[1].body.at
 
   world.begin_drag(center_of(world, moved))

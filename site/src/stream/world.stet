@@ -1,4 +1,5 @@
-// The whole stream, and one step of its time. Nothing in this folder needs a GPU.
+// The whole stream, and one step of its time. hand.stet has the methods by which the viewer leads
+// the dipper and moves stones. Nothing in this folder needs a GPU.
 import shading { Vec2 }
 import /site/src/rules/colony { Colony, Fate }
 import /site/src/rules/life { egg_cost, energy_for_wings, lifespan }
@@ -12,6 +13,8 @@ import ./habitat { Habitat, Spent }
 import ./nymph
 import ./stone { Stone }
 import ./trout { TroutCount }
+
+part hand
 
 const founders = 600
 const usual_trout = 3
@@ -84,90 +87,7 @@ fn World.step_mayflies(edit self, seconds: F32) {
   }
 }
 
-// The ways that a life can end when nothing eats it.
-spec fn has_ended(mayfly: Mayfly, fate: Fate) -> Bool {
-  (life, body) = (mayfly.life, mayfly.body)
-  match fate {
-    :eaten => false
-    :washed_out => life.stage == :drifting and body.at.x > channel.length
-    :finished => match life.stage {
-      :egg => false
-      :clinging | :drifting =>
-        (life.yolk == 0 and life.energy == 0 and life.hunger == 100) or life.age > lifespan
-      :winged => life.energy < egg_cost or body.seconds_in_stage > adult.longest_flight
-    }
-  }
-}
-
-spec fn is_living(mayfly: Mayfly) -> Bool {
-  opaque
-
-  not has_ended(mayfly, :washed_out) and not has_ended(mayfly, :finished)
-}
-
-fn World.end_life(edit self, index: Size, fate: Fate) {
-  proved require index < @mayflies.insects.size and has_ended(@mayflies.insects[index], fate)
-  claim before Colony<Body>.remove(_, removed, counted) { removed == index and counted == fate }
-
-  // None is counted as finished while it's a nymph that hatched here less than a day ago.
-  claim before Colony<Body>.remove(colony, removed, counted) {
-    colony.insects.get(removed) is some(one)
-      and (counted != :finished or not one.life.is_in_its_first_day())
-  }
-
-  claim @mayflies.insects.size == old @mayflies.insects.size - 1
-  claim every k, one in @mayflies.insects {
-    identical(one, (old @mayflies).insects[if k == index { @mayflies.insects.size } else { k }])
-  }
-
-  mayfly = @mayflies.insects[index]
-  if mayfly.life.stage == :winged {
-    @habitat.spent.push(Spent { at: mayfly.body.at, heading: mayfly.body.heading })
-  }
-
-  @mayflies.remove(index, fate)
-}
-
-// It has moved just as its stone has, or not at all if it has none.
-spec fn has_ridden(before: Body, after: Body, stones: [Stone], moved: [Stone]) -> Bool {
-  on = before.stone else return identical(after, before)
-  on < stones.size
-    and on < moved.size
-    and identical(after, Body { ..before, at: before.at + (moved[on].center - stones[on].center) })
-}
-
-// This is all that moves while the world is paused. Whatever is on a stone goes with it.
-pub fn World.shift_stones(edit self, seconds: F32) {
-  claim @mayflies.insects.size == old @mayflies.insects.size
-  claim if old @habitat.bed.is_moving() {
-    every k in 0..@mayflies.insects.size {
-      has_ridden(
-        (old @mayflies).insects[k].body,
-        @mayflies.insects[k].body,
-        (old @habitat).bed.stones,
-        @habitat.bed.stones,
-      )
-    }
-  } else {
-    identical(@mayflies, old @mayflies) and identical(@habitat.bed, old @habitat.bed)
-  }
-
-  @habitat.current.settle()
-  if not @habitat.bed.is_moving() { return }
-
-  shifts = @habitat.bed.shift(seconds)
-  @habitat.current.reroute(@habitat.bed.stones)
-  for index in 0..@mayflies.insects.size {
-    invariant every k in index..@mayflies.insects.size {
-      identical(@mayflies.insects[k].body, (old @mayflies).insects[k].body)
-    }
-
-    rider = @mayflies.insects[index].body
-    if rider.stone is some(on) {
-      @mayflies.set_body(index, Body { ..rider, at: rider.at + shifts[on] })
-    }
-  }
-}
+// ## One mayfly's step
 
 spec fn has_moved_fairly(before: Mayfly, after: Mayfly, seconds: F32) -> Bool {
   match before.life.stage {
@@ -233,6 +153,29 @@ fn World.step_mayfly(edit self, index: Size, seconds: F32) {
   @mayflies.set_body(index, moved)
 }
 
+// ## The end of a life
+
+// The ways that a life can end when nothing eats it.
+spec fn has_ended(mayfly: Mayfly, fate: Fate) -> Bool {
+  (life, body) = (mayfly.life, mayfly.body)
+  match fate {
+    :eaten => false
+    :washed_out => life.stage == :drifting and body.at.x > channel.length
+    :finished => match life.stage {
+      :egg => false
+      :clinging | :drifting =>
+        (life.yolk == 0 and life.energy == 0 and life.hunger == 100) or life.age > lifespan
+      :winged => life.energy < egg_cost or body.seconds_in_stage > adult.longest_flight
+    }
+  }
+}
+
+spec fn is_living(mayfly: Mayfly) -> Bool {
+  opaque
+
+  not has_ended(mayfly, :washed_out) and not has_ended(mayfly, :finished)
+}
+
 fn World.fate_of(self, index: Size) -> Fate? {
   require index < @mayflies.insects.size
   claim if result is some(fate) {
@@ -247,84 +190,37 @@ fn World.fate_of(self, index: Size) -> Fate? {
   if mayfly.life.is_over() or is_worn_out { :finished } else { none }
 }
 
-// ## What the viewer can do
+fn World.end_life(edit self, index: Size, fate: Fate) {
+  proved require index < @mayflies.insects.size and has_ended(@mayflies.insects[index], fate)
+  claim before Colony<Body>.remove(_, removed, counted) { removed == index and counted == fate }
+
+  // None is counted as finished while it's a nymph that hatched here less than a day ago.
+  claim before Colony<Body>.remove(colony, removed, counted) {
+    colony.insects.get(removed) is some(one)
+      and (counted != :finished or not one.life.is_in_its_first_day())
+  }
+
+  claim @mayflies.insects.size == old @mayflies.insects.size - 1
+  claim every k, one in @mayflies.insects {
+    identical(one, (old @mayflies).insects[if k == index { @mayflies.insects.size } else { k }])
+  }
+
+  mayfly = @mayflies.insects[index]
+  if mayfly.life.stage == :winged {
+    @habitat.spent.push(Spent { at: mayfly.body.at, heading: mayfly.body.heading })
+  }
+
+  @mayflies.remove(index, fate)
+}
+
+// ## What the viewer's controls do
 
 pub fn World.set_trout(edit self, count: TroutCount) { @habitat.shoal.wanted = count }
 
 pub fn World.start_spate(edit self) { @habitat.weather.start_spate(@mayflies.washed_out) }
-
-pub fn World.lead_dipper(edit self, to: Vec2) { @habitat.dipper.lead(to) }
 
 pub fn World.follow_one_near(edit self, at: Vec2) { @follower.choose_near(@mayflies, at) }
 
 pub fn World.followed(self) -> Followed? { @follower.followed(@mayflies) }
 
 pub fn World.stop_following(edit self) { @follower = Follower.new() }
-
-pub fn World.tap(edit self, at: Vec2) {
-  @lead_dipper(at)
-  @habitat.splash(@habitat.dipper.goal, 3)
-}
-
-// A drag that begins on the dipper leads it, even if it's standing on a stone.
-pub fn World.stone_to_lift(self, at: Vec2) -> Size? {
-  if (at - @habitat.dipper.at).length() < 3 { none } else { @habitat.bed.stone_at(at) }
-}
-
-pub fn World.begin_drag(edit self, at: Vec2) {
-  if @stone_to_lift(at) is some(index) { @lift(index, at) }
-}
-
-// The keys have no pointer, so the dipper stands in for one.
-pub fn World.lift_by_dipper(edit self) {
-  (stones, bird) = (@habitat.bed.stones, @habitat.dipper.at)
-  index = List
-      .filled_by(stones.size, k => k)
-      .min_by(k => (stones[k].center - bird).length() - stones[k].radius)
-    else return
-  @lift(index, stones[index].center)
-}
-
-fn World.lift(edit self, index: Size, hand: Vec2) {
-  @habitat.bed.lift(index, hand)
-  @disturb(@habitat.bed.stones[index], 0.6)
-}
-
-// Carries the lifted stone a little way, or walks the dipper if there's none.
-pub fn World.nudge(edit self, direction: Vec2) {
-  if @habitat.bed.held is some(held) {
-    @habitat.bed.carry(@habitat.bed.stones[held.index].center + held.grip + direction * 3)
-  } else {
-    @lead_dipper(@habitat.dipper.at + direction * 9)
-  }
-}
-
-pub fn World.drag(edit self, to: Vec2) {
-  if @habitat.bed.held is none { @lead_dipper(to) } else { @habitat.bed.carry(to) }
-}
-
-pub fn World.end_drag(edit self) {
-  if @habitat.bed.put_down() is some(dropped) { @disturb(dropped, 0.7) }
-}
-
-// A jolt never shakes a nymph loose. It only alarms those nearby, and each then makes its choice.
-fn World.disturb(edit self, moved: Stone, alarm: F32) {
-  claim @mayflies.insects.size == old @mayflies.insects.size
-  claim every k, one in @mayflies.insects {
-    identical(one.body, Body { ..(old @mayflies).insects[k].body, alarm: one.body.alarm })
-  }
-
-  // Alarm fades only as it's weighed, so it would lie in wait in any other mayfly.
-  claim every k, one in @mayflies.insects {
-    identical(one.body.alarm, (old @mayflies).insects[k].body.alarm)
-      or (one.life.stage == :clinging and moved.outwardness(one.body.at) < 1.2)
-  }
-
-  @habitat.splash(moved.center, moved.radius + 7)
-  for index in 0..@mayflies.insects.size {
-    nearby = @mayflies.insects[index].body
-    if @mayflies.insects[index].life.stage == :clinging and moved.outwardness(nearby.at) < 1.2 {
-      @mayflies.set_body(index, Body { ..nearby, alarm: max(nearby.alarm, alarm) })
-    }
-  }
-}
