@@ -29,7 +29,7 @@ pub var pace = Pace.usual
 
 var stream = World.new(seed)
 var view = Lens {}
-var tracking = Tracker {}
+var tracking = Tracker.new()
 var screen: HTMLCanvasElement? = none
 
 pub live time = @stream.habitat.time
@@ -59,9 +59,8 @@ pub fn lift_or_put_down() {
 
 // It closes in on the dipper, unless the view is already on a mayfly.
 pub fn zoom_by(scale: F32) {
-  @view.zoom_by(scale)
+  @tracking.zoom_by(edit @view, scale)
   if @followed is none { @view.focus = @stream.habitat.dipper.at }
-  @tracking.wanted_zoom = none
 }
 
 pub fn follow_a_nymph() {
@@ -71,7 +70,7 @@ pub fn follow_a_nymph() {
 
 pub fn show_whole_stream() {
   @stream.stop_following()
-  @tracking.wanted_zoom = 1
+  @tracking.show_whole_stream()
 }
 
 // A browser may take its GPU away, as after a long sleep. The world waits until it's back.
@@ -179,8 +178,7 @@ pub fn turn_wheel(event: PointerEvent) {
 
 fn pinch(motion: gestures.Motion, event: PointerEvent) {
   to = in_window(motion.x, motion.y, event)
-  @view.pinch(to - in_window(motion.dx, motion.dy, event), to, F32(motion.scale))
-  @tracking.wanted_zoom = none
+  @tracking.pinch(edit @view, to - in_window(motion.dx, motion.dy, event), to, F32(motion.scale))
 }
 
 pub fn lift(event: PointerEvent) {

@@ -27,7 +27,7 @@ test "following a nymph brings it to the middle of the window, and shows what it
   expect visit.view.zoom == 3.5 and (visit.view.middle() - mayfly.body.at).length() < 0.35
   line = List.filled_by(15, k => mayfly.body.at + vec2(0, 1.55 + F32(k) * 0.05))
   expect line.any(at => brightness(visit.color_of(at)) > 200)
-  visit.tab.click("Whole stream")
+  visit.show_whole_stream()
   expect not visit.tab.is_visible("Mayfly no. {mayfly.id + 1}")
 }
 

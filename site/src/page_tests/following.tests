@@ -120,9 +120,7 @@ test "a finger that rests on the water doesn't lose a drifter, and calls the dip
   visit.send_trout_away()
   visit.skip(4)
   visit.press_pace(:paused)
-  visit.tab.click("Whole stream")
-  visit.twin.stop_following()
-  visit.tracking.wanted_zoom = 1
+  visit.show_whole_stream()
   visit.skip(3)
   visit.look()
   expect (visit.twin.habitat.dipper.at - pressed).length() < 1 and visit.shows_dipper()
@@ -130,7 +128,12 @@ test "a finger that rests on the water doesn't lose a drifter, and calls the dip
 
 // ## The view alone, among panels that were measured on the page
 
-data Watcher { window: Vec2, panels: List<BoundingBox>, view: Lens, tracking: Tracker = Tracker {} }
+data Watcher {
+  window: Vec2,
+  panels: List<BoundingBox>,
+  view: Lens,
+  tracking: Tracker = Tracker.new(),
+}
 
 fn tab_with_a_card(has_touch_screen: Bool) -> BrowserTab {
   tab = open_blank_tab()
@@ -148,6 +151,12 @@ fn Watcher.new(tab: BrowserTab, width: Int, height: Int, zoom: F32) -> Watcher {
 }
 
 fn Watcher.start_following(edit self) { @tracking.start_following(@view) }
+
+fn Watcher.zoom_by(edit self, scale: F32) { @tracking.zoom_by(edit @view, scale) }
+
+fn Watcher.pinch(edit self, from: Vec2, to: Vec2, scale: F32) {
+  @tracking.pinch(edit @view, from, to, scale)
+}
 
 fn Watcher.step(edit self, at: Vec2, touch: Touch = :idle) {
   @tracking.clearing.fit(@window, areas_of(@panels))
@@ -268,19 +277,18 @@ test "the view holds still in a drag, and arrives in two seconds whatever the vi
   for _ in 0..2000 {
     (act, amount) = (Act.all[rng.below(Act.all.size)], rng.below(256))
     at = vec2(F32(rng.below(161)), F32(rng.below(73) - 36))
-    if act is :zoom_in | :zoom_out_and_back | :pinch { watcher.tracking.wanted_zoom = none }
     match act {
       :choose => {
         watcher.view.zoom = 1 + F32(amount) / 51
         watcher.start_following()
       }
-      :zoom_in => watcher.view.zoom_by(1.5)
+      :zoom_in => watcher.zoom_by(1.5)
       :zoom_out_and_back => {
-        watcher.view.zoom_by(1 / 3.375)
+        watcher.zoom_by(1 / 3.375)
         for _ in 0..amount { watcher.step(at) }
-        watcher.view.zoom_by(3.375)
+        watcher.zoom_by(3.375)
       }
-      :pinch => watcher.view.pinch(vec2(0.5, 0.5), vec2(F32(amount) / 255, 0.1), 1.2)
+      :pinch => watcher.pinch(vec2(0.5, 0.5), vec2(F32(amount) / 255, 0.1), 1.2)
       :resize => {
         other = windows[amount % windows.size]
         (watcher.window, watcher.panels, watcher.view.aspect) =

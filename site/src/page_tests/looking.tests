@@ -16,7 +16,7 @@ pub data Visit {
   twin: World,
   view: Lens,
   window: Vec2,
-  tracking: Tracker = Tracker {},
+  tracking: Tracker = Tracker.new(),
   pace: Pace = :usual,
   touch: Touch = :idle,
 }
@@ -96,8 +96,7 @@ pub fn Visit.pinch(edit self, x: F64, y: F64, from: F64 = 30, to: F64 = 105) {
   @tab.finger_move(css("canvas"), x + to, y, finger: 2)
   for finger in [2, 1] { @tab.finger_up(finger: finger) }
   uv = vec2(F32(x), F32(y)) / @window
-  @view.pinch(uv, uv, F32(to / from))
-  @tracking.wanted_zoom = none
+  @tracking.pinch(edit @view, uv, uv, F32(to / from))
 }
 
 fn Visit.in_window(self, place: Vec2) -> (F64, F64) {
@@ -131,6 +130,12 @@ pub fn Visit.follow(edit self) -> Mayfly {
   @tracking.start_following(@view)
   expect @tab.is_visible("Mayfly no. {(@followed().id + 1).with_commas()}")
   @followed()
+}
+
+pub fn Visit.show_whole_stream(edit self) {
+  @tab.click("Whole stream")
+  @twin.stop_following()
+  @tracking.show_whole_stream()
 }
 
 pub fn Visit.followed(self) -> Mayfly { (@twin.followed() else panic("none is followed")).mayfly }

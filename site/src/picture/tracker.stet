@@ -24,10 +24,29 @@ pub type Touch = idle | pressed(at: Vec2) | dragging
 
 // `wanted_zoom` is none once the viewer has chosen a zoom of their own. `arrival` runs from 0 to 1,
 // and from then on the ring never leaves the clearing.
-pub data Tracker { wanted_zoom: F32? = none, clearing: Clearing = Clearing {}, arrival: F32 = 0 }
+pub type Tracker {
+  wanted_zoom: F32? = none,
+  pub clearing: Clearing = Clearing {},
+  arrival: F32 = 0,
+}
+
+pub fn Tracker.new() -> Tracker { Tracker {} }
 
 pub fn Tracker.start_following(edit self, view: Lens) {
   (@wanted_zoom, @arrival) = (max(view.zoom, following_zoom), 0)
+}
+
+pub fn Tracker.show_whole_stream(edit self) { @wanted_zoom = 1 }
+
+// The viewer zooms by these two, so that the tracker doesn't ease the view back again.
+pub fn Tracker.zoom_by(edit self, edit view: Lens, scale: F32) {
+  view.zoom_by(scale)
+  @wanted_zoom = none
+}
+
+pub fn Tracker.pinch(edit self, edit view: Lens, from: Vec2, to: Vec2, scale: F32) {
+  view.pinch(from, to, scale)
+  @wanted_zoom = none
 }
 
 // `followed` is where the followed mayfly is, if there is one.

@@ -66,3 +66,19 @@ test "what's under the fingers stays under them, when the view has moved aside" 
   view.pinch(vec2(0.5, 0.2), vec2(0.5, 0.25), 1.2)
   expect (view.place_under(vec2(0.5, 0.25)) - held).length() < 0.01
 }
+
+test "a zoom that the viewer chooses stays, until the whole stream is asked for" {
+  var view = Lens {}
+  var tracker = following_on_a_phone(edit view)
+  if each(false, true) {
+    tracker.zoom_by(edit view, 1.5)
+  } else {
+    tracker.pinch(edit view, vec2(0.5, 0.2), vec2(0.5, 0.2), 1.5)
+  }
+
+  for _ in 0..120 { tracker.step(edit view, foot, :idle) }
+  expect view.zoom == 5.25
+  tracker.show_whole_stream()
+  for _ in 0..120 { tracker.step(edit view, none, :idle) }
+  expect view.zoom == 1
+}
