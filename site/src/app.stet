@@ -1,10 +1,12 @@
 // The page: a canvas that fills the window, with a few panels over it.
 import browser
+import ./frames
 import ./panels/controls { Controls }
 import ./panels/drift_chart { DriftChart }
 import ./panels/heading { Heading }
 import ./panels/ledger { Ledger }
 import ./panels/portrait { Portrait }
+import ./pointer
 import ./rules/colony { Colony }
 import ./session
 import ./stream/adult
@@ -38,13 +40,13 @@ view Page() {
     <canvas
       role="img"
       aria-label="A mountain stream from above, with mayfly nymphs grazing on its stones."
-      style.cursor={session.cursor}
-      on.mount={session.show_on(element)}
-      on.pointerdown={session.press(event)}
-      on.pointermove={session.move(event)}
-      on.pointerup={session.lift(event)}
-      on.pointercancel={session.cancel(event)}
-      on.wheel={session.turn_wheel(event)}
+      style.cursor={pointer.cursor}
+      on.mount={frames.show_on(element)}
+      on.pointerdown={pointer.press(event)}
+      on.pointermove={pointer.move(event)}
+      on.pointerup={pointer.release(event)}
+      on.pointercancel={pointer.cancel(event)}
+      on.wheel={pointer.turn_wheel(event)}
     ></canvas>
     <header class="top">
       <Heading
@@ -63,7 +65,7 @@ view Page() {
           on.another={session.follow_a_nymph()}
           on.leave={session.show_whole_stream()}
         />
-      } else if not session.has_been_touched {
+      } else if not pointer.has_been_touched {
         <p class="hint">"Tap to walk the dipper. Drag a stone to move it."</p>
       }
       <div class="panel figures">
@@ -71,6 +73,6 @@ view Page() {
         <DriftChart log={session.drift_log}/>
       </div>
     </footer>
-    if session.has_gpu == false { <p class="notice">"This page needs WebGPU."</p> }
+    if frames.has_gpu == false { <p class="notice">"This page needs WebGPU."</p> }
   </main>
 }
