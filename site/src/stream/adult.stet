@@ -5,15 +5,10 @@ import ./body { Body, Mayflies, has_stayed, spares_the_others }
 import ./chance
 import ./channel
 import ./habitat { Habitat }
+import ./nursery { Limits }
 import ./stone { Stone }
 
 const flying_speed: F32 = 11
-
-// An adult flies this much farther than it drifted, since its young will drift too.
-const extra_distance: F32 = 14
-
-// When no stone is far enough upstream, it makes do with one that's this near the highest.
-const top_reach: F32 = 20
 
 // An egg lands within this distance of its mother.
 const scatter: F32 = 0.45
@@ -47,41 +42,7 @@ pub fn try_to_emerge(edit colony: Mayflies, index: Size, edit insect: Body, edit
   around.splash(insect.at, 2.2)
   home = insect.at.x - max(insect.drifted, 0)
   insect = Body { ..insect, takeoff: insect.at.x, home, stone: none, seconds_in_stage: 0 }
-  insect.nursery = choose_nursery(insect, edit around)
-}
-
-// True if the whole stone is upstream of `x`, with a little to spare.
-fn is_above(stone: Stone, x: F32) -> Bool { stone.end() + 0.1 <= x }
-
-// An egg can scatter past the end of its stone, and so past a place that the stone is only just
-// above.
-fn falls_short(egg: Vec2, stone: Stone, x: F32) -> Bool { is_above(stone, x) and not (egg.x < x) }
-
-fn is_nursery(stone: Stone, adult: Body, stones: [Stone]) -> Bool {
-  if not is_above(stone, adult.takeoff) and stones.any(other => is_above(other, adult.takeoff)) {
-    return false
-  }
-
-  is_above(stone, adult.home)
-    or stones.all(
-      other => not is_above(other, adult.home) and stone.center.x <= other.center.x + top_reach
-    )
-}
-
-// Of the stones that will do, it prefers a large one that's a little past the extra distance. If
-// none is that far, it prefers the highest.
-fn choose_nursery(adult: Body, edit around: Habitat) -> Size {
-  x = adult.home - extra_distance
-  var best: Size = 0, lowest_cost = F32.max_value()
-  for index, stone in around.bed.stones {
-    distance = if stone.center.x <= x { x - stone.center.x } else { 200 + stone.center.x - x }
-    cost = distance - stone.radius * 3 + chance.between(edit around.rng, 0, 30)
-    if cost < lowest_cost and is_nursery(stone, adult, around.bed.stones) {
-      (best, lowest_cost) = (index, cost)
-    }
-  }
-
-  best
+  insect.nursery = nursery.choose(insect, around.bed.stones, edit around.rng)
 }
 
 fn laying_place(adult: Body, around: Habitat) -> Vec2 {
@@ -124,9 +85,24 @@ fn dance(adult: Body, over: Vec2) -> Vec2 {
   (over + around * (3 + adult.timidity * 5) - adult.at) * 2.5
 }
 
-// Some stone's outline ends a tenth of a unit or more upstream of `x`.
+// ## Laying
+
+// The stone's outline ends a tenth of a unit or more upstream of `x`.
+spec fn ends_above(stone: Stone, x: F32) -> Bool { stone.end() + 0.1 <= x }
+
 spec fn has_stone_above(stones: [Stone], x: F32) -> Bool {
-  stones.any(stone => stone.end() + 0.1 <= x)
+  stones.any(stone => ends_above(stone, x))
+}
+
+// The stone is above her home and her takeoff, if any stone is. If none is above her home, it's
+// within 20 units of the highest.
+spec fn is_high_enough(stone: Stone, mother: Body, stones: [Stone]) -> Bool {
+  (not has_stone_above(stones, mother.takeoff) or ends_above(stone, mother.takeoff))
+    and if has_stone_above(stones, mother.home) {
+      ends_above(stone, mother.home)
+    } else {
+      every other in stones { stone.center.x <= other.center.x + 20 }
+    }
 }
 
 // One beat of an adult. Once it has come down on its stone, it lays an egg on each.
@@ -136,49 +112,38 @@ pub fn try_to_lay(edit colony: Mayflies, index: Size, edit adult: Body, edit aro
   claim spares_the_others(index, old colony, colony) and colony.insects[index].life.stage == :winged
   claim remembers_its_debt(old adult, adult)
 
-  // No egg lies short of what its mother owes, or downstream of where she took wing, if a stone
-  // lies above that place.
+  // This is the rule. No egg lies short of what its mother owes, or downstream of where she took
+  // wing, if a stone lies above that place.
   claim before Colony<Body>.lay_egg(_, _, egg) {
     (if has_stone_above(stones, old adult.home) { egg.at.x < old adult.home })
       and (if has_stone_above(stones, old adult.takeoff) { egg.at.x < old adult.takeoff })
   }
 
-  // It lays on the stone that's under it. That repays its drift, unless no stone would, and then
-  // it's one of the highest.
+  // This adds which stone the egg is on, even when the rule asks nothing because none is above.
+  // It's the one under its mother, and is high enough.
   claim before Colony<Body>.lay_egg(_, mother, egg) {
     mother == index
       and egg.stone is some(on)
       and stones.get(on) is some(stone)
       and stone.covers(old adult.at)
-      and if stones.any(other => is_above(other, old adult.home)) {
-        is_above(stone, old adult.home)
-      } else {
-        every other in stones { stone.center.x <= other.center.x + 20 }
-      }
-  }
-
-  // Whatever it owes, it never flies downstream to lay while there's a stone upstream.
-  claim before Colony<Body>.lay_egg(_, _, egg) {
-    if stones.any(other => is_above(other, old adult.takeoff)) {
-      egg.stone is some(on) and stones.get(on) is some(stone) and is_above(stone, old adult.takeoff)
-    }
+      and is_high_enough(stone, old adult, stones)
   }
 
   // Nothing would make an egg's alarm fade before it hatched.
   claim before Colony<Body>.lay_egg(_, _, egg) { egg.alarm == 0 }
 
   // The viewer may have moved its stone, or put a better one upstream.
-  if not is_nursery(around.bed.stones[adult.nursery], adult, around.bed.stones) {
-    adult.nursery = choose_nursery(adult, edit around)
+  (limits, chosen) = (Limits.of(adult, around.bed.stones), around.bed.stones[adult.nursery])
+  if not limits.allow_stone(chosen, around.bed.stones) {
+    adult.nursery = nursery.choose(adult, around.bed.stones, edit around.rng)
     return
   }
 
-  nursery = around.bed.stones[adult.nursery]
   has_landed = adult.seconds_in_stage > dancing_seconds and adult.height < 0.2
-  if not has_landed or not nursery.covers(adult.at) { return }
+  if not has_landed or not chosen.covers(adult.at) { return }
 
   // If this egg would fall short, she keeps it until the next beat.
   at = adult.at + chance.offset(edit around.rng, scatter)
-  if falls_short(at, nursery, adult.home) or falls_short(at, nursery, adult.takeoff) { return }
+  if not limits.allow_egg(at) { return }
   _ = colony.lay_egg(index, Body.new(edit around.rng, at, adult.nursery))
 }

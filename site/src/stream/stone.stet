@@ -11,8 +11,8 @@ pub const cell_size: F32 = 0.5
 pub const widest: F32 = 1.25
 
 // The outline is a circle with two, three and five lobes added. `mineral` chooses the color. Its
-// film is `side` rows of `side` cells, which begin at `first_cell` in the bed's list. `tail` is how
-// far downstream of its center the outline ends.
+// film is `side` rows of `side` cells, which begin at `first_cell` in the bed's list. Its outline
+// ends `downstream_reach` units downstream of its center.
 pub data Stone {
   center: Vec2,
   radius: F32,
@@ -22,7 +22,7 @@ pub data Stone {
   mineral: F32,
   first_cell: i32,
   side: i32,
-  tail: F32,
+  downstream_reach: F32,
 }
 
 pub fn Stone.new(edit rng: Rng, center: Vec2, radius: F32, first_cell: i32) -> Stone {
@@ -35,14 +35,14 @@ pub fn Stone.new(edit rng: Rng, center: Vec2, radius: F32, first_cell: i32) -> S
     mineral: chance.between(edit rng, 0, 1),
     first_cell,
     side: i32((radius * widest * 2 / cell_size).to_int_clamped(0, 99) + 2),
-    tail: 0,
+    downstream_reach: 0,
   }
 
-  Stone { ..shape, tail: shape.measure_tail() }
+  Stone { ..shape, downstream_reach: shape.measure_downstream_reach() }
 }
 
 // It tries every degree of the downstream half, which is right to within a hundredth of a unit.
-fn Stone.measure_tail(self) -> F32 {
+fn Stone.measure_downstream_reach(self) -> F32 {
   var farthest: F32 = 0
   for degrees in -90..=90 {
     toward = direction(F32(degrees) * math.tau / 360)
@@ -53,7 +53,7 @@ fn Stone.measure_tail(self) -> F32 {
 }
 
 // The x where its outline ends.
-pub fn Stone.end(self) -> F32 { @center.x + @tail }
+pub fn Stone.end(self) -> F32 { @center.x + @downstream_reach }
 
 // The distance from the center to the edge, along a vector of length 1.
 pub fn Stone.reach(self, toward: Vec2) -> F32 {
