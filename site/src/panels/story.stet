@@ -5,6 +5,10 @@ import /site/src/stream/follower { Followed }
 import /site/src/stream/habitat { Habitat }
 import /site/src/stream/nymph
 
+// Above these levels, the card calls a nymph that's holding on frightened, or hungry.
+const frightened_above = 30
+const hungry_above = 55
+
 // `scales` are the card's three bars.
 pub data Story { line: Text, scales: Scales }
 
@@ -39,10 +43,10 @@ fn doing(mayfly: Mayfly, around: Habitat) -> Str {
     :drifting => "It let go from hunger."
     :winged => "It's flying upstream to lay."
     :clinging if mayfly.life.has_just_landed() => "It has just landed."
-    :clinging if scales.alarm > 30 => "It's frightened, but holding on."
+    :clinging if scales.alarm > frightened_above => "It's frightened, but holding on."
     :clinging if mayfly.life.is_ready_for_wings() => waiting_for_wings(around)
     :clinging if mayfly.body.stone is none => "It's crawling to another stone."
-    :clinging if scales.hunger > 55 => "It's hungry, but holding on."
+    :clinging if scales.hunger > hungry_above => "It's hungry, but holding on."
     :clinging => "It's grazing."
   }
 }

@@ -177,7 +177,7 @@ fn Life.weigh(edit self, alarm: Level, risk: Level) {
   proved require @stage == :clinging
 
   @scales = Scales { hunger: @hunger, alarm, risk }
-  if max(@hunger, alarm) > risk { @stage = :drifting }
+  if @scales.outweigh_risk() { @stage = :drifting }
 }
 
 // Returns false if the insect has no wings yet, or can't afford another egg.

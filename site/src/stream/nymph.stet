@@ -107,7 +107,8 @@ pub spec fn has_weighed(life: Life, nymph: Body, around: Habitat) -> Bool {
   }
 }
 
-// What it feels and senses at this moment, which may be between two choices.
+// What it feels and senses at this moment. It weighs these at each choice, and the card shows them
+// after a landing.
 pub fn feelings(life: Life, nymph: Body, around: Habitat) -> Scales {
   risk = around.senses(nymph.at, nymph.caution()).risk()
   Scales { hunger: life.hunger, alarm: level(nymph.alarm), risk }
@@ -135,8 +136,8 @@ fn weigh(edit colony: Mayflies, index: Size, edit nymph: Body, around: Habitat) 
   threat = max(around.dipper.menace(nymph.at), around.force_at(nymph.at))
   nymph.alarm = next_alarm(nymph.alarm, threat)
   nymph.tiredness = max(nymph.tiredness - beat_seconds / 9, 0)
-  risk = around.senses(nymph.at, nymph.caution()).risk()
-  colony.undergo(index, :weigh(alarm: level(nymph.alarm), risk: risk))
+  felt = feelings(colony.insects[index].life, nymph, around)
+  colony.undergo(index, :weigh(alarm: felt.alarm, risk: felt.risk))
 }
 
 fn next_alarm(alarm: F32, menace: F32) -> F32 {
