@@ -22,7 +22,7 @@ fn water_running_at(stream: World, low: F32, high: F32) -> List<Vec2> {
 // How brightly rain should be ringing a place, in a window where a unit is six pixels.
 fn rain_at(stream: World, at: Vec2) -> F32 {
   light = Light.new(stream.habitat.time, 1, stream.seconds, 1.0 / 6.0)
-  Spate.new(stream.habitat.weather, 0).rings(at, light)
+  Spate.new(stream.habitat.weather).rings(at, light)
 }
 
 fn spread_over(places: [Vec2], count: Int) -> List<Vec2> {

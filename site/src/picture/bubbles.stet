@@ -21,9 +21,9 @@ pub fn new() -> gpu.Buffer<Bubble> {
   }))
 }
 
-pub fn step(edit bubbles: gpu.Buffer<Bubble>, flow: Texture, seconds: F32) {
+pub fn step(edit bubbles: gpu.Buffer<Bubble>, flow_map: Texture, seconds: F32) {
   bubbles.each((_, edit bubble) => {
-    bubble.at += water.flow_at(flow, bubble.at).rg() * seconds
+    bubble.at += water.flow_at(flow_map, bubble.at).rg() * seconds
     bubble.age += seconds / lifetime
     if bubble.age >= 1 {
       (bubble.at, bubble.age) = (bubble.start, shading.fract(bubble.age))
@@ -31,19 +31,19 @@ pub fn step(edit bubbles: gpu.Buffer<Bubble>, flow: Texture, seconds: F32) {
   })
 }
 
-fn Bubble.tail(self, flow: Texture) -> Vec2 {
-  @at - water.flow_at(flow, @at).rg() * 0.09 - vec2(0.01, 0)
+fn Bubble.tail(self, flow_map: Texture) -> Vec2 {
+  @at - water.flow_at(flow_map, @at).rg() * 0.09 - vec2(0.01, 0)
 }
 
 // They're faint at night, when they could be mistaken for drifting nymphs.
-pub fn draw(edit pass: RenderPass, bubbles: gpu.Buffer<Bubble>, flow: Texture, light: Light) {
+pub fn draw(edit pass: RenderPass, bubbles: gpu.Buffer<Bubble>, flow_map: Texture, light: Light) {
   pass.draw_quads(
     bubbles,
     :add,
-    bubble => Quad.stroke(bubble.tail(flow), bubble.at, 0.3),
+    bubble => Quad.stroke(bubble.tail(flow_map), bubble.at, 0.3),
     (pixel, bubble) => {
       radius = 0.02 + bubble.size.powi(4) * 0.07
-      solid = light.coverage(limb(pixel.position_2d(), bubble.tail(flow), bubble.at, 0, radius))
+      solid = light.coverage(limb(pixel.position_2d(), bubble.tail(flow_map), bubble.at, 0, radius))
       fade = smoothstep(0, 0.1, bubble.age) * smoothstep(1, 0.7, bubble.age)
         * saturate(channel.from_bank(bubble.at))
       (light.sky + light.sun * 0.5).with_alpha(solid * fade * pixel.uv.x * 0.4)

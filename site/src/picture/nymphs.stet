@@ -1,4 +1,4 @@
-// Nymphs and eggs, and the silver streak that shows when a nymph has let go.
+// Nymphs, and the silver streak that shows when one has let go.
 import gpu
 import graphics { RenderPass }
 import math

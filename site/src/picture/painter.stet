@@ -3,7 +3,7 @@ import browser
 import gpu
 import graphics { Extent, Frame, RenderPass, Sampler, Texture }
 import shading { Camera2d, Quad, Vec2, transparent }
-import /site/src/stream/current
+import /site/src/stream/current { Current }
 import /site/src/stream/world { World }
 import ./adults
 import ./banks { Banks }
@@ -19,6 +19,7 @@ import ./spate { Spate }
 import ./stones
 import ./tracker { ring_radius }
 import ./water
+import ./water_clock { WaterClock }
 
 // All that lives on the GPU, and has to be made again if that's lost. The ground and the flow map
 // are only drawn again when the view or the current has changed since they last were.
@@ -27,11 +28,9 @@ pub type Painter {
   bubbles: gpu.Buffer<Bubble>,
   ground: Texture,
   ground_camera: Camera2d? = none,
-  flow: Texture,
-  flow_revision: Int? = none,
-  last_seconds: F64 = 0.0,
-  // How many seconds ahead spates have put the water.
-  seconds_gained: F64 = 0.0,
+  flow_map: Texture,
+  flow_map_revision: Int? = none,
+  clock: WaterClock = WaterClock.new(),
 }
 
 pub fn Painter.new() -> Painter {
@@ -39,7 +38,7 @@ pub fn Painter.new() -> Painter {
     scenery: Banks.new(),
     bubbles: bubbles.new(),
     ground: blank_texture(1, 1),
-    flow: blank_texture(current.columns, current.rows),
+    flow_map: blank_texture(current.columns, current.rows),
   }
 }
 
@@ -61,9 +60,12 @@ pub fn Painter.draw(edit self, canvas: HTMLCanvasElement, stream: World, view: L
   lighting =
     Light.new(stream.habitat.time, weather.swell(), stream.seconds, camera.size.x / F32(width))
   @refresh_ground(width, height, camera, lighting)
-  @follow_current(stream)
-  spate = Spate.new(weather, light.for_animation(stream.seconds + @seconds_gained))
-  ripples = water.surface(edit frame, (width, height), camera, @flow, lighting, spate)
+  @refresh_flow_map(stream.habitat.current)
+  water_seconds = @clock.catch_up(stream.seconds, weather.flow())
+  bubbles.step(edit @bubbles, @flow_map, water_seconds)
+
+  (spate, travel) = (Spate.new(weather), @clock.travel())
+  ripples = water.surface(edit frame, (width, height), camera, @flow_map, lighting, spate, travel)
 
   bed = frame.render_to_texture(width, height, transparent, (edit pass) => {
     pass.camera = camera
@@ -100,20 +102,14 @@ fn Painter.refresh_ground(
   })
 }
 
-fn Painter.follow_current(edit self, stream: World) {
-  if @flow_revision != stream.habitat.current.revision {
-    @flow_revision = stream.habitat.current.revision
-    water.draw_flow_map(@flow, stream.habitat.current)
-  }
-
-  (seconds, flow) = (min(stream.seconds - @last_seconds, 0.25), stream.habitat.weather.flow())
-  bubbles.step(edit @bubbles, @flow, F32(seconds) * flow)
-  @seconds_gained += seconds * F64(flow - 1)
-  @last_seconds = stream.seconds
+fn Painter.refresh_flow_map(edit self, usual: Current) {
+  if @flow_map_revision == usual.revision { return }
+  @flow_map_revision = usual.revision
+  water.draw_flow_map(@flow_map, usual)
 }
 
 fn Painter.draw_above_water(self, edit pass: RenderPass, stream: World, lighting: Light) {
-  bubbles.draw(edit pass, @bubbles, @flow, lighting)
+  bubbles.draw(edit pass, @bubbles, @flow_map, lighting)
   water.draw_splashes(edit pass, stream.habitat.splashes, lighting)
   nymphs.draw_streaks(edit pass, stream.mayflies.insects, lighting)
   adults.draw_spent(edit pass, stream.habitat.spent, lighting)

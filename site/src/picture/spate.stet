@@ -4,27 +4,25 @@ import /site/src/stream/weather { Weather, fast_speed, fiercest_speed }
 import ./light { Light }
 import ./patterns { dice }
 
-// `swell` and `flow` are the weather's, and `rain` runs from 0 to 1. `travel` is like the light's
-// `seconds`, but runs faster with the flow, so that the patterns on the water keep up with it.
-pub data Spate { is_on: Bool, swell: F32, flow: F32, rain: F32, travel: F32 }
+// `swell` and `flow` are the weather's, and `rain` runs from 0 to 1.
+pub data Spate { is_on: Bool, swell: F32, flow: F32, rain: F32 }
 
-pub fn Spate.new(weather: Weather, travel: F32) -> Spate {
+pub fn Spate.new(weather: Weather) -> Spate {
   is_raining = weather.phase() is :rising | :at_height
   Spate {
     is_on: weather.is_in_spate(),
     swell: weather.swell(),
     flow: weather.flow(),
     rain: if is_raining { mix(0.4, 1, weather.swell()) } else { 0 },
-    travel,
   }
 }
 
 // How white the water is, from 0 to 1. The streaks begin sharply, so that shelter has a clear edge,
 // and are thin enough to see the bed between.
-pub fn Spate.streaks(self, at: Vec2, lane: F32, speed: F32) -> F32 {
+pub fn Spate.streaks(self, at: Vec2, lane: F32, speed: F32, travel: F32) -> F32 {
   if not @is_on { return 0 }
 
-  rushing = vec2(at.x - @travel * 11, lane)
+  rushing = vec2(at.x - travel * 11, lane)
   lines = noise(rushing * vec2(0.16, 1.9)) * 0.7 + noise(rushing * vec2(0.4, 2.6)) * 0.3
   force = smoothstep(fast_speed, fiercest_speed, speed)
   smoothstep(fast_speed, fast_speed + 1, speed)

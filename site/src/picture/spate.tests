@@ -4,7 +4,7 @@ fn spate_after(hours: F32) -> Spate {
   var weather = Weather.new(7, Time { day: 1, hour: 0 })
   weather.start_spate(0)
   weather.move_to(Time { day: 1, hour: hours }, 0)
-  Spate.new(weather, 0)
+  Spate.new(weather)
 }
 
 fn places() -> List<Vec2> {
@@ -20,6 +20,6 @@ test "rain rings the surface while the flow rises and holds, and not after" {
 test "only water that's over 16 in a spate is streaked" {
   (hours, speed) = (F32(each(0, 3, 7, 8)), F32(each(8, 16, 17, 30)))
   spate = spate_after(hours)
-  whitest = places().map(at => spate.streaks(at, at.y, speed)).max_by(white => white) else 0
+  whitest = places().map(at => spate.streaks(at, at.y, speed, 0)).max_by(white => white) else 0
   expect if hours < 8 and speed > 16 { whitest > 0.4 } else { whitest == 0 }
 }

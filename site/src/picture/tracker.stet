@@ -16,8 +16,9 @@ const least_close_zoom: F32 = 3
 // Zooming in takes under half a second, and then this leaves some of two seconds to spare.
 const steps_to_arrive: F32 = 75
 
-// The share of the way that the view goes in a step.
-const easing: F32 = 0.08
+// The share of the way that the view goes in a step, toward a place and toward a zoom.
+const place_easing: F32 = 0.08
+const zoom_easing: F32 = 0.07
 
 // A press isn't a drag until it has moved a little way.
 pub type Touch = idle | pressed(at: Vec2) | dragging
@@ -59,16 +60,19 @@ pub fn Tracker.step(edit self, edit view: Lens, followed: Vec2?, touch: Touch) {
     return
   }
 
-  if @wanted_zoom is some(zoom) { view.ease_zoom(zoom, 0.07) }
+  if @wanted_zoom is some(zoom) { view.ease_zoom(zoom, zoom_easing) }
 
   // A press may be about to lift a stone, so then the view moves no more than it has to.
   if touch == :idle {
-    view.ease_back(easing)
-    if followed is some(at) { view.focus = view.focus.mix(at, easing) }
+    view.ease_back(place_easing)
+    if followed is some(at) { view.focus = view.focus.mix(at, place_easing) }
   }
 
   if followed is some(at) and view.zoom >= least_close_zoom {
     @arrival = min(@arrival + 1 / steps_to_arrive, 1)
+
+    // Each step takes this share of the way that's left, so even a small one soon adds up. The cube
+    // keeps it tiny at first, so that the view sets off gently, and is still 1 on arrival.
     view.aside += @way_to_clear(view, at) * @arrival.powi(3)
   } else {
     @arrival = 0

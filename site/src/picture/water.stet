@@ -12,9 +12,9 @@ import ./spate { Spate }
 // In a map of the usual current, red and green are its velocity. Blue is how far the water at each
 // place has been pushed across the valley, so that a pattern can follow the lines that it flows
 // along.
-pub fn draw_flow_map(map: Texture, flow: Current) {
+pub fn draw_flow_map(map: Texture, usual: Current) {
   nodes = gpu.Buffer.of(List.filled_by(columns * rows, node => {
-    (velocity, lane) = (flow.velocities[node], flow.passed[node] * 0.1 - 24)
+    (velocity, lane) = (usual.velocities[node], usual.passed[node] * 0.1 - 24)
     rgba(velocity.x, velocity.y, lane - current.place_of(node).y, 1)
   }))
 
@@ -32,7 +32,8 @@ pub fn flow_at(map: Texture, at: Vec2) -> Rgba {
 }
 
 // A texture of the surface, which is soft enough to draw at half size. Red and green are its slope,
-// blue is the light that it focuses, and alpha is foam.
+// blue is the light that it focuses, and alpha is foam. `travel` is the water clock's reading,
+// which carries all of those downstream.
 pub fn surface(
   edit frame: Frame,
   size: (Int, Int),
@@ -40,6 +41,7 @@ pub fn surface(
   map: Texture,
   light: Light,
   spate: Spate,
+  travel: F32,
 ) -> Texture {
   frame.render_to_texture(
     size.0.ceil_div(2),
@@ -49,19 +51,19 @@ pub fn surface(
       pass.camera = camera
       pass.fill_with_alpha(
         :replace,
-        pixel => surface_at(pixel.position_2d(), map, light.seconds, spate),
+        pixel => surface_at(pixel.position_2d(), map, light.seconds, spate, travel),
       )
     },
   )
 }
 
-fn surface_at(at: Vec2, map: Texture, seconds: F32, spate: Spate) -> Rgba {
+fn surface_at(at: Vec2, map: Texture, seconds: F32, spate: Spate, travel: F32) -> Rgba {
   if channel.from_bank(at) < -2.5 { return shading.transparent }
 
-  flow = flow_at(map, at)
-  (usual_speed, lane) = (flow.rg().length(), at.y + flow.b)
+  usual = flow_at(map, at)
+  (usual_speed, lane) = (usual.rg().length(), at.y + usual.b)
   speed = usual_speed * spate.flow
-  carried = vec2(at.x - spate.travel * 5.5, (lane + at.y) / 2)
+  carried = vec2(at.x - travel * 5.5, (lane + at.y) / 2)
   slope = vec2(
     noise(carried * vec2(0.36, 0.42) + vec2(0, seconds * 0.5)) - 0.5,
     noise(carried * vec2(0.27, 0.5) + vec2(40, -seconds * 0.6)) - 0.5,
@@ -76,21 +78,21 @@ fn surface_at(at: Vec2, map: Texture, seconds: F32, spate: Spate) -> Rgba {
     rough.x,
     rough.y,
     (1 - crossing.abs()).powi(14) * (1 - spate.swell * 0.8),
-    max(foam(at, wavering, usual_speed, spate.travel), spate.streaks(at, wavering, speed)),
+    max(foam(at, wavering, usual_speed, travel), spate.streaks(at, wavering, speed, travel)),
   )
 }
 
 // The water is white where it tumbles in and out, and streaked wherever it runs fast.
-fn foam(at: Vec2, lane: F32, speed: F32, seconds: F32) -> F32 {
-  rushing = vec2(at.x - seconds * 15, lane)
+fn foam(at: Vec2, lane: F32, speed: F32, travel: F32) -> F32 {
+  rushing = vec2(at.x - travel * 15, lane)
   streaks = noise(rushing * vec2(0.09, 1.1)) * 0.55
-    + noise(rushing * vec2(0.33, 2.3) + vec2(0, seconds)) * 0.3
-    + noise(vec2(at.x - seconds * 9, at.y) * 1.9) * 0.15
-  ragged_x = at.x + (noise(vec2(lane * 0.22, seconds * 0.4)) - 0.5) * 7
+    + noise(rushing * vec2(0.33, 2.3) + vec2(0, travel)) * 0.3
+    + noise(vec2(at.x - travel * 9, at.y) * 1.9) * 0.15
+  ragged_x = at.x + (noise(vec2(lane * 0.22, travel * 0.4)) - 0.5) * 7
   falls = smoothstep(channel.head + 7, -3, ragged_x)
     + smoothstep(channel.tail - 4, channel.length + 4, ragged_x)
   churn = max(falls * 0.56, smoothstep(9, 26, speed) * 0.4)
-  bubbles = noise(vec2(at.x - seconds * 12, at.y).rotate(vec2(2.4, 1.1)))
+  bubbles = noise(vec2(at.x - travel * 12, at.y).rotate(vec2(2.4, 1.1)))
   smoothstep(0.72, 1.4, streaks + churn + (bubbles - 0.5) * 0.22).powi(2) * saturate(churn * 5)
 }
 
