@@ -32,7 +32,7 @@ A day in the stream lasts 96 seconds, and the page always opens on the same afte
 
 Here are all of the rules, by subject. A unit is a little less than a grown nymph's length. A proved rule always holds, while tests only try examples and can miss a detail. The proofs take three things on trust, which are only tested:
 
-- They trust the measurements of the strength of the light, the smell, the current and each cause of alarm, a nymph's caution, and how each becomes a level from 0 to 100. These include where the banks, the stones' edges and the spots of film lie, and that alarm and film stay between none and full.
+- They trust the measurements. These are the strength of the light, the smell, the current and each cause of alarm, a nymph's caution, and how each becomes a level from 0 to 100. They're also where the banks, the stones' edges and the spots of film lie, and that alarm and film stay between none and full.
 - They trust the clock, which gives each insect four turns a second, or 384 in a day, and says when a spate comes, rises and falls.
 - They trust the page to draw the world and show its figures as they are.
 
@@ -75,6 +75,7 @@ These are only tested:
 
 - A hunter has to reach its prey.
 - The stream starts with 600 nymphs. If fewer than 30 insects are left, young ones climb out of the gravel, and are counted too. All of these newcomers bring energy that they gathered, and a way that they drifted, before anyone was watching.
+- Left alone for eight days with none, three or six trout, the mayflies last, and hatch on every evening with no spate. With trout, over ten times as many are adrift by night as by day.
 
 ### Energy and yolk
 
@@ -90,6 +91,7 @@ These are only tested:
 - The spot that a nymph grazes is the one under it.
 - A nymph with yolk still gets hungry, grazes and drifts, and can be eaten or washed out.
 - Yolk pays only for upkeep, so it doesn't count toward wings or eggs, or make a nymph look larger. One that feeds well can take wing with some left, which is never used, since an adult has no upkeep.
+- Close up by day, yolk is a yellow spot that shows on film and on rock. It's smaller after 18 hours, and gone after 25. The followed nymph's card doesn't mention it.
 
 ### Where a mother lays
 
@@ -115,17 +117,19 @@ These are only tested:
 
 - Rain starts a spate. Otherwise one comes four to seven days after the last one ended, or on day 3 or 4 if there's been none. It keeps the stream's time in a hurry and in a pause, so one that's asked for in a pause waits at its start.
 - The flow rises smoothly for two hours, holds for two, and falls back in four. The current quickens by that factor everywhere, and is exactly the usual one afterward. The murk, which dims the light for trout and nymphs, keeps in step with the flow.
-- Scouring and alarm grow evenly from nothing at a speed of 16 to their most at 24. From there up, a nymph's alarm is 100, and full film is bare in about an hour. A spot of film is half a unit across, and goes by the speed at its middle, even on a lifted stone. Film grows as usual meanwhile.
+- Scouring and alarm grow evenly from nothing at a speed of 16 to their most at 24. From there up, a nymph's alarm is 100, and full film is bare in about an hour. A spot of film is half a unit across, and goes by the speed at its middle, even on a lifted stone. Film grows as usual meanwhile, and eggs stay in place.
 - A nymph that holds on in fast water crawls toward slacker. It feels only as far as it can crawl in a quarter of a second, and stays put if nowhere is slacker. So crowds can gather at the slackest spot of a stone that has no real shelter.
 - Adults that are already flying go on and lay, and grown nymphs take wing in an evening once the spate is over. A spate's drift is repaid like any other.
-- The heading says how a spate stands. For six hours afterward, it says how much Washed out rose during it.
+- The picture shows rain, brown water and white streaks, by day and by night. The heading says how the spate stands, and for six hours afterward, how much Washed out rose during it.
+- Rain as the page opens washes out at least three times the usual number, but fewer than half. A stone that's dragged from fast water to the bank loses less than half as much film.
+- In twenty days the mayflies outlast three to five spates, with none from the gravel, and never fill the stream.
 
 ### Following a nymph
 
 It's proved that the card never says that a nymph is holding on while a bar is past the risk. These rules are only tested:
 
 - The card's bars show what the nymph weighed at its latest choice. From landing until its next one, they show the hunger, alarm and risk that it has there now, and the card says "It has just landed.", even if it's grown or has been jolted since.
-- A calm, grown nymph is said to be waiting for the spate to pass during any spate, about to take wing from 17:00 until 19:30, and otherwise waiting for evening. The card doesn't mention yolk.
+- A calm, grown nymph is said to be waiting for the spate to pass during any spate, about to take wing from 17:00 until 19:30, and otherwise waiting for evening.
 - At the zoom that Follow chooses or closer, and at any pace, the mayfly and its whole ring are in the window and clear of every panel for as long as it lives. The view may take two seconds to arrive after a choice, a zoom, a resize or a drag. From farther out it keeps to the stream, and a panel may hide the mayfly.
 - The mayfly is kept near the middle, and the view moves aside no more than the ring needs. Near either end that shows more of the white water, but never a blank edge.
 - The view holds still during a drag. A press that hasn't moved isn't a drag, so the view then moves only to keep the mayfly in sight, and a tap calls the dipper to the place that was pressed.
@@ -136,18 +140,9 @@ These rules are only tested:
 
 - The page works in windows from 320 by 480 and 568 by 320 up, with a mouse or a touch screen. The panels cover neither each other nor the middle of the view, though on a phone held sideways they may hide part of the whole stream. In a short window, the card takes the place of the figures.
 - In a window of one size the controls never move, whatever the heading says, and all of its news can be read.
-- The picture has the film, nymphs, eggs, adults, trout, dipper and splashes where the world has them. It shows a spate's rain, brown water and white streaks by day and by night.
-- Close up by day, yolk is a yellow spot on a nymph, which shows on film and on rock. It's smaller after 18 hours, and gone after 25.
+- The picture has the film, nymphs, eggs, adults, trout, dipper and splashes where the world has them.
 
 No test checks the bubbles, foam or glitter, and the picture has only been drawn by a software GPU.
-
-### The stream over many days
-
-These are only tested:
-
-- Left alone for eight days with none, three or six trout, the mayflies last, and hatch on every evening with no spate. With trout, over ten times as many are adrift by night as by day.
-- In twenty days they outlast three to five spates, with none from the gravel, and never fill the stream.
-- Rain as the page opens washes out at least three times the usual number, but fewer than half. A stone that's dragged from fast water to the bank loses less than half as much film.
 
 ## Where the code and the tests are
 
