@@ -137,6 +137,10 @@ fn weigh(edit colony: Mayflies, index: Size, edit nymph: Body, around: Habitat) 
   nymph.alarm = next_alarm(nymph.alarm, threat)
   nymph.tiredness = max(nymph.tiredness - beat_seconds / 9, 0)
   felt = feelings(colony.insects[index].life, nymph, around)
+  prove if old nymph.alarm == 0 and menace == 0 and force == 0 {
+    nymph.alarm == 0 and felt.alarm == 0
+  }
+
   colony.undergo(index, :weigh(alarm: felt.alarm, risk: felt.risk))
 }
 

@@ -148,6 +148,7 @@ fn World.step_mayfly(edit self, index: Size, seconds: F32) {
 
   if is_beat and @mayflies.insects[index].life.is_ready_for_wings() {
     adult.try_to_emerge(edit @mayflies, index, edit moved, edit @habitat)
+    prove @mayflies.insects[index].life.stage != :winged or adult.owes_its_drift(moved)
   }
 
   @mayflies.set_body(index, moved)
